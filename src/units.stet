@@ -1,0 +1,71 @@
+// Fixed-point lengths, angles and directions. The simulation uses only integers, so it can be
+// proved about, and a run repeats exactly.
+
+// Lengths are in micrometers.
+pub const mm = 1000
+
+// Angles are in 16,384ths of a degree, counterclockwise, and a heading of 0 points along x.
+pub const degree = 1 << 14
+pub const full_turn = 360 * degree
+pub const radian = 938_734
+
+// Sines, cosines and other fractions are in 65,536ths.
+pub const one = 1 << 16
+
+pub type Ratio = Int where -one <= it <= one
+
+pub data Point { x: Int, y: Int }
+
+// A vector of length `one`, apart from rounding.
+pub data Direction { x: Ratio, y: Ratio }
+
+const table_step = degree / 4
+
+// The last entry repeats the first, so that every entry has a next one to interpolate toward.
+const sines: List<i32> = List.filled_by(full_turn / table_step + 1, i => {
+  i32(nearest((F64(i * table_step) / F64(degree)).to_radians().sin() * F64(one)))
+})
+
+// Rounds a float that's known to be of a moderate size.
+pub fn nearest(value: F64) -> Int {
+  value.round().to_int() else panic("the number is out of range")
+}
+
+pub fn sin(angle: Int) -> Ratio {
+  wrapped = angle.floor_mod(full_turn)
+  below = Int(sines[wrapped / table_step])
+  above = Int(sines[wrapped / table_step + 1])
+  below + (above - below) * (wrapped % table_step) / table_step
+}
+
+pub fn cos(angle: Int) -> Ratio { sin(angle + 90 * degree) }
+
+// Returns the same angle as one from -180 degrees up to 180.
+pub fn shortest(angle: Int) -> Int { (angle + full_turn / 2).floor_mod(full_turn) - full_turn / 2 }
+
+// Divides and rounds to the nearest, so that a long run of small steps doesn't drift.
+pub inline fn divide_rounded(value: Int, divisor: Int) -> Int {
+  require divisor > 0
+
+  (value + divisor / 2).floor_div(divisor)
+}
+
+pub inline fn scale(value: Int, ratio: Int) -> Int { divide_rounded(value * ratio, one) }
+
+pub fn Direction.of(heading: Int) -> Direction { Direction { x: cos(heading), y: sin(heading) } }
+
+pub fn Direction.left(self) -> Direction { Direction { x: -@y, y: @x } }
+
+pub fn Point.moved(self, toward: Direction, distance: Int) -> Point {
+  Point { x: @x + scale(distance, toward.x), y: @y + scale(distance, toward.y) }
+}
+
+// Returns how far this point is beyond `origin`, in the given direction.
+pub fn Point.beyond(self, origin: Point, toward: Direction) -> Int {
+  divide_rounded((@x - origin.x) * toward.x + (@y - origin.y) * toward.y, one)
+}
+
+pub fn Point.distance_to(self, other: Point) -> Int {
+  (dx, dy) = (@x - other.x, @y - other.y)
+  (dx * dx + dy * dy).isqrt()
+}
