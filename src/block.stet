@@ -1,0 +1,132 @@
+// Rectangles at any angle. Obstacles and the rig's bodies are all blocks.
+import ./units { Direction, Point, one }
+
+// `reach` is how far the block extends from its center along x and y, times `one`. It's stored
+// because it settles most tests without a multiplication.
+pub type Block {
+  pub readonly center: Point,
+  pub readonly axis: Direction,
+  pub readonly half_length: Size,
+  pub readonly half_width: Size,
+  reach: Point,
+}
+  claim @reach.x == @half_length * @axis.x.abs() + @half_width * @axis.y.abs()
+  claim @reach.y == @half_length * @axis.y.abs() + @half_width * @axis.x.abs()
+
+pub fn Block.new(center: Point, axis: Direction, half_length: Size, half_width: Size) -> Block {
+  reach = Point {
+    x: half_length * axis.x.abs() + half_width * axis.y.abs(),
+    y: half_length * axis.y.abs() + half_width * axis.x.abs(),
+  }
+
+  Block { center, axis, half_length, half_width, reach }
+}
+
+pub fn Block.corners(self) -> [Point; 4] {
+  front = @center.moved(@axis, @half_length)
+  back = @center.moved(@axis, -@half_length)
+  left = @axis.left()
+  [
+    front.moved(left, @half_width),
+    back.moved(left, @half_width),
+    back.moved(left, -@half_width),
+    front.moved(left, -@half_width),
+  ]
+}
+
+// Returns true if there's a gap between the blocks. Blocks that only touch aren't apart.
+pub inline fn are_apart(a: Block, b: Block) -> Bool {
+  (a.center.x - b.center.x).abs() * one > a.reach.x + b.reach.x
+    or (a.center.y - b.center.y).abs() * one > a.reach.y + b.reach.y
+    or has_gap_beside_an_edge(a, b)
+}
+
+// If two rectangles are apart, the gap runs along an edge of one of them.
+fn has_gap_beside_an_edge(a: Block, b: Block) -> Bool {
+  has_gap_along(a, b, a.axis)
+    or has_gap_along(a, b, a.axis.left())
+    or has_gap_along(a, b, b.axis)
+    or has_gap_along(a, b, b.axis.left())
+}
+
+inline fn has_gap_along(a: Block, b: Block, line: Direction) -> Bool {
+  between = (a.center.x - b.center.x) * line.x + (a.center.y - b.center.y) * line.y
+  between.abs() * one > a.reach_along(line) + b.reach_along(line)
+}
+
+inline fn Block.reach_along(self, line: Direction) -> Int {
+  @half_length * (@axis.x * line.x + @axis.y * line.y).abs()
+    + @half_width * (@axis.x * line.y - @axis.y * line.x).abs()
+}
+
+// A spot on a block, as its distances ahead of the center and to the left of it. They're counted in
+// `parts` of a micrometer, which can be as fine as you like, so no overlap is too small to have
+// one.
+pub data Spot { ahead: Int, left: Int }
+
+spec fn is_on(block: Block, spot: Spot, parts: Int) -> Bool {
+  -block.half_length * parts <= spot.ahead <= block.half_length * parts
+    and -block.half_width * parts <= spot.left <= block.half_width * parts
+}
+
+spec fn x_of(block: Block, spot: Spot, parts: Int) -> Int {
+  block.center.x * one * parts + spot.ahead * block.axis.x - spot.left * block.axis.y
+}
+
+spec fn y_of(block: Block, spot: Spot, parts: Int) -> Int {
+  block.center.y * one * parts + spot.ahead * block.axis.y + spot.left * block.axis.x
+}
+
+// Blocks that are called apart have no point in common.
+pub proof fn apart_blocks_share_no_point(a: Block, b: Block, on_a: Spot, on_b: Spot, parts: Int) {
+  require parts > 0, is_on(a, on_a, parts), is_on(b, on_b, parts)
+  claim if are_apart(a, b) {
+    x_of(a, on_a, parts) != x_of(b, on_b, parts) or y_of(a, on_a, parts) != y_of(b, on_b, parts)
+  }
+
+  if x_of(a, on_a, parts) == x_of(b, on_b, parts) and y_of(a, on_a, parts) == y_of(b, on_b, parts) {
+    shadows_overlap(a, b, on_a, on_b, parts, Direction { x: 1, y: 0 })
+    shadows_overlap(a, b, on_a, on_b, parts, Direction { x: 0, y: 1 })
+    shadows_overlap(a, b, on_a, on_b, parts, a.axis)
+    shadows_overlap(a, b, on_a, on_b, parts, a.axis.left())
+    shadows_overlap(a, b, on_a, on_b, parts, b.axis)
+    shadows_overlap(a, b, on_a, on_b, parts, b.axis.left())
+  }
+}
+
+spec fn along(x: Int, y: Int, line: Direction) -> Int { x * line.x + y * line.y }
+
+spec fn reach_of(block: Block, line: Direction) -> Int {
+  block.half_length * along(block.axis.x, block.axis.y, line).abs()
+    + block.half_width * along(-block.axis.y, block.axis.x, line).abs()
+}
+
+// If the blocks share a point, their shadows on any line overlap.
+proof fn shadows_overlap(a: Block, b: Block, on_a: Spot, on_b: Spot, parts: Int, line: Direction) {
+  require parts > 0, is_on(a, on_a, parts), is_on(b, on_b, parts)
+  require x_of(a, on_a, parts) == x_of(b, on_b, parts), y_of(a, on_a, parts) == y_of(b, on_b, parts)
+  claim along(a.center.x - b.center.x, a.center.y - b.center.y, line).abs() * one
+    <= reach_of(a, line) + reach_of(b, line)
+
+  stays_in_reach(a, on_a, parts, line)
+  stays_in_reach(b, on_b, parts, line)
+  spec between = along(a.center.x - b.center.x, a.center.y - b.center.y, line)
+  prove between * one * parts <= (reach_of(a, line) + reach_of(b, line)) * parts
+  prove -between * one * parts <= (reach_of(a, line) + reach_of(b, line)) * parts
+}
+
+proof fn stays_in_reach(block: Block, spot: Spot, parts: Int, line: Direction) {
+  require parts > 0, is_on(block, spot, parts)
+  claim (
+    along(x_of(block, spot, parts), y_of(block, spot, parts), line)
+      - along(block.center.x, block.center.y, line) * one * parts
+  ).abs() <= reach_of(block, line) * parts
+
+  product_is_bounded(spot.ahead, block.half_length * parts, along(block.axis.x, block.axis.y, line))
+  product_is_bounded(spot.left, block.half_width * parts, along(-block.axis.y, block.axis.x, line))
+}
+
+proof fn product_is_bounded(value: Int, bound: Int, factor: Int) {
+  require -bound <= value <= bound
+  claim -bound * factor.abs() <= value * factor <= bound * factor.abs()
+}
