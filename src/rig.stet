@@ -1,0 +1,105 @@
+// The truck's shape, and how it rolls. A rig is a chain of units: unit 0 is the tractor, and each
+// trailer hitches on above the axle of the unit before it.
+import ./block { Block }
+import ./units { Direction, Point, Ratio, degree, mm, one, radian, scale }
+
+pub const max_trailers = 5
+pub const max_units = max_trailers + 1
+
+pub type Length = Int where 40 * mm <= it <= 2000 * mm
+pub type Width = Int where 20 * mm <= it <= 500 * mm
+
+// The tractor's wheelbase, and then each trailer's length from its hitch to its axle.
+pub type Lengths = List<Length> where 2 <= it.size <= max_units
+
+pub data Rig { width: Width, lengths: Lengths }
+
+// hitches[i] is the heading of unit i less that of the trailer behind it. Unused ones are 0.
+pub type Hitches = [Int; max_trailers]
+
+// `at` is the middle of the tractor's rear axle.
+pub data Pose { at: Point, heading: Int, hitches: Hitches = [0; max_trailers] }
+
+// The middle of a unit's fixed axle, and the way that the unit points.
+pub data Axle { at: Point, heading: Int, facing: Direction }
+
+pub fn Rig.unit_count(self) -> Int { @lengths.size }
+pub fn Rig.trailer_count(self) -> Int { @lengths.size - 1 }
+pub fn Rig.mean_length(self) -> Int { @lengths.sum() / @lengths.size }
+
+// How far each body sticks out at both ends.
+pub fn Rig.overhang(self) -> Int { @width / 4 }
+
+// Returns the tangent of a steering angle, which is what sets the tractor's curve.
+pub fn slope(steering: Int) -> Ratio {
+  require steering.abs() <= 45 * degree
+
+  units.sin(steering) * one / units.cos(steering)
+}
+
+// Rolls the tractor a short distance, which is negative in reverse. No wheel slides sideways.
+pub fn Rig.roll(self, edit pose: Pose, steering_slope: Ratio, distance: Int) {
+  var turn = turn_over(distance, steering_slope, @lengths[0]), travel = distance
+  pose.at = pose.at.moved(Direction.of(pose.heading + turn / 2), distance)
+  pose.heading += turn
+  for i in 0..@trailer_count() {
+    hitch = pose.hitches[i]
+    trailer_turn = turn_over(travel, units.sin(hitch), @lengths[i + 1])
+    pose.hitches[i] = hitch + turn - trailer_turn
+    turn = trailer_turn
+    travel = scale(travel, units.cos(hitch))
+  }
+}
+
+// Returns the angle that a unit turns through, when this share of its travel swings its front end.
+inline fn turn_over(travel: Int, sideways: Ratio, length: Length) -> Int {
+  travel * sideways * radian / one / length
+}
+
+// Returns each unit's axle. The entries past the last trailer repeat the tractor's.
+pub fn Rig.axles(self, pose: Pose) -> [Axle; max_units] {
+  tractor = Axle { at: pose.at, heading: pose.heading, facing: Direction.of(pose.heading) }
+  var axles = [tractor; max_units]
+  for unit in 1..@unit_count() {
+    heading = axles[unit - 1].heading - pose.hitches[unit - 1]
+    facing = Direction.of(heading)
+    axles[unit] = Axle { at: axles[unit - 1].at.moved(facing, -@lengths[unit]), heading, facing }
+  }
+
+  axles
+}
+
+pub fn Rig.last_axle(self, pose: Pose) -> Axle { @axles(pose)[@trailer_count()] }
+
+// Returns the middle of the last trailer's rear end.
+pub fn Rig.tail(self, pose: Pose) -> Point {
+  axle = @last_axle(pose)
+  axle.at.moved(axle.facing, -@overhang())
+}
+
+// Returns the pose of a straight rig whose tail is at the given point.
+pub fn Rig.straight_from(self, tail: Point, heading: Int) -> Pose {
+  Pose { at: tail.moved(Direction.of(heading), @overhang() + @lengths[1..].sum()), heading }
+}
+
+// Returns all that a unit covers, wheels included, with a margin on every side.
+pub inline fn Rig.body(self, unit: Int, axle: Axle, margin: Size) -> Block {
+  half = @lengths[unit] / 2
+  center = axle.at.moved(axle.facing, half)
+  Block(center, axle.facing, half + @overhang() + margin, @width / 2 + margin)
+}
+
+// Returns where the wheels touch the table, left and then right, from the front axle to the last.
+pub fn Rig.wheels(self, pose: Pose) -> List<Point> {
+  axles = @axles(pose)
+  front = Axle { ..axles[0], at: pose.at.moved(axles[0].facing, @lengths[0]) }
+  half_track = @width * 5 / 12
+  var wheels = List<Point>()
+  for row in 0..=@unit_count() {
+    axle = if row == 0 { front } else { axles[row - 1] }
+    wheels.push(axle.at.moved(axle.facing.left(), half_track))
+    wheels.push(axle.at.moved(axle.facing.left(), -half_track))
+  }
+
+  wheels
+}
