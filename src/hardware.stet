@@ -1,0 +1,86 @@
+// The simulated model: its motor, its steering servo and its sensors, which all run on one clock.
+import arrays
+import ./rig { Hitches, Pose, Rig, slope }
+import ./units { Point, degree, divide_rounded, mm }
+
+pub const ticks_per_second = 100
+
+// Speeds are distances per tick, and are negative in reverse.
+pub const top_speed = 100 * mm / ticks_per_second
+const acceleration = top_speed / 50
+
+const camera_step = mm
+const camera_angle_step = degree / 4
+
+pub type Speed = Int where -top_speed <= it <= top_speed
+pub type Lock = Int where 10 * degree <= it <= 45 * degree
+pub type ServoSpeed = Int where 5 * degree <= it <= 1000 * degree
+pub type HitchLimit = Int where 20 * degree <= it <= 90 * degree
+pub type SensorStep = Int where degree / 10 <= it <= 10 * degree
+pub type Trim = Int where -5 * degree <= it <= 5 * degree
+pub type Slip = Int where 0 <= it <= 20
+
+// What the autopilot is told about the hardware.
+pub data Parts {
+  lock: Lock = 35 * degree,
+  servo_speed: ServoSpeed = 40 * degree,  // per second
+  hitch_limit: HitchLimit = 60 * degree,
+  sensor_step: SensorStep = 2 * degree,
+}
+
+// What it isn't told, and has to correct for.
+pub data Flaws {
+  trim: Trim = degree,  // how far left of the commanded angle the wheels point
+  slip: Slip = 3,       // the percentage of the motor's travel that the tires lose
+}
+
+pub data Command { speed: Speed, steering: Int }
+
+pub data Readings {
+  at: Point,     // from the overhead camera
+  heading: Int,  // likewise
+  hitches: Hitches,
+  motor: Speed,
+}
+
+pub data Truck { pose: Pose, steering: Int = 0, motor: Speed = 0 }
+
+// Advances the clock by one tick.
+pub fn Truck.tick(edit self, rig: Rig, parts: Parts, flaws: Flaws, command: Command) {
+  require @steering.abs() <= parts.lock
+  claim @steering.abs() <= parts.lock
+  claim (@steering - old @steering).abs() * ticks_per_second <= parts.servo_speed
+
+  @steering = parts.turn_servo(@steering, command.steering + flaws.trim)
+  @motor = run_motor(@motor, command.speed)
+  rig.roll(edit @pose, slope(@steering), @motor * (100 - flaws.slip) / 100)
+}
+
+// Returns the steering angle after one tick of turning toward the target.
+pub fn Parts.turn_servo(self, steering: Int, target: Int) -> Int {
+  most = @servo_speed / ticks_per_second
+  steering + (target.clamp(-@lock, @lock) - steering).clamp(-most, most)
+}
+
+// The motor takes half a second to reach its top speed. It drives a worm gear, so it doesn't coast.
+fn run_motor(speed: Speed, wanted: Speed) -> Speed {
+  claim if wanted >= 0 { 0 <= result <= wanted } else { wanted <= result <= 0 }
+
+  wanted.clamp(min(speed, 0) - acceleration, max(speed, 0) + acceleration)
+}
+
+pub fn Truck.read(self, parts: Parts) -> Readings {
+  Readings {
+    at: Point { x: quantize(@pose.at.x, camera_step), y: quantize(@pose.at.y, camera_step) },
+    heading: quantize(@pose.heading, camera_angle_step),
+    hitches: arrays.map(@pose.hitches, hitch => quantize(hitch, parts.sensor_step)),
+    motor: @motor,
+  }
+}
+
+fn quantize(value: Int, step: Int) -> Int {
+  require step > 0
+  claim 2 * (result - value).abs() <= step
+
+  divide_rounded(value, step) * step
+}

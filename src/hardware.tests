@@ -1,0 +1,43 @@
+const sample = Rig { width: 60 * mm, lengths: [100 * mm, 200 * mm] }
+const perfect = Flaws { trim: 0, slip: 0 }
+
+fn after(ticks: Int, flaws: Flaws, command: Command) -> Truck {
+  var truck = Truck { pose: Pose { at: Point { x: 0, y: 0 }, heading: 0 } }
+  for _ in 0..ticks { truck.tick(sample, Parts {}, flaws, command) }
+  truck
+}
+
+test "the servo takes its time, and stops at the lock" {
+  hard_left = Command { speed: 0, steering: 90 * degree }
+  expect divide_rounded(after(50, perfect, hard_left).steering, degree) == 20
+  expect after(200, Flaws {}, hard_left).steering == 35 * degree
+}
+
+test "the motor speeds up gradually, and stops at once" {
+  back = Command { speed: -top_speed, steering: 0 }
+  expect after(25, perfect, back).motor == -top_speed / 2
+
+  var truck = after(60, perfect, back)
+  expect truck.motor == -top_speed
+  moving = truck.pose
+  truck.tick(sample, Parts {}, perfect, Command { speed: 0, steering: 0 })
+  expect truck.pose == moving
+}
+
+test "slip shortens a drive, and trim bends it" {
+  ahead = Command { speed: top_speed, steering: 0 }
+  expect after(100, perfect, ahead).pose.at == Point { x: 75_500, y: 0 }
+  expect after(100, Flaws { trim: 0, slip: 10 }, ahead).pose.at == Point { x: 67_950, y: 0 }
+  expect after(100, Flaws { trim: degree, slip: 0 }, ahead).pose.heading > degree / 2
+}
+
+test "a hitch sensor reports the nearest of its steps" {
+  hitches = [degree - 1, degree, -degree - 1, 44 * degree + 5, 0]
+  truck = Truck { pose: Pose { at: Point { x: 1499, y: -1501 }, heading: degree / 5, hitches } }
+  expect truck.read(Parts {}) == Readings {
+    at: Point { x: mm, y: -2 * mm },
+    heading: degree / 4,
+    hitches: [0, 2 * degree, -2 * degree, 44 * degree, 0],
+    motor: 0,
+  }
+}
