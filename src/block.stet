@@ -34,6 +34,12 @@ pub fn Block.corners(self) -> [Point; 4] {
   ]
 }
 
+// Returns true if the block is inside the rectangle from (0, 0) to `corner`, and off its edges.
+pub inline fn Block.is_within(self, corner: Point) -> Bool {
+  @reach.x < @center.x * one < corner.x * one - @reach.x
+    and @reach.y < @center.y * one < corner.y * one - @reach.y
+}
+
 // Returns true if there's a gap between the blocks. Blocks that only touch aren't apart.
 pub inline fn are_apart(a: Block, b: Block) -> Bool {
   (a.center.x - b.center.x).abs() * one > a.reach.x + b.reach.x
@@ -92,6 +98,18 @@ pub proof fn apart_blocks_share_no_point(a: Block, b: Block, on_a: Spot, on_b: S
     shadows_overlap(a, b, on_a, on_b, parts, b.axis)
     shadows_overlap(a, b, on_a, on_b, parts, b.axis.left())
   }
+}
+
+// Every point of a block that's called within a rectangle is strictly inside it.
+pub proof fn no_point_sticks_out(block: Block, corner: Point, spot: Spot, parts: Int) {
+  require parts > 0, is_on(block, spot, parts)
+  claim if block.is_within(corner) {
+    0 < x_of(block, spot, parts) < corner.x * one * parts
+      and 0 < y_of(block, spot, parts) < corner.y * one * parts
+  }
+
+  stays_in_reach(block, spot, parts, Direction { x: 1, y: 0 })
+  stays_in_reach(block, spot, parts, Direction { x: 0, y: 1 })
 }
 
 spec fn along(x: Int, y: Int, line: Direction) -> Int { x * line.x + y * line.y }

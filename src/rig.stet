@@ -1,6 +1,6 @@
 // The truck's shape, and how it rolls. A rig is a chain of units: unit 0 is the tractor, and each
 // trailer hitches on above the axle of the unit before it.
-import ./block { Block }
+import ./block { Block, are_apart }
 import ./units { Direction, Point, Ratio, degree, mm, one, radian, scale }
 
 pub const max_trailers = 5
@@ -87,6 +87,18 @@ pub inline fn Rig.body(self, unit: Int, axle: Axle, margin: Size) -> Block {
   half = @lengths[unit] / 2
   center = axle.at.moved(axle.facing, half)
   Block(center, axle.facing, half + @overhang() + margin, @width / 2 + margin)
+}
+
+// Returns true if two units touch that aren't hitched to each other.
+pub fn Rig.touches_itself(self, axles: [Axle; max_units]) -> Bool {
+  for unit in 2..@unit_count() {
+    body = @body(unit, axles[unit], 0)
+    for other in 0..unit - 1 {
+      if not are_apart(body, @body(other, axles[other], 0)) { return true }
+    }
+  }
+
+  false
 }
 
 // Returns where the wheels touch the table, left and then right, from the front axle to the last.

@@ -1,0 +1,68 @@
+// A parking problem, and the two questions that are asked of a pose: is it clear, and is it parked?
+import ./block { Block, are_apart }
+import ./hardware { Flaws, Parts }
+import ./rig { Pose, Rig }
+import ./units { Direction, Point, degree, mm }
+
+// `at` is where the last trailer's tail should be, and `heading` is the way that it should face,
+// which is out of the bay.
+pub data Bay { at: Point, heading: Int }
+
+pub data Tolerance { distance: Int = 10 * mm, angle: Int = 3 * degree }
+
+pub data Yard {
+  size: Point,
+  obstacles: List<Block> = [],
+  rig: Rig,
+  parts: Parts = Parts {},
+  flaws: Flaws = Flaws {},
+  start: Pose,
+  bay: Bay,
+  tolerance: Tolerance = Tolerance {},
+}
+
+// Returns true if every unit, grown by the margin, is on the table and apart from every obstacle.
+// The rig mustn't curl around into itself either, though neighbors overlap at their hitch.
+pub fn Yard.is_clear(self, pose: Pose, margin: Size = 0) -> Bool {
+  claim if result {
+    every unit in 0..@rig.lengths.size {
+      is_free(self, @rig.body(unit, @rig.axles(pose)[unit], margin))
+    }
+  }
+
+  axles = @rig.axles(pose)
+  for unit in 0..@rig.unit_count() {
+    body = @rig.body(unit, axles[unit], margin)
+    if not body.is_within(@size) { return false }
+    for obstacle in @obstacles {
+      if not are_apart(body, obstacle) { return false }
+    }
+  }
+
+  not @rig.touches_itself(axles)
+}
+
+spec fn is_free(yard: Yard, body: Block) -> Bool {
+  body.is_within(yard.size) and every obstacle in yard.obstacles { are_apart(body, obstacle) }
+}
+
+// Returns how far the last trailer is from where it should be parked, and by what angle.
+pub fn Yard.miss(self, pose: Pose) -> (Int, Int) {
+  angle = units.shortest(@rig.last_axle(pose).heading - @bay.heading)
+  (@rig.tail(pose).distance_to(@bay.at), angle.abs())
+}
+
+pub fn Yard.is_parked(self, pose: Pose) -> Bool {
+  (distance, angle) = @miss(pose)
+  distance <= @tolerance.distance and angle <= @tolerance.angle
+}
+
+// Returns the pose that a plan should end at. If the bay is hard against a dock, that's a little
+// short of it.
+pub fn Yard.target(self) -> Pose {
+  spare = @tolerance.distance / 2
+  outward = Direction.of(@bay.heading)
+  overshot = @rig.straight_from(@bay.at.moved(outward, -spare), @bay.heading)
+  short_by = if @is_clear(overshot) { 0 } else { spare }
+  @rig.straight_from(@bay.at.moved(outward, short_by), @bay.heading)
+}
