@@ -1,0 +1,181 @@
+// Reads a yard from text. Each line is a keyword and some numbers, in millimeters and degrees.
+// README.md describes them.
+import ./block { Block }
+import ./hardware { Flaws, Parts }
+import ./rig { Pose, Rig, max_trailers }
+import ./units { Direction, Point, degree, mm, nearest }
+import ./yard { Bay, Tolerance, Yard }
+
+// The largest table, in millimeters. It keeps the fixed-point products well inside 64 bits.
+const max_side = 20_000.0
+
+pub data Mistake { line_number: Int?, message: Text }
+
+table Keyword | usage: Str                   | fewest: Int | most: Int {
+  size        | "WIDTH DEPTH"                | 2           | 2
+  tractor     | "WHEELBASE WIDTH"            | 2           | 2
+  trailers    | "LENGTH, for 1 to 5 of them" | 1           | max_trailers
+  start       | "X Y HEADING [HITCH...]"     | 3           | 3 + max_trailers
+  bay         | "X Y HEADING"                | 3           | 3
+  box         | "X Y LENGTH WIDTH [HEADING]" | 4           | 5
+  tolerance   | "DISTANCE ANGLE"             | 2           | 2
+  servo       | "LOCK SPEED"                 | 2           | 2
+  hitch       | "LIMIT STEP"                 | 2           | 2
+  flaws       | "TRIM SLIP"                  | 2           | 2
+}
+
+data Line { number: Int, keyword: Keyword, values: List<F64> }
+
+pub fn parse(text: Str) -> Yard {
+  lines = read_lines(text)
+  size_line = required(lines, :size)
+  size = Point {
+    x: size_line.length(0, "the width", 1.0, max_side),
+    y: size_line.length(1, "the depth", 1.0, max_side),
+  }
+
+  rig = read_rig(required(lines, :tractor), required(lines, :trailers))
+  parts = read_parts(optional(lines, :servo), optional(lines, :hitch))
+  start = required(lines, :start)
+  bay = required(lines, :bay)
+  yard = Yard {
+    size,
+    obstacles: lines.filter(line => line.keyword == :box).map(line => read_box(line)),
+    rig,
+    parts,
+    flaws: read_flaws(optional(lines, :flaws)),
+    start: read_start(start, rig, parts),
+    bay: Bay { at: bay.point(), heading: bay.heading(2) },
+    tolerance: read_tolerance(optional(lines, :tolerance)),
+  }
+
+  if not yard.is_clear(yard.start) {
+    fail start.mistake("the rig starts against a box, the table's edge or itself")
+  }
+
+  yard
+}
+
+fn read_lines(text: Str) -> List<Line> {
+  var lines = List<Line>()
+  for index, whole in text.trim_prefix("\u{feff}").lines() {
+    words = whole.cut('#').0.words().list()
+    first = words.first() else continue
+    line_number = index + 1
+    keyword = Keyword.from_name(first) else {
+      known = Keyword.all.map(word => word.name).join(", ")
+      fail Mistake { line_number, message: "`{first}` isn't one of {known}" }
+    }
+
+    if not (keyword.fewest <= words.size - 1 <= keyword.most) {
+      fail Mistake { line_number, message: "expected {keyword.name} {keyword.usage}" }
+    }
+
+    values = words[1..].map(word => {
+      word.to_float() else fail Mistake { line_number, message: "`{word}` isn't a number" }
+    })
+
+    lines.push(Line { number: line_number, keyword, values })
+  }
+
+  lines
+}
+
+fn optional(lines: [Line], keyword: Keyword) -> Line? {
+  found = lines.filter(line => line.keyword == keyword)
+  if found.get(1) is some(second) { fail second.mistake("there's already a {keyword.name} line") }
+  found.first()
+}
+
+fn required(lines: [Line], keyword: Keyword) -> Line {
+  optional(lines, keyword) else fail Mistake {
+    line_number: none,
+    message: "a line is missing: {keyword.name} {keyword.usage}",
+  }
+}
+
+fn read_rig(tractor: Line, trailers: Line) -> Rig {
+  var lengths: List<rig.Length> = [tractor.length(0, "the wheelbase", 40.0, 2000.0)]
+  for i in 0..trailers.values.size {
+    lengths.push(trailers.length(i, "a trailer's length", 40.0, 2000.0))
+  }
+
+  Rig { width: tractor.length(1, "the width", 20.0, 500.0), lengths }
+}
+
+fn read_parts(servo: Line?, hitch: Line?) -> Parts {
+  var parts = Parts {}
+  if servo is some(line) {
+    parts.lock = line.angle(0, "the lock", 10.0, 45.0)
+    parts.servo_speed = line.angle(1, "the speed", 5.0, 1000.0)
+  }
+
+  if hitch is some(line) {
+    parts.hitch_limit = line.angle(0, "the limit", 20.0, 90.0)
+    parts.sensor_step = line.angle(1, "the step", 0.1, 10.0)
+  }
+
+  parts
+}
+
+fn read_flaws(given: Line?) -> Flaws {
+  line = given else return Flaws {}
+  Flaws {
+    trim: line.angle(0, "the trim", -5.0, 5.0),
+    slip: nearest(line.value(1, "the slip", 0.0, 20.0)),
+  }
+}
+
+fn read_tolerance(given: Line?) -> Tolerance {
+  line = given else return Tolerance {}
+  Tolerance {
+    distance: line.length(0, "the distance", 0.0, max_side),
+    angle: line.angle(1, "the angle", 0.0, 180.0),
+  }
+}
+
+fn read_start(line: Line, rig: Rig, parts: Parts) -> Pose {
+  var pose = Pose { at: line.point(), heading: line.heading(2) }
+  given = line.values.size - 3
+  if given != 0 and given != rig.trailer_count() {
+    fail line.mistake("give a hitch angle for every trailer, or for none")
+  }
+
+  for i in 0..given {
+    pose.hitches[i] = line.heading(3 + i)
+    if pose.hitches[i].abs() >= parts.hitch_limit {
+      fail line.mistake("a hitch starts at its limit, or past it")
+    }
+  }
+
+  pose
+}
+
+fn read_box(line: Line) -> Block {
+  heading = if line.values.size == 5 { line.heading(4) } else { 0 }
+  length = line.length(2, "the length", 0.0, 2.0 * max_side)
+  width = line.length(3, "the width", 0.0, 2.0 * max_side)
+  Block(line.point(), Direction.of(heading), length.ceil_div(2), width.ceil_div(2))
+}
+
+fn Line.mistake(self, message: Str) -> Mistake { Mistake { line_number: @number, message } }
+
+fn Line.value(self, index: Int, name: Str, low: F64, high: F64) -> F64 {
+  value = @values[index]
+  if not (low <= value <= high) { fail @mistake("{name} has to be from {low} to {high}") }
+  value
+}
+
+fn Line.length(self, index: Int, name: Str, low: F64, high: F64) -> Int {
+  nearest(@value(index, name, low, high) * F64(mm))
+}
+
+fn Line.angle(self, index: Int, name: Str, low: F64, high: F64) -> Int {
+  nearest(@value(index, name, low, high) * F64(degree))
+}
+
+fn Line.heading(self, index: Int) -> Int { @angle(index, "an angle", -360.0, 360.0) }
+
+fn Line.point(self) -> Point {
+  Point { x: @length(0, "x", -max_side, max_side), y: @length(1, "y", -max_side, max_side) }
+}

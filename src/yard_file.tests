@@ -1,0 +1,78 @@
+const least = "size 2000 1000\ntractor 100 60\ntrailers 200 150\nstart 1000 500 0\nbay 100 500 0\n"
+
+fn mistake_in(text: Str) -> Text {
+  _ = parse(text) catch e { return "{e.line_number else 0}: {e.message}" }
+  "none"
+}
+
+test "every kind of line is read" {
+  yard = parse("""
+    # A comment, and then a blank line.
+
+    size 2000 1000.5
+    tractor 100 60   # another comment
+    trailers 200 150
+    start 1000 500 -90 10 -20
+    bay 100 500 180
+    box 1500 200 300 20 90
+    box 50 50 10 10
+    tolerance 5 1.5
+    servo 30 20
+    hitch 50 4
+    flaws -0.5 7
+    """)
+
+  hitches = [10 * degree, -20 * degree, 0, 0, 0]
+  expect yard == Yard {
+    size: Point { x: 2000 * mm, y: 1_000_500 },
+    obstacles: [
+      Block(Point { x: 1500 * mm, y: 200 * mm }, Direction.of(90 * degree), 150 * mm, 10 * mm),
+      Block(Point { x: 50 * mm, y: 50 * mm }, Direction.of(0), 5 * mm, 5 * mm),
+    ],
+    rig: Rig { width: 60 * mm, lengths: [100 * mm, 200 * mm, 150 * mm] },
+    parts: Parts {
+      lock: 30 * degree,
+      servo_speed: 20 * degree,
+      hitch_limit: 50 * degree,
+      sensor_step: 4 * degree,
+    },
+    flaws: Flaws { trim: -degree / 2, slip: 7 },
+    start: Pose { at: Point { x: 1000 * mm, y: 500 * mm }, heading: -90 * degree, hitches },
+    bay: Bay { at: Point { x: 100 * mm, y: 500 * mm }, heading: 180 * degree },
+    tolerance: Tolerance { distance: 5 * mm, angle: 3 * degree / 2 },
+  }
+}
+
+test "a mistake is reported with its line" {
+  expect mistake_in(least) == "none"
+  expect mistake_in("") == "0: a line is missing: size WIDTH DEPTH"
+  expect mistake_in(least + "wall 1").starts_with("6: `wall` isn't one of size, tractor,")
+  expect mistake_in(least + "box 1 2 3") == "6: expected box X Y LENGTH WIDTH [HEADING]"
+  expect mistake_in(least + "box 1 2 3 wide") == "6: `wide` isn't a number"
+  expect mistake_in(least + "servo 46 40") == "6: the lock has to be from 10 to 45"
+  expect mistake_in(least + "bay 1 2 3") == "6: there's already a bay line"
+  expect mistake_in(least.replace("200 150", "90 90 90 90 90 90"))
+    == "3: expected trailers LENGTH, for 1 to 5 of them"
+}
+
+test "a start that can't be is refused" {
+  expect mistake_in(least + "box 700 500 1 1")
+    == "4: the rig starts against a box, the table's edge or itself"
+  expect mistake_in(least.replace("1000 500 0", "1000 500 0 5"))
+    == "4: give a hitch angle for every trailer, or for none"
+  expect mistake_in(least.replace("1000 500 0", "1000 500 0 5 -60"))
+    == "4: a hitch starts at its limit, or past it"
+}
+
+test "a number that isn't finite is refused" {
+  expect mistake_in(least + "box {each("nan", "inf", "1e999")} 0 1 1").starts_with("6: ")
+}
+
+test "both ends of each range are accepted" {
+  ends = each(
+    "servo 10 5\nhitch 20 0.1\nflaws -5 0\ntolerance 0 0\nbox -20000 -20000 0 0 -360",
+    "servo 45 1000\nhitch 90 10\nflaws 5 20\ntolerance 20000 180\nbox 20000 20000 40000 9 360",
+  )
+
+  expect mistake_in(least + ends) == "none"
+}
