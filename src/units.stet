@@ -4,10 +4,10 @@
 // Lengths are in micrometers.
 pub const mm = 1000
 
-// Angles are in 16,384ths of a degree, counterclockwise, and a heading of 0 points along x.
-pub const degree = 1 << 14
+// Angles are in 1,048,576ths of a degree, counterclockwise, and a heading of 0 points along x.
+pub const degree = 1 << 20
 pub const full_turn = 360 * degree
-pub const radian = 938_734
+pub const radian = 60_078_979
 
 // Sines, cosines and other fractions are in 65,536ths.
 pub const one = 1 << 16

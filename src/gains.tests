@@ -1,0 +1,48 @@
+import ./rig { Pose, slope }
+import ./units { Point, degree, mm }
+
+type Trailer = Int where 120 <= it <= 240
+type Trailers = List<Trailer> where 1 <= it.size <= max_trailers
+
+fn rig_with(trailers: [Trailer]) -> Rig {
+  var lengths: List<rig.Length> = [100 * mm]
+  for length in trailers { lengths.push(length * mm) }
+  Rig { width: 60 * mm, lengths }
+}
+
+// Drives five meters along the x axis with an instant servo, and returns the errors that are left.
+fn errors_after(rig: Rig, gains: Gains, step: Int, take pose: Pose) -> Errors {
+  var errors = Errors {}
+  for _ in 0..2500 {
+    axle = rig.axles(pose)[if step > 0 { 0 } else { rig.trailer_count() }]
+    errors = Errors { sideways: axle.at.y, heading: axle.heading, hitches: pose.hitches }
+    rig.roll(edit pose, slope(gains.correction(errors).clamp(-35 * degree, 35 * degree)), step)
+  }
+
+  errors
+}
+
+fn is_straight(errors: Errors) -> Bool { errors.hitches.all(hitch => hitch.abs() < degree / 4) }
+
+test "a rig that's beside its line comes onto it, in either gear" (trailers: Trailers) {
+  rig = rig_with(trailers)
+  beside = Pose { at: Point { x: 0, y: 20 * mm }, heading: 0 }
+  for (gains, step) in [(for_driving_forward(rig), 2 * mm), (for_reversing(rig), -2 * mm)] {
+    errors = errors_after(rig, gains, step, beside)
+    expect errors.sideways.abs() < mm and errors.heading.abs() < degree / 4 and is_straight(errors)
+  }
+}
+
+// With five trailers, a whole degree at the last hitch can need more steering than the lock allows.
+test "a bend is straightened in reverse" (trailers: Trailers) {
+  rig = rig_with(trailers)
+  var bent = Pose { at: Point { x: 0, y: 0 }, heading: 0 }
+  bent.hitches[rig.trailer_count() - 1] = degree / 2
+  expect is_straight(errors_after(rig, for_holding_a_bend(rig), -2 * mm, bent))
+}
+
+test "one trailer's gain is the one that's worked out by hand" {
+  // The hitch folds at (hitch / 200 - steering / 100), so steering = hitch makes that -hitch / 200.
+  errors = Errors { hitches: [1000, 0, 0, 0, 0] }
+  expect (for_holding_a_bend(rig_with([200])).correction(errors) - 1000).abs() <= 1
+}
