@@ -1,0 +1,22 @@
+import ./hardware { Command, Flaws, Slip, Trim, Truck, top_speed }
+import ./units { Point }
+
+const sample = Rig { width: 60 * mm, lengths: [100 * mm, 180 * mm, 150 * mm] }
+
+test "after a meter's weaving, it knows more than the sensors say" (trim: Trim, slip: Slip) {
+  parts = Parts { sensor_step: 6 * degree }
+  hitches = [2 * degree, -2 * degree, 0, 0, 0]
+  var truck = Truck { pose: Pose { at: Point { x: 400, y: -300 }, heading: degree / 9, hitches } }
+  var estimate = Estimate(truck.read(parts))
+  for tick in 0..1300 {
+    command = Command { speed: top_speed, steering: [10, -10, 0][min(tick / 300, 2)] * degree }
+    truck.tick(sample, parts, Flaws { trim, slip }, command)
+    estimate.update(sample, parts, command.steering, truck.read(parts))
+  }
+
+  expect (estimate.trim - trim).abs() < degree / 4
+  expect estimate.pose.at.distance_to(truck.pose.at) < 4 * mm
+  for i in 0..2 {
+    expect (estimate.pose.hitches[i] - truck.pose.hitches[i]).abs() < degree / 4
+  }
+}
