@@ -6,6 +6,9 @@ import ./units { Direction, Point, Ratio, degree, mm, one, radian, scale }
 pub const max_trailers = 5
 pub const max_units = max_trailers + 1
 
+// The most that a hitch can swing while the tractor rolls a millimeter.
+pub const max_swing = 3 * degree
+
 pub type Length = Int where 40 * mm <= it <= 2000 * mm
 pub type Width = Int where 20 * mm <= it <= 500 * mm
 
@@ -39,6 +42,10 @@ pub fn slope(steering: Int) -> Ratio {
 
 // Rolls the tractor a short distance, which is negative in reverse. No wheel slides sideways.
 pub fn Rig.roll(self, edit pose: Pose, steering_slope: Ratio, distance: Int) {
+  claim if distance.abs() <= mm {
+    every i in 0..max_trailers { (pose.hitches[i] - old pose.hitches[i]).abs() <= max_swing }
+  }
+
   var turn = turn_over(distance, steering_slope, @lengths[0]), travel = distance
   pose.at = pose.at.moved(Direction.of(pose.heading + turn / 2), distance)
   pose.heading += turn

@@ -1,0 +1,131 @@
+// Drives a route, from the sensors' readings alone.
+import arrays
+import ./estimate { Estimate }
+import ./gains { Errors, Gains }
+import ./hardware { Command, Parts, Readings, Speed, top_speed }
+import ./rig { Rig, max_swing }
+import ./route { Leg }
+import ./units { Direction, Point, degree, mm, one, scale }
+
+// The rig slows down while the servo is behind, and waits for it if it's this far behind.
+const max_servo_lag = 10 * degree
+
+// Over the last stretch of a leg, the rig slows to a crawl.
+const braking_distance = 40 * mm
+const crawl = top_speed / 10
+
+pub type Status = driving | arrived | stopped_by_hitch
+
+pub type Autopilot {
+  rig: Rig,
+  pub readonly parts: Parts,
+  route: [Leg],
+  forward_gains: Gains,
+  reverse_gains: Gains,
+  estimate: Estimate,
+  leg: Size = 0,
+  waypoint: Size = 0,  // the last one that was passed
+  steering: Int = 0,   // as it was last commanded
+  pub readonly status: Status = :driving,
+}
+
+pub fn Autopilot.new(rig: Rig, parts: Parts, route: [Leg], readings: Readings) -> Autopilot {
+  Autopilot {
+    rig,
+    parts,
+    route,
+    forward_gains: gains.for_driving_forward(rig),
+    reverse_gains: gains.for_reversing(rig),
+    estimate: Estimate(readings),
+  }
+}
+
+// Returns true if no hitch could read as its limit after one more tick. A hitch can be half a step
+// past its reading, then swing, and then be read as half a step further again.
+fn may_reverse(parts: Parts, readings: Readings) -> Bool {
+  readings.hitches.all(hitch => hitch.abs() + parts.sensor_step + max_swing < parts.hitch_limit)
+}
+
+// Decides what to do for the next tick.
+pub fn Autopilot.command(edit self, readings: Readings) -> Command {
+  claim if result.speed < 0 {
+    every hitch in readings.hitches {
+      hitch.abs() + @parts.sensor_step + max_swing < @parts.hitch_limit
+    }
+  }
+
+  @estimate.update(@rig, @parts, @steering, readings)
+  speed = if @status == :driving { @follow_route() } else { 0 }
+  if speed < 0 and not may_reverse(@parts, readings) {
+    @status = :stopped_by_hitch
+    return Command { speed: 0, steering: @steering }
+  }
+
+  Command { speed, steering: @steering }
+}
+
+// Sets the steering, and returns the speed.
+fn Autopilot.follow_route(edit self) -> Speed {
+  leg = @route.get(@leg) else {
+    @status = :arrived
+    return 0
+  }
+
+  var fix = @locate(leg)
+  while fix.progress >= one {
+    @waypoint += 1
+    if @waypoint == leg.waypoints.size - 1 {
+      @leg += 1
+      @waypoint = 0
+      return 0
+    }
+
+    fix = @locate(leg)
+  }
+
+  gains = if leg.gear == :forward { @forward_gains } else { @reverse_gains }
+  planned = leg.waypoints[@waypoint].steering
+  wanted = (planned + gains.correction(fix.errors)).clamp(-@parts.lock, @parts.lock)
+  @steering = wanted - @estimate.trim
+
+  lag = min((wanted - @estimate.steering).abs(), max_servo_lag)
+  left = scale(fix.spacing, (leg.waypoints.size - 1 - @waypoint) * one - fix.progress)
+  cruise = (top_speed * left / braking_distance).clamp(crawl, top_speed)
+  leg.gear.sign * cruise * (max_servo_lag - lag) / max_servo_lag
+}
+
+// `progress` goes from 0 at the last waypoint to `one` at the next, which is `spacing` away.
+data Fix { progress: Int, spacing: Int, errors: Errors }
+
+// Compares the estimate with the nearest pose between two waypoints, at the axle that leads the
+// way.
+fn Autopilot.locate(self, leg: Leg) -> Fix {
+  (from, to) = (leg.waypoints[@waypoint].pose, leg.waypoints[@waypoint + 1].pose)
+  unit = if leg.gear == :forward { 0 } else { @rig.trailer_count() }
+  (passed, next) = (@rig.axles(from)[unit], @rig.axles(to)[unit])
+  actual = @rig.axles(@estimate.pose)[unit]
+
+  to_go = leg.gear.sign * next.at.beyond(actual.at, next.facing)
+  spacing = next.at.distance_to(passed.at)
+  progress = if to_go <= 0 {
+    one
+  } else if to_go >= spacing {
+    0
+  } else {
+    one - to_go * one / spacing
+  }
+
+  at = Point { x: mix(passed.at.x, next.at.x, progress), y: mix(passed.at.y, next.at.y, progress) }
+  heading = mix(passed.heading, next.heading, progress)
+  errors = Errors {
+    sideways: actual.at.beyond(at, Direction.of(heading).left()),
+    heading: units.shortest(actual.heading - heading),
+    hitches: arrays.filled_by(i => {
+      @estimate.pose.hitches[i] - mix(from.hitches[i], to.hitches[i], progress)
+    }),
+  }
+
+  Fix { progress, spacing, errors }
+}
+
+fn mix(from: Int, to: Int, progress: Int) -> Int { from + scale(to - from, progress) }

@@ -1,0 +1,52 @@
+import ./hardware { Flaws, Truck }
+import ./rig { Pose }
+import ./samples { leg_from, rig_with }
+
+const origin = Pose { at: Point { x: 0, y: 0 }, heading: 0 }
+
+fn drive(rig: Rig, parts: Parts, flaws: Flaws, start: Pose, route: [Leg]) -> (Status, Truck) {
+  var truck = Truck { pose: start }, autopilot = Autopilot(rig, parts, route, truck.read(parts))
+  for _ in 0..40_000 {
+    truck.tick(rig, parts, flaws, autopilot.command(truck.read(parts)))
+    if autopilot.status != :driving { break }
+  }
+
+  (autopilot.status, truck)
+}
+
+fn s_bend(rig: Rig) -> Leg {
+  leg_from(rig, origin, :forward, [(0, 300), (13, 500), (-13, 300), (0, 300)])
+}
+
+test "it drives out through two bends, and backs in again" {
+  rig = rig_with(each(1..=3))
+  flaws = Flaws { trim: each(-2, 1) * degree }
+  (status, truck) = drive(rig, Parts {}, flaws, origin, [s_bend(rig), s_bend(rig).retraced()])
+  expect status == :arrived and truck.motor == 0
+  expect rig.tail(truck.pose).distance_to(rig.tail(origin)) < 10 * mm
+}
+
+test "it waits for a very slow servo" {
+  rig = rig_with(2)
+  parts = Parts { servo_speed: 5 * degree }
+  (status, truck) = drive(rig, parts, Flaws {}, origin, [s_bend(rig), s_bend(rig).retraced()])
+  expect status == :arrived and rig.tail(truck.pose).distance_to(rig.tail(origin)) < 10 * mm
+}
+
+test "it backs onto a line that starts 30 mm to one side" {
+  rig = rig_with(2)
+  beside = Pose { at: Point { x: 0, y: 30 * mm }, heading: 0 }
+  line = leg_from(rig, origin, :backward, [(0, 1500)])
+  (status, truck) = drive(rig, Parts {}, Flaws {}, beside, [line])
+  expect status == :arrived and rig.tail(truck.pose).y.abs() < 10 * mm
+}
+
+test "it won't follow a route into a jackknife" {
+  rig = rig_with(1)
+  parts = Parts { hitch_limit: each(20, 45, 60) * degree, sensor_step: each(1, 10) * degree }
+  folding = leg_from(rig, origin, :backward, [(each(-20, 20), 240)])
+  (status, truck) = drive(rig, parts, Flaws {}, origin, [folding])
+  expect status == :stopped_by_hitch and truck.motor == 0
+  expect truck.read(parts).hitches[0].abs() < parts.hitch_limit
+  expect truck.pose.hitches[0].abs() > parts.hitch_limit - 20 * degree
+}
