@@ -36,7 +36,7 @@ pub fn Autopilot.new(rig: Rig, parts: Parts, route: [Leg], readings: Readings) -
     route,
     forward_gains: gains.for_driving_forward(rig),
     reverse_gains: gains.for_reversing(rig),
-    estimate: Estimate(readings),
+    estimate: Estimate(parts, readings),
   }
 }
 

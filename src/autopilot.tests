@@ -19,7 +19,7 @@ fn s_bend(rig: Rig) -> Leg {
 }
 
 test "it drives out through two bends, and backs in again" {
-  rig = rig_with(each(1..=3))
+  rig = rig_with(each(1..=4))
   flaws = Flaws { trim: each(-2, 1) * degree }
   (status, truck) = drive(rig, Parts {}, flaws, origin, [s_bend(rig), s_bend(rig).retraced()])
   expect status == :arrived and truck.motor == 0
@@ -49,4 +49,11 @@ test "it won't follow a route into a jackknife" {
   expect status == :stopped_by_hitch and truck.motor == 0
   expect truck.read(parts).hitches[0].abs() < parts.hitch_limit
   expect truck.pose.hitches[0].abs() > parts.hitch_limit - 20 * degree
+}
+
+test "it backs four trailers down a long straight" {
+  rig = rig_with(4)
+  line = leg_from(rig, origin, :forward, [(0, 1400)])
+  (status, truck) = drive(rig, Parts {}, Flaws {}, origin, [line, line.retraced()])
+  expect status == :arrived and rig.tail(truck.pose).distance_to(rig.tail(origin)) < 10 * mm
 }

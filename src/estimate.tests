@@ -7,7 +7,7 @@ test "after a meter's weaving, it knows more than the sensors say" (trim: Trim, 
   parts = Parts { sensor_step: 6 * degree }
   hitches = [2 * degree, -2 * degree, 0, 0, 0]
   var truck = Truck { pose: Pose { at: Point { x: 400, y: -300 }, heading: degree / 9, hitches } }
-  var estimate = Estimate(truck.read(parts))
+  var estimate = Estimate(parts, truck.read(parts))
   for tick in 0..1300 {
     command = Command { speed: top_speed, steering: [10, -10, 0][min(tick / 300, 2)] * degree }
     truck.tick(sample, parts, Flaws { trim, slip }, command)

@@ -73,14 +73,21 @@ pub fn Truck.read(self, parts: Parts) -> Readings {
   Readings {
     at: Point { x: quantize(@pose.at.x, camera_step), y: quantize(@pose.at.y, camera_step) },
     heading: quantize(@pose.heading, camera_angle_step),
-    hitches: arrays.map(@pose.hitches, hitch => quantize(hitch, parts.sensor_step)),
+    hitches: arrays.map(@pose.hitches, hitch => read_hitch(hitch, parts.sensor_step)),
     motor: @motor,
   }
 }
 
+// Returns the middle of the step that the hitch is in. Straight ahead is on the line between two
+// steps, so that a trailer can't wander unseen while the rig backs down a straight.
+fn read_hitch(hitch: Int, step: SensorStep) -> Int {
+  claim 2 * (result - hitch).abs() <= step
+
+  hitch.floor_div(step) * step + step / 2
+}
+
 fn quantize(value: Int, step: Int) -> Int {
   require step > 0
-  claim 2 * (result - value).abs() <= step
 
   divide_rounded(value, step) * step
 }

@@ -31,13 +31,13 @@ test "slip shortens a drive, and trim bends it" {
   expect after(100, Flaws { trim: degree, slip: 0 }, ahead).pose.heading > degree / 2
 }
 
-test "a hitch sensor reports the nearest of its steps" {
-  hitches = [degree - 1, degree, -degree - 1, 44 * degree + 5, 0]
+test "a hitch sensor reports the middle of its step" {
+  hitches = [0, -1, 2 * degree - 1, 2 * degree, -45 * degree]
   truck = Truck { pose: Pose { at: Point { x: 1499, y: -1501 }, heading: degree / 5, hitches } }
   expect truck.read(Parts {}) == Readings {
     at: Point { x: mm, y: -2 * mm },
     heading: degree / 4,
-    hitches: [0, 2 * degree, -2 * degree, 44 * degree, 0],
+    hitches: [degree, -degree, degree, 3 * degree, -45 * degree],
     motor: 0,
   }
 }

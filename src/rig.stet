@@ -50,11 +50,13 @@ pub fn Rig.roll(self, edit pose: Pose, steering_slope: Ratio, distance: Int) {
   pose.at = pose.at.moved(Direction.of(pose.heading + turn / 2), distance)
   pose.heading += turn
   for i in 0..@trailer_count() {
-    hitch = pose.hitches[i]
-    trailer_turn = turn_over(travel, units.sin(hitch), @lengths[i + 1])
+    // Using the angle at the middle of the step lets the planner take long steps.
+    (hitch, length) = (pose.hitches[i], @lengths[i + 1])
+    halfway = Direction.of(hitch + (turn - turn_over(travel, units.sin(hitch), length)) / 2)
+    trailer_turn = turn_over(travel, halfway.y, length)
     pose.hitches[i] = hitch + turn - trailer_turn
     turn = trailer_turn
-    travel = scale(travel, units.cos(hitch))
+    travel = scale(travel, halfway.x)
   }
 }
 
