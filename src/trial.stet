@@ -1,0 +1,77 @@
+// Has the autopilot drive a route on the simulated hardware, and judges every tick. A plan is only
+// accepted here, so no mistake in the search or the steering can get an unsafe one through.
+import ./autopilot { Autopilot }
+import ./hardware { Truck, ticks_per_second, top_speed }
+import ./rig
+import ./route { Leg }
+import ./yard { Yard }
+
+// A run that passed. It has the truck's state at every tick, from the start.
+pub data Run { ticks: List<Truck> } where ticks.size > 0
+
+pub table Rejection | reason: Str {
+  collided          | "the rig touched something"
+  stopped_by_hitch  | "the autopilot stopped reversing, with a hitch near its limit"
+  folded            | "a hitch reached its limit going forward"
+  missed_the_bay    | "the rig stopped outside the bay's tolerance"
+  stalled           | "the rig lost its way"
+}
+
+pub spec fn is_safe(yard: Yard, truck: Truck) -> Bool {
+  yard.is_clear(truck.pose, 0)
+    and every hitch in truck.pose.hitches { hitch.abs() < yard.parts.hitch_limit }
+}
+
+pub spec fn is_accepted(yard: Yard, ticks: [Truck]) -> Bool {
+  ticks.size > 0
+    and ticks[0].pose == yard.start
+    and ticks[ticks.size - 1].motor == 0
+    and yard.is_parked(ticks[ticks.size - 1].pose)
+    and every truck in ticks { is_safe(yard, truck) }
+}
+
+pub fn drive(yard: Yard, route: [Leg]) -> Run {
+  claim if succeeds { is_accepted(yard, result.ticks) }
+
+  var truck = Truck { pose: yard.start }, ticks = List<Truck>()
+  var autopilot = Autopilot(yard.rig, yard.parts, route, truck.read(yard.parts))
+  for _ in 0..tick_limit(route) {
+    if not yard.is_clear(truck.pose) { fail Rejection.collided }
+    if truck.pose.hitches.any(hitch => hitch.abs() >= yard.parts.hitch_limit) {
+      fail Rejection.folded
+    }
+
+    ticks.push(truck)
+    if autopilot.status == :stopped_by_hitch { fail Rejection.stopped_by_hitch }
+    if autopilot.status == :arrived and truck.motor == 0 {
+      if not yard.is_parked(truck.pose) { fail Rejection.missed_the_bay }
+      return Run { ticks }
+    }
+
+    tick(yard, edit truck, edit autopilot)
+  }
+
+  fail Rejection.stalled
+}
+
+// One tick of the clock: the sensors are read, the autopilot decides, and the motor and servo move.
+fn tick(yard: Yard, edit truck: Truck, edit autopilot: Autopilot) {
+  proved require autopilot.parts == yard.parts
+  claim autopilot.parts == yard.parts
+
+  // Reversing never takes a hitch to its limit, either as it's measured or as it really is.
+  claim if truck.motor < 0 {
+    every i in 0..rig.max_trailers {
+      truck.read(yard.parts).hitches[i].abs() < yard.parts.hitch_limit
+        and truck.pose.hitches[i].abs() < yard.parts.hitch_limit
+    }
+  }
+
+  command = autopilot.command(truck.read(yard.parts))
+  truck.tick(yard.rig, yard.parts, yard.flaws, command)
+}
+
+// Allows a twentieth of the top speed, and half a minute in each leg to swing the slowest servo.
+fn tick_limit(route: [Leg]) -> Int {
+  route.sum(leg => 20 * leg.length() / top_speed) + (route.size + 1) * 30 * ticks_per_second
+}

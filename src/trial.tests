@@ -1,0 +1,54 @@
+import ./block { Block }
+import ./rig { Pose }
+import ./samples { leg_from, rig_with }
+import ./units { Direction, Point, degree, mm }
+import ./yard { Bay }
+
+fn point(x: Int, y: Int) -> Point { Point { x: x * mm, y: y * mm } }
+
+// The tail starts at x = 1145, which is 500 mm from the bay.
+fn open_yard() -> Yard {
+  Yard {
+    size: point(3000, 2000),
+    rig: rig_with(2),
+    start: Pose { at: point(1500, 1000), heading: 0 },
+    bay: Bay { at: point(645, 1000), heading: 0 },
+  }
+}
+
+fn backing(yard: Yard, steering: Int, distance: Int) -> List<Leg> {
+  [leg_from(yard.rig, yard.start, :backward, [(steering, distance)])]
+}
+
+test "a clear run into the bay is accepted, and never jumps" {
+  yard = open_yard()
+  ticks = drive(yard, backing(yard, 0, 500)).ticks
+  expect ticks[0].pose == yard.start and yard.is_parked(ticks[ticks.size - 1].pose)
+  for i in 1..ticks.size {
+    expect ticks[i].pose.at.distance_to(ticks[i - 1].pose.at) <= top_speed
+  }
+}
+
+test "a pin that only the middle of the run would touch rejects it" {
+  yard = Yard { ..open_yard(), obstacles: [Block(point(1130, 1020), Direction.of(0), 0, 0)] }
+  longer = Yard { ..yard, bay: Bay { at: point(445, 1000), heading: 0 } }
+  expect longer.is_clear(longer.start) and longer.is_clear(longer.target())
+  expect drive(longer, backing(longer, 0, 700)) fails :collided
+}
+
+test "a run that ends short of the bay is rejected" {
+  expect drive(open_yard(), backing(open_yard(), 0, 480)) fails :missed_the_bay
+  expect drive(open_yard(), []) fails :missed_the_bay
+}
+
+test "a run that folds the rig is rejected, in either gear" {
+  yard = open_yard()
+  expect drive(yard, backing(yard, 20, 200)) fails :stopped_by_hitch
+  expect drive(yard, [leg_from(yard.rig, yard.start, :forward, [(34, 800)])]) fails :folded
+}
+
+test "a rig that never reaches the end of its route is rejected" {
+  yard = Yard { ..open_yard(), size: point(20_000, 20_000) }
+  far_away = Pose { at: point(19_000, 1000), heading: 0 }
+  expect drive(yard, [leg_from(yard.rig, far_away, :forward, [(0, 10)])]) fails :stalled
+}
