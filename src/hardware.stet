@@ -1,6 +1,6 @@
 // The simulated model: its motor, its steering servo and its sensors, which all run on one clock.
 import arrays
-import ./rig { Hitches, Pose, Rig, slope }
+import ./rig { Hitches, Pose, Rig, max_swing, max_trailers, slope }
 import ./units { Point, degree, divide_rounded, mm }
 
 pub const ticks_per_second = 100
@@ -50,6 +50,8 @@ pub fn Truck.tick(edit self, rig: Rig, parts: Parts, flaws: Flaws, command: Comm
   require @steering.abs() <= parts.lock
   claim @steering.abs() <= parts.lock
   claim (@steering - old @steering).abs() * ticks_per_second <= parts.servo_speed
+  claim if @motor < 0 { command.speed < 0 }
+  claim every i in 0..max_trailers { (@pose.hitches[i] - old @pose.hitches[i]).abs() <= max_swing }
 
   @steering = parts.turn_servo(@steering, command.steering + flaws.trim)
   @motor = run_motor(@motor, command.speed)
@@ -70,6 +72,10 @@ fn run_motor(speed: Speed, wanted: Speed) -> Speed {
 }
 
 pub fn Truck.read(self, parts: Parts) -> Readings {
+  claim every i in 0..max_trailers {
+    result.hitches[i] == read_hitch(@pose.hitches[i], parts.sensor_step)
+  }
+
   Readings {
     at: Point { x: quantize(@pose.at.x, camera_step), y: quantize(@pose.at.y, camera_step) },
     heading: quantize(@pose.heading, camera_angle_step),
@@ -80,7 +86,7 @@ pub fn Truck.read(self, parts: Parts) -> Readings {
 
 // Returns the middle of the step that the hitch is in. Straight ahead is on the line between two
 // steps, so that a trailer can't wander unseen while the rig backs down a straight.
-fn read_hitch(hitch: Int, step: SensorStep) -> Int {
+pub fn read_hitch(hitch: Int, step: SensorStep) -> Int {
   claim 2 * (result - hitch).abs() <= step
 
   hitch.floor_div(step) * step + step / 2

@@ -50,6 +50,12 @@ pub fn Rig.roll(self, edit pose: Pose, steering_slope: Ratio, distance: Int) {
   pose.at = pose.at.moved(Direction.of(pose.heading + turn / 2), distance)
   pose.heading += turn
   for i in 0..@trailer_count() {
+    invariant if distance.abs() <= mm { travel.abs() <= mm and turn.abs() <= max_swing / 2 }
+    invariant every j in i..max_trailers { pose.hitches[j] == old pose.hitches[j] }
+    invariant if distance.abs() <= mm {
+      every j in 0..i { (pose.hitches[j] - old pose.hitches[j]).abs() <= max_swing }
+    }
+
     // Using the angle at the middle of the step lets the planner take long steps.
     (hitch, length) = (pose.hitches[i], @lengths[i + 1])
     halfway = Direction.of(hitch + (turn - turn_over(travel, units.sin(hitch), length)) / 2)
@@ -62,6 +68,8 @@ pub fn Rig.roll(self, edit pose: Pose, steering_slope: Ratio, distance: Int) {
 
 // Returns the angle that a unit turns through, when this share of its travel swings its front end.
 inline fn turn_over(travel: Int, sideways: Ratio, length: Length) -> Int {
+  claim if travel.abs() <= mm { result.abs() <= max_swing / 2 }
+
   travel * sideways * radian / one / length
 }
 

@@ -62,7 +62,8 @@ fn tick(yard: Yard, edit truck: Truck, edit autopilot: Autopilot) {
   // Reversing never takes a hitch to its limit, either as it's measured or as it really is.
   claim if truck.motor < 0 {
     every i in 0..rig.max_trailers {
-      truck.read(yard.parts).hitches[i].abs() < yard.parts.hitch_limit
+      hardware.read_hitch(truck.pose.hitches[i], yard.parts.sensor_step).abs()
+          < yard.parts.hitch_limit
         and truck.pose.hitches[i].abs() < yard.parts.hitch_limit
     }
   }
