@@ -1,0 +1,98 @@
+// The short driving moves that the search strings together.
+import arrays
+import ./gains { Errors, Gains }
+import ./hardware { Parts }
+import ./rig { Hitches, Pose, Rig, max_swing, max_trailers, slope }
+import ./route { Gear, Waypoint }
+import ./units { nearest, radian }
+
+pub const steps_per_move = 8
+
+// A move turns right if it's negative, and left if it's positive.
+pub const sharpest_turn = 2
+pub type Turn = i8 where -sharpest_turn <= it <= sharpest_turn
+
+pub data Move { gear: Gear, turn: Turn }
+
+// Where a move starts, and where it is after each step.
+pub type Track = [Waypoint; steps_per_move + 1]
+
+// The steering and hitch angles of a rig that's going round a steady circle.
+data Bend { steering: Int, hitches: Hitches }
+
+pub type Moves {
+  rig: Rig,
+  step: Int,
+  max_steering: Int,
+  max_hitch: Int,
+  bends: [Bend; 2 * sharpest_turn + 1],
+  gains: Gains,
+}
+
+// Plans keep some steering and some hitch angle in hand, for the autopilot's corrections.
+pub fn Moves.new(rig: Rig, parts: Parts, length: Int) -> Moves {
+  max_steering = parts.lock * 7 / 10
+  max_hitch = (parts.hitch_limit - parts.sensor_step - max_swing) * 8 / 10
+
+  var curvature = 1.0 / F64(rig.lengths[rig.trailer_count()])
+  while not bend_for(rig, curvature).is_within(max_steering * 9 / 10, max_hitch * 9 / 10) {
+    curvature *= 0.95
+  }
+
+  Moves {
+    rig,
+    step: length / steps_per_move,
+    max_steering,
+    max_hitch,
+    bends: arrays.filled_by(
+      i => bend_for(rig, curvature * F64(i - sharpest_turn) / F64(sharpest_turn))
+    ),
+    gains: gains.for_holding_a_bend(rig),
+  }
+}
+
+// The curvature is the last axle's. Each unit is one side of a right triangle with the center.
+fn bend_for(rig: Rig, last_curvature: F64) -> Bend {
+  var curvature = last_curvature, hitches = [0; max_trailers]
+  for i in reverse 0..rig.trailer_count() {
+    angle = (F64(rig.lengths[i + 1]) * curvature).atan()
+    hitches[i] = nearest(angle * F64(radian))
+    curvature *= angle.cos()
+  }
+
+  Bend { steering: nearest((F64(rig.lengths[0]) * curvature).atan() * F64(radian)), hitches }
+}
+
+fn Bend.is_within(self, steering: Int, hitch: Int) -> Bool {
+  @steering.abs() <= steering and sharpest(@hitches) <= hitch
+}
+
+fn sharpest(hitches: Hitches) -> Int {
+  var most = 0
+  for hitch in hitches { most = max(most, hitch.abs()) }
+  most
+}
+
+// Returns none if the move would bend a hitch too far. A rig that starts out past that may still
+// move, as long as it gets no worse.
+pub fn Moves.track(self, from: Pose, move: Move) -> Track? {
+  max_hitch = max(@max_hitch, sharpest(from.hitches))
+  var track = [Waypoint { pose: from, steering: 0 }; steps_per_move + 1], pose = copy from
+  for step in 0..steps_per_move {
+    steering = @steering(pose, move)
+    track[step].steering = steering
+    @rig.roll(edit pose, slope(steering), move.gear.sign * @step)
+    if sharpest(pose.hitches) > max_hitch { return none }
+    track[step + 1].pose = pose
+  }
+
+  track
+}
+
+// Holding the wheel still in reverse would fold the rig, so a backward move steers toward a bend.
+fn Moves.steering(self, pose: Pose, move: Move) -> Int {
+  if move.gear == :forward { return @max_steering * move.turn / sharpest_turn }
+  bend = @bends[move.turn + sharpest_turn]
+  errors = Errors { hitches: arrays.filled_by(i => pose.hitches[i] - bend.hitches[i]) }
+  (bend.steering + @gains.correction(errors)).clamp(-@max_steering, @max_steering)
+}

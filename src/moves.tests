@@ -1,0 +1,39 @@
+import ./samples { rig_with }
+import ./units { Point, degree, mm }
+
+const origin = Pose { at: Point { x: 0, y: 0 }, heading: 0 }
+
+fn after(moves: Moves, start: Pose, move: Move, count: Int) -> Pose? {
+  var pose = copy start
+  for _ in 0..count { pose = (try moves.track(pose, move))[steps_per_move].pose }
+  pose
+}
+
+test "a straight move goes its length" {
+  moves = Moves(rig_with(2), Parts {}, 80 * mm)
+  gear = each(Gear.all)
+  expect after(moves, origin, Move { gear, turn: 0 }, 1)?.at
+    == Point { x: gear.sign * 80 * mm, y: 0 }
+}
+
+test "backward moves settle into their bend, and don't fold the rig" {
+  moves = Moves(rig_with(each(1..=4)), Parts {}, 80 * mm)
+  turn: Turn = each(-1, 1)
+  pose = after(moves, origin, Move { gear: :backward, turn }, 40) else panic("it folded")
+  bend = moves.bends[turn + sharpest_turn]
+  expect bend.hitches[0] * turn > 10 * degree
+  for i, hitch in pose.hitches { expect (hitch - bend.hitches[i]).abs() < degree }
+}
+
+test "a move that bends a hitch too far is refused" {
+  moves = Moves(rig_with(1), Parts {}, 80 * mm)
+  expect after(moves, origin, Move { gear: :forward, turn: 2 }, 2) is not none
+  expect after(moves, origin, Move { gear: :forward, turn: 2 }, 20) is none
+}
+
+test "a rig that starts nearly folded can pull straight" {
+  moves = Moves(rig_with(1), Parts {}, 80 * mm)
+  folded = Pose { ..origin, hitches: [59 * degree, 0, 0, 0, 0] }
+  expect after(moves, folded, Move { gear: :forward, turn: 0 }, 1) is not none
+  expect after(moves, folded, Move { gear: :backward, turn: 0 }, 1) is none
+}
