@@ -17,6 +17,10 @@ pub const max_delay = 127
 // The search grows a tree from each end of the route.
 pub type Side = start | bay
 
+pub fn Side.other(self) -> Side {
+  if self == :start { :bay } else { :start }
+}
+
 const heading_unit = full_turn / 65_536
 const hitch_unit = degree / 256
 
