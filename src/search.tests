@@ -1,0 +1,55 @@
+import ./block { Block }
+import ./samples { rig_with }
+import ./units { Direction, Point, degree, mm }
+import ./yard { Bay }
+
+const plenty = 4 << 20
+
+fn point(x: Int, y: Int) -> Point { Point { x: x * mm, y: y * mm } }
+
+fn corner_yard(obstacles: List<Block> = []) -> Yard {
+  Yard {
+    size: point(1600, 1200),
+    obstacles,
+    rig: rig_with(1),
+    start: Pose { at: point(300, 700), heading: 0 },
+    bay: Bay { at: point(700, 50), heading: 90 * degree },
+  }
+}
+
+fn search_in(yard: Yard, budget: Size) -> Search {
+  Search(yard, :rough, budget) else panic("the grid didn't fit")
+}
+
+test "a route leads from the start, through clear poses, and backs into the bay" {
+  yard = corner_yard([Block(point(500, 200), Direction.of(0), 100 * mm, 200 * mm)])
+  var search = search_in(yard, plenty)
+  for _ in 0..3 {
+    :met(start, bay) = search.advance() else panic("no route was found")
+    route = search.route(start, bay)
+    last = route[route.size - 1]
+    expect route[0].waypoints[0].pose == yard.start
+    expect last.gear == :backward and yard.is_parked(last.waypoints[last.waypoints.size - 1].pose)
+
+    waypoints = route.flat_map(leg => leg.waypoints)
+    expect waypoints.all(waypoint => yard.is_clear(waypoint.pose, 14 * mm))
+    for i in 1..waypoints.size {
+      expect waypoints[i].pose.at.distance_to(waypoints[i - 1].pose.at) < search.move_length
+    }
+  }
+}
+
+test "a wall across the table leaves no moves" {
+  yard = corner_yard([Block(point(800, 500), Direction.of(0), 800 * mm, mm)])
+  var search = search_in(yard, plenty)
+  expect search.advance() == :no_moves_left
+}
+
+test "a small budget runs out, and isn't exceeded" {
+  yard = corner_yard()
+  expect Search(yard, :rough, each(0, 1000)) is none
+  budget = each(9000, 12_345)
+  var search = search_in(yard, budget)
+  expect search.advance() == :out_of_memory and search.advance() == :out_of_memory
+  expect budget - bytes_per_node < search.bytes() <= budget
+}
