@@ -1,5 +1,5 @@
 // Searches in more and more detail, until the autopilot has driven one of the routes.
-import ./route { Route }
+import ./route { Leg }
 import ./search { Detail, Search }
 import ./trial { Rejection, Run }
 import ./yard { Yard }
@@ -8,7 +8,7 @@ import ./yard { Yard }
 const trials_per_search = 200
 
 pub type Verdict =
-  | parked(Route, Run)
+  | parked(Run)
   | out_of_memory
   | no_room_in_bay
   | no_route_found
@@ -20,7 +20,7 @@ pub data Effort { poses: Int = 0, routes: Int = 0, bytes: Int = 0 }
 pub data Result { verdict: Verdict, effort: Effort }
 
 pub fn park(yard: Yard, budget: Size) -> Result {
-  claim if result.verdict is :parked(_, run) { trial.is_accepted(yard, run.ticks) }
+  claim if result.verdict is :parked(run) { trial.is_accepted(yard, run.ticks) }
   claim result.effort.bytes <= budget
 
   var effort = Effort {}
@@ -31,7 +31,7 @@ pub fn park(yard: Yard, budget: Size) -> Result {
   var verdict = Verdict.no_route_found
   for detail in Detail.all {
     latest = search_once(yard, detail, budget, edit effort)
-    if latest is :parked(_, _) | :out_of_memory { return Result { verdict: latest, effort } }
+    if latest is :parked(_) | :out_of_memory { return Result { verdict: latest, effort } }
     if latest is :not_drivable(_) { verdict = latest }
   }
 
@@ -54,14 +54,14 @@ fn search_once(yard: Yard, detail: Detail, budget: Size, edit effort: Effort) ->
     }
 
     effort.routes += 1
-    if verdict is :parked(_, _) { break }
+    if verdict is :parked(_) { break }
   }
 
   effort.poses += search.pose_count()
   verdict
 }
 
-fn try_route(yard: Yard, take route: Route) -> Verdict {
+fn try_route(yard: Yard, route: [Leg]) -> Verdict {
   run = trial.drive(yard, route) catch rejection { return :not_drivable(rejection) }
-  :parked(route, run)
+  :parked(run)
 }

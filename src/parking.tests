@@ -8,25 +8,24 @@ fn verdict_for(text: Str, budget: Size = plenty) -> Verdict {
 }
 
 test "a rig backs around a corner" {
-  expect verdict_for(corner + "box 500 200 200 400\nbox 900 200 200 400") is :parked(_, _)
+  expect verdict_for(corner + "box 500 200 200 400\nbox 900 200 200 400") is :parked(_)
 }
 
 test "a rig that's lined up just backs in" {
-  :parked(route, _) =
-    verdict_for(corner.replace("300 700 0", "700 900 90")) else panic("not parked")
-  expect route.all(leg => leg.gear == :backward)
+  :parked(run) = verdict_for(corner.replace("300 700 0", "700 900 90")) else panic("not parked")
+  expect run.ticks.all(truck => truck.motor <= 0)
 }
 
 test "a rig that's already parked stays where it is, and needs no memory" {
-  :parked(route, run) = verdict_for(corner.replace("300 700 0", "700 245 90"), 0) else {
+  :parked(run) = verdict_for(corner.replace("300 700 0", "700 245 90"), 0) else {
     panic("not parked")
   }
 
-  expect route.is_empty() and run.ticks.all(truck => truck.pose == run.ticks[0].pose)
+  expect run.ticks.all(truck => truck.pose == run.ticks[0].pose)
 }
 
 test "a bay can be hard against the table's edge" {
-  expect verdict_for(corner.replace("700 50 90", "700 0 90")) is :parked(_, _)
+  expect verdict_for(corner.replace("700 50 90", "700 0 90")) is :parked(_)
 }
 
 test "a bay that the straight rig doesn't fit in isn't searched for" {

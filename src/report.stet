@@ -1,0 +1,70 @@
+// Puts a result into words.
+import ./hardware { ticks_per_second }
+import ./parking { Result, Verdict }
+import ./route { Gear }
+import ./trial { Run }
+import ./units { degree, divide_rounded, mm }
+import ./yard { Yard }
+
+pub table Status | exit_code: u8 | headline: Str {
+  parked         | 0             | "Parked"
+  no_plan        | 1             | "No plan found"
+  out_of_memory  | 4             | "Out of search memory"
+}
+
+pub fn status_of(verdict: Verdict) -> Status {
+  match verdict {
+    :parked(_) => :parked
+    :out_of_memory => :out_of_memory
+    :no_room_in_bay | :no_route_found | :not_drivable(_) => :no_plan
+  }
+}
+
+pub fn describe(yard: Yard, result: Result, budget: Size) -> Text {
+  details = match result.verdict {
+    :parked(run) => describe_run(yard, run)
+    :out_of_memory => "there may still be a way to park, so try a larger --memory.\n"
+    :no_room_in_bay => "plans end with the rig straight, and it doesn't fit in the bay that way.\n"
+    :no_route_found => "the search ran out of moves to try. Finer driving might still do it.\n"
+    :not_drivable(rejection) => "every route was rejected. On the last, {rejection.reason}.\n"
+  }
+
+  effort = result.effort
+  memory = "{kibibytes(effort.bytes)} of {kibibytes(budget)} KiB"
+  "{status_of(result.verdict).headline}: {details}"
+    + "Poses searched: {effort.poses.with_commas()}, in {memory}. Routes tried: {effort.routes}.\n"
+}
+
+fn describe_run(yard: Yard, run: Run) -> Text {
+  seconds = F64(run.ticks.size - 1) / F64(ticks_per_second)
+  (distance, angle) = yard.miss(run.ticks[run.ticks.size - 1].pose)
+  miss = "{(F64(distance) / F64(mm)).to_fixed(1)} mm and {degrees(angle)}"
+  var text = "{miss} from the mark, after {seconds.to_fixed(1)} s.\n"
+  for (gear, length) in stretches(run) {
+    text.add("  {gear.name.pad_end(8)} {"{divide_rounded(length, mm)}".pad_start(5)} mm\n")
+  }
+
+  var sharpest = 0
+  for truck in run.ticks {
+    for hitch in truck.pose.hitches { sharpest = max(sharpest, hitch.abs()) }
+  }
+
+  text + "Sharpest hitch: {degrees(sharpest)}, of {degrees(yard.parts.hitch_limit)} allowed.\n"
+}
+
+// Returns how far the tractor went between changes of gear.
+fn stretches(run: Run) -> List<(Gear, Int)> {
+  var found = List<(Gear, Int)>()
+  for i in 1..run.ticks.size {
+    truck = run.ticks[i]
+    if truck.motor == 0 { continue }
+    gear: Gear = if truck.motor > 0 { :forward } else { :backward }
+    if found.is_empty() or found[found.size - 1].0 != gear { found.push((gear, 0)) }
+    found[found.size - 1].1 += truck.pose.at.distance_to(run.ticks[i - 1].pose.at)
+  }
+
+  found
+}
+
+fn degrees(angle: Int) -> Text { "{(F64(angle) / F64(degree)).to_fixed(1)}°" }
+fn kibibytes(bytes: Int) -> Text { bytes.ceil_div(1024).with_commas() }
