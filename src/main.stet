@@ -1,4 +1,4 @@
-// yard [FILE] [--memory SIZE]
+// yard [FILE] [--svg FILE] [--memory SIZE]
 //
 // Reads a yard, parks the rig in it, and reports how that went.
 import cli
@@ -7,16 +7,20 @@ import settings { SizeBase }
 import system
 import ./parking
 import ./report
+import ./svg
 import ./yard { Yard }
 import ./yard_file
 
 // Backs a model truck and its trailers into a loading bay.
 data Options {
   file: cli.File?,       // the yard, which is otherwise read from standard input
+  svg: cli.File?,        // where to save a drawing of every wheel's track
   memory: Text = "64M",  // the search's budget, such as 500K or 1G
 }
 
-Options is cli.Cli { file as "FILE", memory as "-m --memory SIZE" }
+Options is cli.Cli {
+  file as "FILE", svg as "--svg FILE", memory as "-m --memory SIZE"
+}
 
 type Failure = bad_input(Text) | write_failed(Text)
 
@@ -37,12 +41,26 @@ fn read_budget(text: Str) -> Size {
   fail Failure.bad_input("--memory needs a size, such as 64M")
 }
 
+fn refuse_overwrite(input: cli.File, output: cli.File) {
+  is_same = io.is_same_file(input.path(), output.path()) catch e { fail Failure.bad_input("{e}") }
+  if is_same { fail Failure.bad_input("--svg would overwrite the yard") }
+}
+
 fn run(options: Options) -> u8 {
   budget = read_budget(options.memory)
   yard = read_yard(options.file)
+  if options.file is some(input) and options.svg is some(output) { refuse_overwrite(input, output) }
+
   result = parking.park(yard, budget)
   io.write_stdout(report.describe(yard, result, budget)) catch e {
     fail Failure.write_failed("the output is incomplete: {e}")
+  }
+
+  if options.svg is some(output) {
+    picture = svg.draw(yard, result.verdict.run())
+    io.save_or_print(output.path(), add => add(picture)) catch e {
+      fail Failure.write_failed("{e}")
+    }
   }
 
   report.status_of(result.verdict).exit_code

@@ -1,6 +1,6 @@
 // These tests run the real main on a simulated machine.
 import tasks
-import server/scenarios { CommandResult, run_command }
+import server/scenarios { CommandResult, read_file, run_command }
 
 const lined_up = """
   size 600 1200
@@ -25,6 +25,35 @@ test "it parks a rig from a file, or from standard input" with scenarios {
     expect result.exit_code == 0 and result.stdout.contains("Parked: ")
     expect result.stdout.contains("\n  backward   65") and not result.stdout.contains("forward")
     expect run_command("--memory 1M", input: lined_up) == result
+  })
+}
+
+test "the drawing has a track for every wheel, with y going up" with scenarios {
+  with_tool(() => {
+    expect run_command("in -m 1M --svg out.svg").exit_code == 0
+    picture = read_file("out.svg") else panic("nothing was saved")
+    expect picture.starts_with(`<svg xmlns="http://www.w3.org/2000/svg" viewBox="0 0 600.0 1200.0"`)
+    expect picture.count("<polyline") == 6
+    for start in ["275.0,200.0", "325.0,200.0", "275.0,300.0", "325.0,300.0", "275.0,480.0"] {
+      expect picture.contains(`<polyline points="` + start)
+    }
+  })
+}
+
+test "without a plan, the drawing has the yard and no tracks" with scenarios {
+  with_tool(() => {
+    expect run_command("in -m 0 --svg out.svg").exit_code == 4
+    picture = read_file("out.svg") else panic("nothing was saved")
+    expect picture.contains("180.0,900.0 180.0,1200.0") and not picture.contains("<polyline")
+  })
+}
+
+test "the drawing never replaces the yard, and one that can't be saved exits with 3"
+    with scenarios {
+  with_tool(() => {
+    expect run_command("in --svg ./in") == refusal("--svg would overwrite the yard")
+    expect read_file("in") == lined_up
+    expect run_command("in -m 0 --svg missing/out.svg").exit_code == 3
   })
 }
 

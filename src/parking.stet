@@ -14,6 +14,10 @@ pub type Verdict =
   | no_route_found
   | not_drivable(Rejection)  // with the last route's fault
 
+pub fn Verdict.run(self) -> read Run? {
+  if self is :parked(run) { run } else { none }
+}
+
 // What it took. `poses` and `routes` are totals, and `bytes` is the most that any search held.
 pub data Effort { poses: Int = 0, routes: Int = 0, bytes: Int = 0 }
 

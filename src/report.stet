@@ -1,7 +1,7 @@
 // Puts a result into words.
 import ./hardware { ticks_per_second }
 import ./parking { Result, Verdict }
-import ./route { Gear }
+import ./tracks
 import ./trial { Run }
 import ./units { degree, divide_rounded, mm }
 import ./yard { Yard }
@@ -40,8 +40,9 @@ fn describe_run(yard: Yard, run: Run) -> Text {
   (distance, angle) = yard.miss(run.ticks[run.ticks.size - 1].pose)
   miss = "{(F64(distance) / F64(mm)).to_fixed(1)} mm and {degrees(angle)}"
   var text = "{miss} from the mark, after {seconds.to_fixed(1)} s.\n"
-  for (gear, length) in stretches(run) {
-    text.add("  {gear.name.pad_end(8)} {"{divide_rounded(length, mm)}".pad_start(5)} mm\n")
+  for stretch in tracks.stretches(run) {
+    length = "{divide_rounded(stretch.length, mm)}"
+    text.add("  {stretch.gear.name.pad_end(8)} {length.pad_start(5)} mm\n")
   }
 
   var sharpest = 0
@@ -50,20 +51,6 @@ fn describe_run(yard: Yard, run: Run) -> Text {
   }
 
   text + "Sharpest hitch: {degrees(sharpest)}, of {degrees(yard.parts.hitch_limit)} allowed.\n"
-}
-
-// Returns how far the tractor went between changes of gear.
-fn stretches(run: Run) -> List<(Gear, Int)> {
-  var found = List<(Gear, Int)>()
-  for i in 1..run.ticks.size {
-    truck = run.ticks[i]
-    if truck.motor == 0 { continue }
-    gear: Gear = if truck.motor > 0 { :forward } else { :backward }
-    if found.is_empty() or found[found.size - 1].0 != gear { found.push((gear, 0)) }
-    found[found.size - 1].1 += truck.pose.at.distance_to(run.ticks[i - 1].pose.at)
-  }
-
-  found
 }
 
 fn degrees(angle: Int) -> Text { "{(F64(angle) / F64(degree)).to_fixed(1)}°" }

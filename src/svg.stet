@@ -1,0 +1,74 @@
+// Draws a yard and every wheel's track as an SVG, at one unit to the millimeter.
+import markup
+import ./block { Block }
+import ./rig { Pose, max_units }
+import ./tracks { Track }
+import ./trial { Run }
+import ./units { Direction, Point, mm }
+import ./yard { Yard }
+
+const colors: [Str; max_units] = ["#d1342f", "#1f6fc4", "#1d9a55", "#e08a00", "#8b4bc4", "#00939c"]
+
+// Without a run, it shows the problem alone.
+pub fn draw(yard: Yard, run: Run?) -> Text {
+  var shapes: List<Html> = [bay(yard)]
+  for obstacle in yard.obstacles { shapes.push(polygon(yard, obstacle, "#6f7780", "#3d434a")) }
+
+  stretches = if run is some(driven) { tracks.stretches(driven) } else { [] }
+  for stretch in stretches {
+    for track in stretch.tracks(yard.rig) {
+      shapes.push(polyline(yard, track, is_faint: stretch.gear == :forward))
+    }
+  }
+
+  // The rig is shown faintly wherever it set off, and in full where it ended.
+  for stretch in stretches { shapes.push(truck(yard, stretch.poses[0], opacity: 0.35)) }
+  shapes.push(truck(yard, run?.ticks.last()?.pose else yard.start, opacity: 1.0))
+
+  (width, depth) = (millimeters(yard.size.x), millimeters(yard.size.y))
+  picture: Html = """
+    <svg xmlns="http://www.w3.org/2000/svg" viewBox="0 0 {width} {depth}" stroke-width="{millimeters(yard.rig.width / 24)}" stroke-linejoin="round">
+    <rect width="{width}" height="{depth}" fill="#f3efe6"/>
+    {shapes}</svg>
+
+    """
+  picture.text()
+}
+
+fn bay(yard: Yard) -> Html {
+  rig = yard.rig
+  axle = rig.last_axle(rig.straight_from(yard.bay.at, yard.bay.heading))
+  polygon(yard, rig.body(rig.trailer_count(), axle, rig.width / 5), "#ffe27a", "#c9a100")
+}
+
+// Each trailer's nose rides over the unit in front, so it's drawn later.
+fn truck(yard: Yard, pose: Pose, opacity: F64) -> Html {
+  rig = yard.rig
+  axles = rig.axles(pose)
+  var shapes = List<Html>()
+  for unit in 0..rig.unit_count() {
+    shapes.push(polygon(yard, rig.body(unit, axles[unit], 0), colors[unit], "#22262a"))
+  }
+
+  facing = axles[0].facing
+  windshield =
+    Block(pose.at.moved(facing, rig.lengths[0] * 4 / 5), facing, rig.width / 8, rig.width * 2 / 5)
+  shapes.push(polygon(yard, windshield, "#cfeaff", "#22262a"))
+  "<g opacity=\"{opacity}\">\n{shapes}</g>\n"
+}
+
+fn polygon(yard: Yard, block: Block, fill: Str, stroke: Str) -> Html {
+  "<polygon points=\"{points(yard, block.corners())}\" fill=\"{fill}\" stroke=\"{stroke}\"/>\n"
+}
+
+fn polyline(yard: Yard, track: Track, is_faint: Bool) -> Html {
+  opacity = if is_faint { 0.3 } else { 0.9 }
+  "<polyline points=\"{points(yard, track.points)}\" fill=\"none\" stroke=\"{colors[track.unit]}\" opacity=\"{opacity}\"/>\n"
+}
+
+// The yard's y goes up, and an SVG's goes down.
+fn points(yard: Yard, corners: [Point]) -> Text {
+  corners.map(point => "{millimeters(point.x)},{millimeters(yard.size.y - point.y)}").join(" ")
+}
+
+fn millimeters(length: Int) -> Text { (F64(length) / F64(mm)).to_fixed(1) }
