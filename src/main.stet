@@ -7,6 +7,7 @@ import settings { SizeBase }
 import system
 import ./parking
 import ./report
+import ./sketch
 import ./svg
 import ./yard { Yard }
 import ./yard_file
@@ -52,7 +53,9 @@ fn run(options: Options) -> u8 {
   if options.file is some(input) and options.svg is some(output) { refuse_overwrite(input, output) }
 
   result = parking.park(yard, budget)
-  io.write_stdout(report.describe(yard, result, budget)) catch e {
+  has_color = Terminal.is_terminal(:output) and Env.get("NO_COLOR") is none
+  tracks = sketch.draw(yard, result.verdict.run(), has_color)
+  io.write_stdout(tracks + report.describe(yard, result, budget)) catch e {
     fail Failure.write_failed("the output is incomplete: {e}")
   }
 
