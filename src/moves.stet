@@ -24,6 +24,7 @@ pub type Moves {
   rig: Rig,
   step: Int,
   max_steering: Int,
+  forward_steering: Int,  // for the sharpest turn
   max_hitch: Int,
   bends: [Bend; 2 * sharpest_turn + 1],
   gains: Gains,
@@ -43,6 +44,8 @@ pub fn Moves.new(rig: Rig, parts: Parts, length: Int) -> Moves {
     rig,
     step: length / steps_per_move,
     max_steering,
+    // If the hitches allow little, even one move at the full angle would be too much.
+    forward_steering: min(max_steering, 2 * bend_for(rig, curvature).steering),
     max_hitch,
     bends: arrays.filled_by(
       i => bend_for(rig, curvature * F64(i - sharpest_turn) / F64(sharpest_turn))
@@ -91,7 +94,7 @@ pub fn Moves.track(self, from: Pose, move: Move) -> Track? {
 
 // Holding the wheel still in reverse would fold the rig, so a backward move steers toward a bend.
 fn Moves.steering(self, pose: Pose, move: Move) -> Int {
-  if move.gear == :forward { return @max_steering * move.turn / sharpest_turn }
+  if move.gear == :forward { return @forward_steering * move.turn / sharpest_turn }
   bend = @bends[move.turn + sharpest_turn]
   errors = Errors { hitches: arrays.filled_by(i => pose.hitches[i] - bend.hitches[i]) }
   (bend.steering + @gains.correction(errors)).clamp(-@max_steering, @max_steering)

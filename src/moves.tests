@@ -37,3 +37,9 @@ test "a rig that starts nearly folded can pull straight" {
   expect after(moves, folded, Move { gear: :forward, turn: 0 }, 1) is not none
   expect after(moves, folded, Move { gear: :backward, turn: 0 }, 1) is none
 }
+
+test "a rig with stiff hitches can still turn" {
+  moves = Moves(rig_with(2), Parts { hitch_limit: 20 * degree, sensor_step: 10 * degree }, 80 * mm)
+  pose = after(moves, origin, Move { gear: :forward, turn: 1 }, 20) else panic("it was refused")
+  expect pose.heading > 30 * degree
+}
