@@ -5,7 +5,7 @@ import cli
 import io
 import settings { SizeBase }
 import system
-import ./parking
+import ./parking { Result }
 import ./report
 import ./sketch
 import ./svg
@@ -48,6 +48,8 @@ fn refuse_overwrite(input: cli.File, output: cli.File) {
 }
 
 fn run(options: Options) -> u8 {
+  claim if succeeds and parking.park returned Result { verdict: :out_of_memory, .. } { result == 4 }
+
   budget = read_budget(options.memory)
   yard = read_yard(options.file)
   if options.file is some(input) and options.svg is some(output) { refuse_overwrite(input, output) }

@@ -76,6 +76,14 @@ test "finding no plan exits with 1" with scenarios {
   })
 }
 
+test "it says why routes were rejected" with scenarios {
+  with_tool(() => {
+    result = run_command("-m 20K", input: lined_up + "\ntolerance 0 0")
+    expect result.exit_code == 4
+    expect result.stdout.ends_with("because the rig stopped outside the bay's tolerance.\n")
+  })
+}
+
 test "bad input exits with 2" with scenarios {
   with_tool(() => {
     expect run_command("x") == refusal("\"x\": no such file or folder")

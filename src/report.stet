@@ -13,10 +13,13 @@ pub table Status | exit_code: u8 | headline: Str {
 }
 
 pub fn status_of(verdict: Verdict) -> Status {
+  claim (result.exit_code == 0) == (verdict is :parked(_))
+  claim (result.exit_code == 4) == (verdict is :out_of_memory)
+
   match verdict {
     :parked(_) => :parked
     :out_of_memory => :out_of_memory
-    :no_room_in_bay | :no_route_found | :not_drivable(_) => :no_plan
+    :no_room_in_bay | :no_route_found => :no_plan
   }
 }
 
@@ -25,14 +28,19 @@ pub fn describe(yard: Yard, result: Result, budget: Size) -> Text {
     :parked(run) => describe_run(yard, run)
     :out_of_memory => "there may still be a way to park, so try a larger --memory.\n"
     :no_room_in_bay => "plans end with the rig straight, and it doesn't fit in the bay that way.\n"
-    :no_route_found => "the search ran out of moves to try. Finer driving might still do it.\n"
-    :not_drivable(rejection) => "every route was rejected. On the last, {rejection.reason}.\n"
+    :no_route_found => "the search gave up, though finer driving might still do it.\n"
   }
 
   effort = result.effort
   memory = "{kibibytes(effort.bytes)} of {kibibytes(budget)} KiB"
-  "{status_of(result.verdict).headline}: {details}"
-    + "Poses searched: {effort.poses.with_commas()}, in {memory}. Routes tried: {effort.routes}.\n"
+  var text = "{status_of(result.verdict).headline}: {details}"
+  text.add("Poses searched: {effort.poses.with_commas()}, in {memory}. ")
+  text.add("Routes tried: {effort.routes}.\n")
+  if result.verdict is not :parked(_) and effort.last_rejection is some(rejection) {
+    text.add("The last route was rejected because {rejection.reason}.\n")
+  }
+
+  text
 }
 
 fn describe_run(yard: Yard, run: Run) -> Text {
