@@ -6,6 +6,8 @@
   the nearest millimeter and quarter degree. It learns about the trailers from the hitch sensors alone.
 - **What makes a plan accepted?** Here, the autopilot has to drive it on the simulated hardware, and
   every tick of that run has to pass. The run that's drawn is that run.
+- **May the tool ever say that parking is impossible?** Here it doesn't, even of a bay that's walled
+  off, since a search on a grid can miss a route. It says that it found no plan, or ran out of memory.
 - **Where does a trailer hitch on?** Above the axle of the unit in front, as on a B-train.
 
 ## Rules that must always hold
@@ -15,3 +17,17 @@
 4. The search never holds more memory than its budget.
 5. A rig that's reported as parked drove there from the start, and is standing in the bay.
 6. The steering never turns faster than its servo can, or past its lock.
+
+## Other rules
+- Touching counts as a collision. A rig that starts touching something, or at a hitch's limit, is bad input.
+- Units that aren't hitched to each other mustn't touch.
+- Every plan ends by backing in, and aims to leave the whole rig straight. If it doesn't fit that way, no plan is found.
+- If the bay's mark is against a wall, the plan aims half the tolerance short of it.
+- A rig that starts within the bay's tolerance is parked, and doesn't move.
+- The autopilot stops reversing once a hitch reads within one sensor step and 3 degrees of the limit. That route is then rejected.
+- The rig goes at up to 100 mm a second, stops without coasting, and waits when its servo is 10 degrees behind.
+- A hitch sensor reads the middle of its step, and straight ahead is on the line between two steps.
+- The first plan that's accepted is used, and it needn't be the shortest. The same input gives the same run.
+- The search tries at most 200 routes on each of its four grids.
+- `--svg` is written even if there's no plan, and never replaces the yard's file.
+- The sketch has color only on a terminal, and not if NO_COLOR is set.
