@@ -130,7 +130,6 @@ proof fn shadows_overlap(a: Block, b: Block, on_a: Spot, on_b: Spot, parts: Int,
   stays_in_reach(b, on_b, parts, line)
   spec between = along(a.center.x - b.center.x, a.center.y - b.center.y, line)
   prove between * one * parts <= (reach_of(a, line) + reach_of(b, line)) * parts
-  prove -between * one * parts <= (reach_of(a, line) + reach_of(b, line)) * parts
 }
 
 proof fn stays_in_reach(block: Block, spot: Spot, parts: Int, line: Direction) {

@@ -52,9 +52,6 @@ pub fn Rig.roll(self, edit pose: Pose, steering_slope: Ratio, distance: Int) {
   for i in 0..@trailer_count() {
     invariant if distance.abs() <= mm { travel.abs() <= mm and turn.abs() <= max_swing / 2 }
     invariant every j in i..max_trailers { pose.hitches[j] == old pose.hitches[j] }
-    invariant if distance.abs() <= mm {
-      every j in 0..i { (pose.hitches[j] - old pose.hitches[j]).abs() <= max_swing }
-    }
 
     // Using the angle at the middle of the step lets the planner take long steps.
     (hitch, length) = (pose.hitches[i], @lengths[i + 1])

@@ -32,14 +32,16 @@ pub fn Yard.is_clear(self, pose: Pose, margin: Size = 0) -> Bool {
 
   axles = @rig.axles(pose)
   for unit in 0..@rig.unit_count() {
-    body = @rig.body(unit, axles[unit], margin)
-    if not body.is_within(@size) { return false }
-    for obstacle in @obstacles {
-      if not are_apart(body, obstacle) { return false }
-    }
+    if not @has_room_for(@rig.body(unit, axles[unit], margin)) { return false }
   }
 
   not @rig.touches_itself(axles)
+}
+
+fn Yard.has_room_for(self, body: Block) -> Bool {
+  claim result == is_free(self, body)
+
+  body.is_within(@size) and @obstacles.all(obstacle => are_apart(body, obstacle))
 }
 
 spec fn is_free(yard: Yard, body: Block) -> Bool {
