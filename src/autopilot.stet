@@ -1,5 +1,5 @@
 // Drives a route, from the sensors' readings alone.
-import arrays
+import ./array
 import ./estimate { Estimate }
 import ./gains { Errors, Gains }
 import ./hardware { Command, Parts, Readings, Speed, top_speed }
@@ -120,7 +120,7 @@ fn Autopilot.locate(self, leg: Leg) -> Fix {
   errors = Errors {
     sideways: actual.at.beyond(at, Direction.of(heading).left()),
     heading: units.shortest(actual.heading - heading),
-    hitches: arrays.filled_by(i => {
+    hitches: array.filled_by(i => {
       @estimate.pose.hitches[i] - mix(from.hitches[i], to.hitches[i], progress)
     }),
   }

@@ -1,6 +1,6 @@
 // The autopilot's idea of where the rig is. The sensors are too coarse to steer by, so it runs its
 // own model of the rig, and corrects the model's angles with a Kalman filter.
-import arrays
+import ./array
 import ./hardware { Parts, Readings }
 import ./rig { Hitches, Pose, Rig, max_trailers, slope }
 import ./units { Direction, degree, divide_rounded, mm, nearest, one }
@@ -107,8 +107,8 @@ fn Estimate.spread_doubt(edit self, rig: Rig, travel: Int) {
   }
 
   for _ in 0..2 {
-    rows = arrays.map(@doubt, errors => carry(errors, turns, rig.trailer_count()))
-    @doubt = arrays.filled_by(i => arrays.map(rows, row => row[i]))
+    rows = array.map(@doubt, errors => carry(errors, turns, rig.trailer_count()))
+    @doubt = array.filled_by(i => array.map(rows, row => row[i]))
   }
 
   millimeters = F64(travel.abs()) / F64(mm)
@@ -135,7 +135,7 @@ fn cosine(angle: Int) -> F64 { F64(units.cos(angle)) / F64(one) }
 // other variable moves too, as far as its error goes with that one's.
 fn Estimate.observe(edit self, rig: Rig, variable: Int, surprise: Int, variance: F64) {
   shared = @doubt[variable]
-  weights = arrays.map(shared, covariance => covariance / (shared[variable] + variance))
+  weights = array.map(shared, covariance => covariance / (shared[variable] + variance))
   @trim += nearest(weights[trim_index] * F64(surprise))
   @pose.heading += nearest(weights[heading_index] * F64(surprise))
   for i in 0..rig.trailer_count() {

@@ -4,7 +4,7 @@
 // rate of change: the last axle's sideways error gives its heading, that gives the last hitch, and
 // so on up to the steering. So each is a polynomial in s, the derivative by distance, and each has
 // one more term than the last. The gains are the mix of them that makes the errors die away.
-import arrays
+import ./array
 import ./rig { Hitches, Rig, max_trailers }
 import ./units { radian }
 
@@ -76,10 +76,10 @@ fn place_hitch_poles(rig: Rig, last_hitch: Polynomial, other_poles: Polynomial) 
 }
 
 fn constant(value: F64) -> Polynomial {
-  arrays.filled_by(power => if power == 0 { value } else { 0.0 })
+  array.filled_by(power => if power == 0 { value } else { 0.0 })
 }
 
 // Multiplies by a + b s.
 fn times(terms: Polynomial, a: F64, b: F64) -> Polynomial {
-  arrays.filled_by(power => a * terms[power] + if power == 0 { 0.0 } else { b * terms[power - 1] })
+  array.filled_by(power => a * terms[power] + if power == 0 { 0.0 } else { b * terms[power - 1] })
 }

@@ -1,5 +1,5 @@
 // The simulated model: its motor, its steering servo and its sensors, which all run on one clock.
-import arrays
+import ./array
 import ./rig { Hitches, Pose, Rig, max_swing, max_trailers, slope }
 import ./units { Point, degree, divide_rounded, mm }
 
@@ -79,7 +79,7 @@ pub fn Truck.read(self, parts: Parts) -> Readings {
   Readings {
     at: Point { x: quantize(@pose.at.x, camera_step), y: quantize(@pose.at.y, camera_step) },
     heading: quantize(@pose.heading, camera_angle_step),
-    hitches: arrays.map(@pose.hitches, hitch => read_hitch(hitch, parts.sensor_step)),
+    hitches: array.map(@pose.hitches, hitch => read_hitch(hitch, parts.sensor_step)),
     motor: @motor,
   }
 }

@@ -1,5 +1,5 @@
 // The short driving moves that the search strings together.
-import arrays
+import ./array
 import ./gains { Errors, Gains }
 import ./hardware { Parts }
 import ./rig { Hitches, Pose, Rig, max_swing, max_trailers, slope }
@@ -47,7 +47,7 @@ pub fn Moves.new(rig: Rig, parts: Parts, length: Int) -> Moves {
     // If the hitches allow little, even one move at the full angle would be too much.
     forward_steering: min(max_steering, 2 * bend_for(rig, curvature).steering),
     max_hitch,
-    bends: arrays.filled_by(
+    bends: array.filled_by(
       i => bend_for(rig, curvature * F64(i - sharpest_turn) / F64(sharpest_turn))
     ),
     gains: gains.for_holding_a_bend(rig),
@@ -96,6 +96,6 @@ pub fn Moves.track(self, from: Pose, move: Move) -> Track? {
 fn Moves.steering(self, pose: Pose, move: Move) -> Int {
   if move.gear == :forward { return @forward_steering * move.turn / sharpest_turn }
   bend = @bends[move.turn + sharpest_turn]
-  errors = Errors { hitches: arrays.filled_by(i => pose.hitches[i] - bend.hitches[i]) }
+  errors = Errors { hitches: array.filled_by(i => pose.hitches[i] - bend.hitches[i]) }
   (bend.steering + @gains.correction(errors)).clamp(-@max_steering, @max_steering)
 }

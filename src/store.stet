@@ -1,6 +1,6 @@
 // The search's nodes, in one block that's allocated up front. The queues and the hash table are
 // linked through the nodes themselves, so nothing grows.
-import arrays
+import ./array
 import ./moves { Move }
 import ./rig { Pose, max_trailers }
 import ./units { Point, degree, divide_rounded, full_turn }
@@ -31,12 +31,12 @@ pub fn PackedPose.of(pose: Pose) -> PackedPose {
     x: i32(pose.at.x),
     y: i32(pose.at.y),
     heading: u16.wrap(divide_rounded(pose.heading, heading_unit)),
-    hitches: arrays.map(pose.hitches, hitch => i16(divide_rounded(hitch, hitch_unit))),
+    hitches: array.map(pose.hitches, hitch => i16(divide_rounded(hitch, hitch_unit))),
   }
 }
 
 pub fn PackedPose.unpacked(self) -> Pose {
-  hitches = arrays.map(@hitches, hitch => Int(hitch) * hitch_unit)
+  hitches = array.map(@hitches, hitch => Int(hitch) * hitch_unit)
   Pose { at: Point { x: @x, y: @y }, heading: Int(@heading) * heading_unit, hitches }
 }
 
