@@ -1,6 +1,6 @@
 // The simulated model: its motor, its steering servo and its sensors, which all run on one clock.
 import ./array
-import ./rig { Hitches, Pose, Rig, max_swing, max_trailers, slope }
+import ./rig { Hitches, Pose, Rig, is_small_step, max_trailers, slope }
 import ./units { Point, degree, divide_rounded, mm }
 
 pub const ticks_per_second = 100
@@ -45,13 +45,22 @@ pub data Readings {
 
 pub data Truck { pose: Pose, steering: Int = 0, motor: Speed = 0 }
 
+// Returns true if one tick can take the truck from `before` to `after`. The rig has rolled as far
+// as the motor turned, less the slip, along the curve that the steering sets.
+pub spec fn is_one_tick(rig: Rig, parts: Parts, flaws: Flaws, before: Truck, after: Truck) -> Bool {
+  after.steering.abs() <= parts.lock
+    and (after.steering - before.steering).abs() * ticks_per_second <= parts.servo_speed
+    and after.pose
+      == rig.rolled(before.pose, slope(after.steering), after.motor * (100 - flaws.slip) / 100)
+}
+
 // Advances the clock by one tick.
 pub fn Truck.tick(edit self, rig: Rig, parts: Parts, flaws: Flaws, command: Command) {
   require @steering.abs() <= parts.lock
-  claim @steering.abs() <= parts.lock
-  claim (@steering - old @steering).abs() * ticks_per_second <= parts.servo_speed
+  claim is_one_tick(rig, parts, flaws, old self, self)
   claim if @motor < 0 { command.speed < 0 }
-  claim every i in 0..max_trailers { (@pose.hitches[i] - old @pose.hitches[i]).abs() <= max_swing }
+  claim is_small_step(old @pose, @pose)
+  claim if @motor == 0 { @pose == old @pose }
 
   @steering = parts.turn_servo(@steering, command.steering + flaws.trim)
   @motor = run_motor(@motor, command.speed)

@@ -40,17 +40,25 @@ pub fn slope(steering: Int) -> Ratio {
   units.sin(steering) * one / units.cos(steering)
 }
 
+// Returns true if the rig hasn't jumped from one pose to the other.
+pub spec fn is_small_step(from: Pose, to: Pose) -> Bool {
+  (to.at.x - from.at.x).abs() <= mm
+    and (to.at.y - from.at.y).abs() <= mm
+    and (to.heading - from.heading).abs() <= 3 * degree / 2
+    and every i in 0..max_trailers { (to.hitches[i] - from.hitches[i]).abs() <= 3 * degree }
+}
+
 // Rolls the tractor a short distance, which is negative in reverse. No wheel slides sideways.
 pub fn Rig.roll(self, edit pose: Pose, steering_slope: Ratio, distance: Int) {
-  claim if distance.abs() <= mm {
-    every i in 0..max_trailers { (pose.hitches[i] - old pose.hitches[i]).abs() <= max_swing }
-  }
+  claim if distance.abs() <= mm { is_small_step(old pose, pose) }
+  claim if distance == 0 { pose == old pose }
 
   var turn = turn_over(distance, steering_slope, @lengths[0]), travel = distance
   pose.at = pose.at.moved(Direction.of(pose.heading + turn / 2), distance)
   pose.heading += turn
   for i in 0..@trailer_count() {
     invariant if distance.abs() <= mm { travel.abs() <= mm and turn.abs() <= max_swing / 2 }
+    invariant if distance == 0 { travel == 0 and turn == 0 and pose == old pose }
     invariant every j in i..max_trailers { pose.hitches[j] == old pose.hitches[j] }
 
     // Using the angle at the middle of the step lets the planner take long steps.
@@ -61,6 +69,13 @@ pub fn Rig.roll(self, edit pose: Pose, steering_slope: Ratio, distance: Int) {
     turn = trailer_turn
     travel = scale(travel, halfway.x)
   }
+}
+
+// Returns the pose that `roll` leaves, for claims to name.
+pub fn Rig.rolled(self, pose: Pose, steering_slope: Ratio, distance: Int) -> Pose {
+  var rolled = copy pose
+  @roll(edit rolled, steering_slope, distance)
+  rolled
 }
 
 // Returns the angle that a unit turns through, when this share of its travel swings its front end.

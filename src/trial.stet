@@ -22,9 +22,17 @@ pub spec fn is_safe(yard: Yard, truck: Truck) -> Bool {
     and every hitch in truck.pose.hitches { hitch.abs() < yard.parts.hitch_limit }
 }
 
+pub spec fn follows(yard: Yard, before: Truck, after: Truck) -> Bool {
+  hardware.is_one_tick(yard.rig, yard.parts, yard.flaws, before, after)
+    and rig.is_small_step(before.pose, after.pose)
+    and (after.motor != 0 or after.pose == before.pose)
+}
+
+// No tick is left out, so the rig can't get past an obstacle, or into the bay, between two of them.
 pub spec fn is_accepted(yard: Yard, ticks: [Truck]) -> Bool {
   ticks.size > 0
-    and ticks[0].pose == yard.start
+    and ticks[0] == Truck { pose: yard.start, steering: 0, motor: 0 }
+    and every i in 1..ticks.size { follows(yard, ticks[i - 1], ticks[i]) }
     and ticks[ticks.size - 1].motor == 0
     and yard.is_parked(ticks[ticks.size - 1].pose)
     and every truck in ticks { is_safe(yard, truck) }
@@ -36,6 +44,9 @@ pub fn drive(yard: Yard, route: [Leg]) -> Run {
   var truck = Truck { pose: yard.start }, ticks = List<Truck>()
   var autopilot = Autopilot(yard.rig, yard.parts, route, truck.read(yard.parts))
   for _ in 0..tick_limit(route) {
+    invariant if ticks.size > 0 { follows(yard, ticks[ticks.size - 1], truck) }
+    invariant every i in 1..ticks.size { follows(yard, ticks[i - 1], ticks[i]) }
+
     if not yard.is_clear(truck.pose) { fail Rejection.collided }
     if truck.pose.hitches.any(hitch => hitch.abs() >= yard.parts.hitch_limit) {
       fail Rejection.folded
@@ -58,6 +69,7 @@ pub fn drive(yard: Yard, route: [Leg]) -> Run {
 fn tick(yard: Yard, edit truck: Truck, edit autopilot: Autopilot) {
   proved require autopilot.parts == yard.parts
   claim autopilot.parts == yard.parts
+  claim follows(yard, old truck, truck)
 
   // Reversing never takes a hitch to its limit, either as it's measured or as it really is.
   claim if truck.motor < 0 {

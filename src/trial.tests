@@ -29,6 +29,17 @@ test "a clear run into the bay is accepted, and never jumps" {
   }
 }
 
+test "every tick is kept, in either gear" {
+  yard = open_yard()
+  out = leg_from(yard.rig, yard.start, :forward, [(0, 200)])
+  back = leg_from(yard.rig, out.waypoints[20].pose, :backward, [(0, 700)])
+  ticks = drive(yard, [out, back]).ticks
+  expect ticks.any(truck => truck.motor > 0) and ticks.any(truck => truck.motor < 0)
+  for i in 1..ticks.size {
+    expect ticks[i].pose.at.distance_to(ticks[i - 1].pose.at) <= ticks[i].motor.abs()
+  }
+}
+
 test "a pin that only the middle of the run would touch rejects it" {
   yard = Yard { ..open_yard(), obstacles: [Block(point(1130, 1020), Direction.of(0), 0, 0)] }
   longer = Yard { ..yard, bay: Bay { at: point(445, 1000), heading: 0 } }
