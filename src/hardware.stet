@@ -59,6 +59,12 @@ pub fn Truck.tick(edit self, rig: Rig, parts: Parts, flaws: Flaws, command: Comm
   require @steering.abs() <= parts.lock
   claim is_one_tick(rig, parts, flaws, old self, self)
   claim if @motor < 0 { command.speed < 0 }
+  claim if command.speed == 0 { @motor == 0 }
+
+  // The wheels turn toward the commanded angle plus the trim, and don't overshoot it.
+  spec target = (command.steering + flaws.trim).clamp(-parts.lock, parts.lock)
+  claim min(old @steering, target) <= @steering <= max(old @steering, target)
+  claim if old @steering != target { @steering != old @steering }
   claim is_small_step(old @pose, @pose)
   claim if @motor == 0 { @pose == old @pose }
 

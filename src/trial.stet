@@ -41,6 +41,9 @@ pub spec fn is_accepted(yard: Yard, ticks: [Truck]) -> Bool {
 pub fn drive(yard: Yard, route: [Leg]) -> Run {
   claim if succeeds { is_accepted(yard, result.ticks) }
 
+  // So what's claimed of `tick` holds of every tick, even in a run that's rejected.
+  claim never uses Truck.tick except [tick]
+
   var truck = Truck { pose: yard.start }, ticks = List<Truck>()
   var autopilot = Autopilot(yard.rig, yard.parts, route, truck.read(yard.parts))
   for _ in 0..tick_limit(route) {
@@ -70,6 +73,14 @@ fn tick(yard: Yard, edit truck: Truck, edit autopilot: Autopilot) {
   proved require autopilot.parts == yard.parts
   claim autopilot.parts == yard.parts
   claim follows(yard, old truck, truck)
+
+  // The autopilot is given this tick's readings, and the yard's own hardware carries out its
+  // answer.
+  claim Truck.tick.calls.size == 1
+  claim before Autopilot.command(_, readings) { readings == (old truck).read(yard.parts) }
+  claim before Truck.tick(_, _, _, flaws, given) {
+    flaws == yard.flaws and last Autopilot.command returned given
+  }
 
   // Reversing never takes a hitch to its limit, either as it's measured or as it really is.
   claim if truck.motor < 0 {

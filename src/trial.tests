@@ -1,4 +1,5 @@
 import ./block { Block }
+import ./hardware { Flaws, Parts }
 import ./rig { Pose }
 import ./samples { leg_from, rig_with }
 import ./units { Direction, Point, degree, mm }
@@ -38,6 +39,28 @@ test "every tick is kept, in either gear" {
   for i in 1..ticks.size {
     expect ticks[i].pose.at.distance_to(ticks[i - 1].pose.at) <= ticks[i].motor.abs()
   }
+}
+
+// The autopilot starts out knowing nothing of the trim, so it commands no steering.
+test "the yard's trim pulls the wheels to one side" {
+  trim = each(-5, -1, 0, 3) * degree
+  yard = Yard {
+    ..open_yard(),
+    parts: Parts { servo_speed: 1000 * degree },
+    flaws: Flaws { trim, slip: 0 },
+    bay: Bay { at: point(1145, 1000), heading: 0 },
+  }
+
+  expect drive(yard, []).ticks.map(truck => truck.steering) == [0, trim]
+}
+
+test "the yard's slip makes the motor turn further" {
+  slip = each(0, 10, 20)
+  yard = Yard { ..open_yard(), flaws: Flaws { trim: 0, slip } }
+  ticks = drive(yard, backing(yard, 0, 500)).ticks
+  turned = -ticks.sum(truck => truck.motor)
+  moved = yard.start.at.x - ticks[ticks.size - 1].pose.at.x
+  expect units.divide_rounded(100 * moved, turned) == 100 - slip
 }
 
 test "a pin that only the middle of the run would touch rejects it" {
