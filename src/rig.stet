@@ -87,6 +87,11 @@ inline fn turn_over(travel: Int, sideways: Ratio, length: Length) -> Int {
 
 // Returns each unit's axle. The entries past the last trailer repeat the tractor's.
 pub fn Rig.axles(self, pose: Pose) -> [Axle; max_units] {
+  claim result[0] == Axle { at: pose.at, heading: pose.heading, facing: Direction.of(pose.heading) }
+  claim every unit in 1..@lengths.size {
+    trails(result[unit], result[unit - 1], pose.hitches[unit - 1], @lengths[unit])
+  }
+
   tractor = Axle { at: pose.at, heading: pose.heading, facing: Direction.of(pose.heading) }
   var axles = [tractor; max_units]
   for unit in 1..@unit_count() {
@@ -96,6 +101,13 @@ pub fn Rig.axles(self, pose: Pose) -> [Axle; max_units] {
   }
 
   axles
+}
+
+// Returns true if the axle is a trailer's length behind the one ahead, at the hitch's angle.
+spec fn trails(axle: Axle, ahead: Axle, hitch: Int, length: Length) -> Bool {
+  ahead.heading - axle.heading == hitch
+    and axle.facing == Direction.of(axle.heading)
+    and axle.at == ahead.at.moved(axle.facing, -length)
 }
 
 pub fn Rig.last_axle(self, pose: Pose) -> Axle { @axles(pose)[@trailer_count()] }
@@ -118,12 +130,34 @@ pub inline fn Rig.body(self, unit: Int, axle: Axle, margin: Size) -> Block {
   Block(center, axle.facing, half + @overhang() + margin, @width / 2 + margin)
 }
 
-// Returns true if two units touch that aren't hitched to each other.
+// Returns true if every two units are apart, unless they're hitched to each other.
+spec fn are_units_apart(rig: Rig, axles: [Axle; max_units]) -> Bool {
+  every unit in 0..rig.lengths.size {
+    every other in 0..unit - 1 { is_pair_apart(rig, unit, axles[unit], other, axles[other]) }
+  }
+}
+
+pub spec fn is_pair_apart(rig: Rig, unit: Int, axle: Axle, other: Int, other_axle: Axle) -> Bool {
+  opaque
+  are_apart(rig.body(unit, axle, 0), rig.body(other, other_axle, 0))
+}
+
 pub fn Rig.touches_itself(self, axles: [Axle; max_units]) -> Bool {
+  claim result == not are_units_apart(self, axles)
+
   for unit in 2..@unit_count() {
+    invariant every done in 0..unit {
+      every other in 0..done - 1 { is_pair_apart(self, done, axles[done], other, axles[other]) }
+    }
+
     body = @body(unit, axles[unit], 0)
     for other in 0..unit - 1 {
-      if not are_apart(body, @body(other, axles[other], 0)) { return true }
+      invariant every done in 0..other { is_pair_apart(self, unit, axles[unit], done, axles[done]) }
+
+      if not are_apart(body, @body(other, axles[other], 0)) {
+        prove not is_pair_apart(self, unit, axles[unit], other, axles[other])
+        return true
+      }
     }
   }
 

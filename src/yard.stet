@@ -1,7 +1,7 @@
 // A parking problem, and the two questions that are asked of a pose: is it clear, and is it parked?
 import ./block { Block, are_apart }
 import ./hardware { Flaws, Parts }
-import ./rig { Pose, Rig }
+import ./rig { Pose, Rig, is_pair_apart }
 import ./units { Direction, Point, degree, mm }
 
 // `at` is where the last trailer's tail should be, and `heading` is the way that it should face,
@@ -30,9 +30,25 @@ pub fn Yard.is_clear(self, pose: Pose, margin: Size = 0) -> Bool {
     }
   }
 
+  claim if result {
+    every unit in 0..@rig.lengths.size {
+      every other in 0..unit - 1 {
+        is_pair_apart(@rig, unit, @rig.axles(pose)[unit], other, @rig.axles(pose)[other])
+      }
+    }
+  }
+
   axles = @rig.axles(pose)
   for unit in 0..@rig.unit_count() {
     if not @has_room_for(@rig.body(unit, axles[unit], margin)) { return false }
+  }
+
+  // The prover needs telling that the claim's axles are these.
+  prove every unit in 0..@rig.lengths.size {
+    every other in 0..unit {
+      is_pair_apart(@rig, unit, axles[unit], other, axles[other])
+        == is_pair_apart(@rig, unit, @rig.axles(pose)[unit], other, @rig.axles(pose)[other])
+    }
   }
 
   not @rig.touches_itself(axles)
@@ -45,6 +61,7 @@ fn Yard.has_room_for(self, body: Block) -> Bool {
 }
 
 spec fn is_free(yard: Yard, body: Block) -> Bool {
+  opaque
   body.is_within(yard.size) and every obstacle in yard.obstacles { are_apart(body, obstacle) }
 }
 

@@ -35,6 +35,14 @@ test "a rig can't curl into itself" {
   expect not yard.is_clear(Pose { ..yard.start, hitches: [60 * degree; 5] })
 }
 
+test "a rig's trailers can't touch each other, far from the tractor" {
+  lengths: rig.Lengths = [100 * mm, 500 * mm, 100 * mm, 100 * mm, 100 * mm, 100 * mm]
+  yard = Yard { ..sample(), rig: Rig { width: 60 * mm, lengths } }
+  side = each(-1, 1) * degree
+  expect yard.is_clear(Pose { ..yard.start, hitches: [0, 0, 60 * side, 60 * side, 60 * side] })
+  expect not yard.is_clear(Pose { ..yard.start, hitches: [0, 0, 85 * side, 85 * side, 85 * side] })
+}
+
 test "a rig is parked if its tail is near enough and straight enough" {
   yard = sample()
   expect yard.is_parked(Pose { at: point(1006, 508), heading: 360 * degree })
