@@ -76,6 +76,16 @@ test "finding no plan exits with 1" with scenarios {
   })
 }
 
+test "a rig that's walled off from its bay is only told that the search gave up" with scenarios {
+  with_tool(() => {
+    result = run_command("", input: lined_up + "\nbox 300 400 600 1")
+    expect result.exit_code == 1 and result.stderr == ""
+    expect result.stdout.contains(
+      "┘\nNo plan found: the search gave up, though finer driving might still do it.\nPoses searched"
+    )
+  })
+}
+
 test "it says why routes were rejected" with scenarios {
   with_tool(() => {
     result = run_command("-m 20K", input: lined_up + "\ntolerance 0 0")

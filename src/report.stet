@@ -23,20 +23,25 @@ pub fn status_of(verdict: Verdict) -> Status {
   }
 }
 
-pub fn describe(yard: Yard, result: Result, budget: Size) -> Text {
-  details = match result.verdict {
+pub fn describe(yard: Yard, outcome: Result, budget: Size) -> Text {
+  // Running out of memory is put in words that leave the question open.
+  claim if outcome.verdict is :out_of_memory {
+    result.starts_with("Out of search memory: there may still be a way to park")
+  }
+
+  details = match outcome.verdict {
     :parked(run) => describe_run(yard, run)
     :out_of_memory => "there may still be a way to park, so try a larger --memory.\n"
     :no_room_in_bay => "plans end with the rig straight, and it doesn't fit in the bay that way.\n"
     :no_route_found => "the search gave up, though finer driving might still do it.\n"
   }
 
-  effort = result.effort
+  effort = outcome.effort
   memory = "{kibibytes(effort.bytes)} of {kibibytes(budget)} KiB"
-  var text = "{status_of(result.verdict).headline}: {details}"
+  var text = "{status_of(outcome.verdict).headline}: {details}"
   text.add("Poses searched: {effort.poses.with_commas()}, in {memory}. ")
   text.add("Routes tried: {effort.routes}.\n")
-  if result.verdict is not :parked(_) and effort.last_rejection is some(rejection) {
+  if outcome.verdict is not :parked(_) and effort.last_rejection is some(rejection) {
     text.add("The last route was rejected because {rejection.reason}.\n")
   }
 
@@ -53,12 +58,35 @@ fn describe_run(yard: Yard, run: Run) -> Text {
     text.add("  {stretch.gear.name.pad_end(8)} {length.pad_start(5)} mm\n")
   }
 
-  var sharpest = 0
-  for truck in run.ticks {
-    for hitch in truck.pose.hitches { sharpest = max(sharpest, hitch.abs()) }
+  sharpest = sharpest_hitch(run)
+  text + "Sharpest hitch: {degrees(sharpest)}, of {degrees(yard.parts.hitch_limit)} allowed.\n"
+}
+
+fn sharpest_hitch(run: Run) -> Int {
+  claim every truck in run.ticks {
+    every hitch in truck.pose.hitches { -result <= hitch <= result }
   }
 
-  text + "Sharpest hitch: {degrees(sharpest)}, of {degrees(yard.parts.hitch_limit)} allowed.\n"
+  claim result == 0 or reaches(run, result)
+
+  var sharpest = 0
+  for truck in run.ticks {
+    invariant sharpest == 0 or reaches(run, sharpest)
+
+    for hitch in truck.pose.hitches {
+      invariant sharpest == 0 or reaches(run, sharpest)
+
+      sharpest = max(sharpest, hitch.abs())
+    }
+  }
+
+  sharpest
+}
+
+spec fn reaches(run: Run, angle: Int) -> Bool {
+  any truck in run.ticks {
+    any hitch in truck.pose.hitches { hitch.abs() == angle }
+  }
 }
 
 fn degrees(angle: Int) -> Text { "{(F64(angle) / F64(degree)).to_fixed(1)}°" }
