@@ -1,3 +1,7 @@
+import random { Rng }
+import ./model { Scene, Spot, draw, draw_box, in_degrees, in_millimeters }
+import ./yard_file
+
 fn point(x: Int, y: Int) -> Point { Point { x: x * mm, y: y * mm } }
 fn post(x: Int, y: Int) -> Block { Block(point(x, y), Direction.of(0), mm, mm) }
 
@@ -54,4 +58,63 @@ test "a rig is parked if its tail is near enough and straight enough" {
 test "a plan stops short of a dock" {
   expect sample().target().at == point(1000, 500)
   expect sample([post(634, 500)]).target().at == point(1005, 500)
+}
+
+// Any rig that's allowed, with a few boxes. It starts out of their way, on a table that's wide
+// enough for it, and the poses that are tried are among the boxes at the other end.
+fn any_scene(edit rng: Rng) -> Scene {
+  longest = [200, 2000][rng.below(2)]
+  lengths = List.filled_by(rng.between(2, 6), _ => draw(edit rng, 40, longest))
+  boxes = List.filled_by(rng.below(4), _ => {
+    draw_box(edit rng, draw(edit rng, 0, 5 * longest), draw(edit rng, 0, 5 * longest), longest)
+  })
+
+  Scene {
+    size: (20_000.0, 20_000.0),
+    width: draw(edit rng, 20, longest / 4),
+    lengths,
+    start: Spot { x: 15_000.0, y: 19_000.0, heading: 0.0 },
+    bay: Spot { x: 5000.0, y: 5000.0, heading: draw(edit rng, -360, 360) },
+    boxes,
+  }
+}
+
+// The tractor is somewhere in a square whose corner is the table's.
+fn any_pose(edit rng: Rng, yard: Yard, side: Int) -> Pose {
+  var hitches = [0; rig.max_trailers]
+  bend = rng.between(-60, 60)
+  for i in 0..yard.rig.trailer_count() {
+    hitches[i] = rng.between((bend - 30) * degree, (bend + 30) * degree)
+  }
+
+  at = Point { x: rng.below(side), y: rng.below(side) }
+  Pose { at, heading: rng.between(-720 * degree, 720 * degree), hitches }
+}
+
+// Sines are rounded to 1 part in 65,536, so a long rig's outline is a little out.
+fn rounding_of(scene: Scene) -> F64 { 0.01 + (scene.lengths.sum() + 2000.0) / 20_000.0 }
+
+test "a pose is clear if the model finds a gap, and not if it finds an overlap" (seed: u32) {
+  var rng = random.new(seed), clear = 0, blocked = 0
+  while clear < 20 or blocked < 20 {
+    scene = any_scene(edit rng)
+    yard = yard_file.parse(scene.text()) catch _ { continue }  // It's too wide for its lengths.
+    for _ in 0..20 {
+      pose = any_pose(edit rng, yard, 5 * yard.rig.mean_length())
+      gap = scene.clearance(pose)
+      if gap.abs() < rounding_of(scene) { continue }
+      expect yard.is_clear(pose) == (gap > 0.0)
+      if gap > 0.0 { clear += 1 } else { blocked += 1 }
+    }
+  }
+}
+
+test "it measures the same miss as the model" (seed: u32) {
+  var rng = random.new(seed)
+  scene = Scene { ..any_scene(edit rng), width: 20.0 }
+  yard = yard_file.parse(scene.text())
+  pose = any_pose(edit rng, yard, 10_000 * mm)
+  ((distance, angle), expected) = (yard.miss(pose), scene.miss(pose))
+  expect (in_millimeters(distance) - expected.0).abs() < rounding_of(scene)
+  expect (in_degrees(angle) - expected.1).abs() < 0.001
 }

@@ -1,0 +1,140 @@
+// A plain model of a yard, in floats and from README.md's words. It shares nothing with the code
+// that reads a yard or judges a run. Lengths are in millimeters, and angles in degrees.
+import random { Rng }
+import ./rig { Pose }
+
+pub data Spot { x: F64, y: F64, heading: F64 }
+
+pub fn Spot.moved(self, ahead: F64, left: F64 = 0.0) -> Spot {
+  (cos, sin) = (@heading.to_radians().cos(), @heading.to_radians().sin())
+  Spot { x: @x + ahead * cos - left * sin, y: @y + ahead * sin + left * cos, heading: @heading }
+}
+
+// Returns how far the other spot is ahead of this one, and to its left.
+pub fn Spot.offset_of(self, other: Spot) -> (F64, F64) {
+  (cos, sin) = (@heading.to_radians().cos(), @heading.to_radians().sin())
+  (dx, dy) = (other.x - @x, other.y - @y)
+  (dx * cos + dy * sin, dy * cos - dx * sin)
+}
+
+pub fn Spot.distance_to(self, other: Spot) -> F64 { (other.x - @x).hypot(other.y - @y) }
+
+fn Spot.text(self) -> Text { "{@x} {@y} {@heading}" }
+
+pub data Rectangle { center: Spot, length: F64, width: F64 }
+
+fn Rectangle.corners(self) -> List<Spot> {
+  [(-0.5, -0.5), (-0.5, 0.5), (0.5, -0.5), (0.5, 0.5)].map(
+    ((ahead, left)) => @center.moved(ahead * @length, left * @width)
+  )
+}
+
+// Returns how far all of the other's corners are outside one of this one's sides.
+fn Rectangle.gap_outside(self, other: Rectangle) -> F64 {
+  var gaps = [F64.infinity(); 4]
+  for corner in other.corners() {
+    (ahead, left) = @center.offset_of(corner)
+    for side, gap in [ahead, -ahead, left, -left] {
+      gaps[side] = min(gaps[side], gap - (if side < 2 { @length } else { @width }) / 2.0)
+    }
+  }
+
+  max(max(gaps[0], gaps[1]), max(gaps[2], gaps[3]))
+}
+
+// It's negative if they overlap.
+fn gap_between(a: Rectangle, b: Rectangle) -> F64 { max(a.gap_outside(b), b.gap_outside(a)) }
+
+// The defaults are README.md's.
+pub data Scene {
+  size: (F64, F64),
+  width: F64,
+  lengths: List<F64>,
+  start: Spot,
+  bay: Spot,
+  boxes: List<Rectangle> = [],
+  tolerance: (F64, F64) = (10.0, 3.0),
+  lock: F64 = 35.0,
+  servo_speed: F64 = 40.0,
+  hitch_limit: F64 = 60.0,
+  sensor_step: F64 = 2.0,
+  trim: F64 = 1.0,
+  slip: F64 = 3.0,
+}
+
+// Returns the scene as a yard's file.
+pub fn Scene.text(self) -> Text {
+  boxes = @boxes.map(box => {
+    "box {box.center.x} {box.center.y} {box.length} {box.width} {box.center.heading}"
+  })
+
+  """
+    size {@size.0} {@size.1}
+    tractor {@lengths[0]} {@width}
+    trailers {@lengths[1..].map(length => "{length}").join(" ")}
+    start {@start.text()}
+    bay {@bay.text()}
+    tolerance {@tolerance.0} {@tolerance.1}
+    servo {@lock} {@servo_speed}
+    hitch {@hitch_limit} {@sensor_step}
+    flaws {@trim} {@slip}
+    {boxes.join("\n")}
+    """
+}
+
+pub fn in_millimeters(length: Int) -> F64 { F64(length) / 1000.0 }
+pub fn in_degrees(angle: Int) -> F64 { F64(angle) / 1_048_576.0 }
+
+pub fn Scene.axles(self, pose: Pose) -> List<Spot> {
+  (x, y) = (in_millimeters(pose.at.x), in_millimeters(pose.at.y))
+  var axles: List<Spot> = [Spot { x, y, heading: in_degrees(pose.heading) }]
+  for i, length in @lengths[1..] {
+    hitch = Spot { ..axles[i], heading: axles[i].heading - in_degrees(pose.hitches[i]) }
+    axles.push(hitch.moved(-length))
+  }
+
+  axles
+}
+
+// Returns the least gap between a unit and anything that it mustn't touch.
+pub fn Scene.clearance(self, pose: Pose) -> F64 {
+  var bodies = List<Rectangle>(), least = F64.infinity()
+  for unit, axle in @axles(pose) {
+    length = @lengths[unit]
+    body = Rectangle {
+      center: axle.moved(length / 2.0),
+      length: length + @width / 2.0,
+      width: @width,
+    }
+
+    for corner in body.corners() {
+      for gap in [corner.x, corner.y, @size.0 - corner.x, @size.1 - corner.y] {
+        least = min(least, gap)
+      }
+    }
+
+    for other in @boxes + bodies.first_items(max(unit - 1, 0)) {
+      least = min(least, gap_between(body, other))
+    }
+
+    bodies.push(body)
+  }
+
+  least
+}
+
+// Returns how far the last trailer's tail is from the bay's mark, and by what angle.
+pub fn Scene.miss(self, pose: Pose) -> (F64, F64) {
+  tail = @axles(pose)[@lengths.size - 1].moved(-@width / 4.0)
+  (tail.distance_to(@bay), (tail.heading - @bay.heading).to_radians().cos().acos().to_degrees())
+}
+
+// Returns a whole number, as a float.
+pub fn draw(edit rng: Rng, low: Int, high: Int) -> F64 { F64(rng.between(low, high)) }
+
+// One box in four is a pin, which has no size.
+pub fn draw_box(edit rng: Rng, x: F64, y: F64, longest: Int) -> Rectangle {
+  center = Spot { x, y, heading: draw(edit rng, -180, 180) }
+  if rng.chance(0.25) { return Rectangle { center, length: 0.0, width: 0.0 } }
+  Rectangle { center, length: draw(edit rng, 1, longest), width: draw(edit rng, 0, longest / 2) }
+}
