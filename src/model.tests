@@ -2,6 +2,7 @@
 // that reads a yard or judges a run. Lengths are in millimeters, and angles in degrees.
 import random { Rng }
 import ./rig { Pose }
+import ./units { Point, nearest }
 
 pub data Spot { x: F64, y: F64, heading: F64 }
 
@@ -84,6 +85,12 @@ pub fn Scene.text(self) -> Text {
 
 pub fn in_millimeters(length: Int) -> F64 { F64(length) / 1000.0 }
 pub fn in_degrees(angle: Int) -> F64 { F64(angle) / 1_048_576.0 }
+
+// Returns the pose of a straight rig whose tractor is here.
+pub fn Spot.straight_pose(self) -> Pose {
+  at = Point { x: nearest(@x * 1000.0), y: nearest(@y * 1000.0) }
+  Pose { at, heading: nearest(@heading * 1_048_576.0) }
+}
 
 pub fn Scene.axles(self, pose: Pose) -> List<Spot> {
   (x, y) = (in_millimeters(pose.at.x), in_millimeters(pose.at.y))

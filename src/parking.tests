@@ -1,6 +1,6 @@
-import random
-import ./rig { Pose }
-import ./units { degree }
+import random { Rng }
+import ./hardware { Truck }
+import ./model { Rectangle, Scene, Spot, draw, draw_box, in_degrees, in_millimeters }
 import ./yard_file
 
 const plenty = 8 << 20
@@ -44,62 +44,140 @@ test "a rig that's boxed in has no route" {
   expect verdict_for(corner + cage) is :no_route_found
 }
 
-// A model of the rig's outline, in floats and from README.md's words, which shares nothing with
-// the code that judges a run. Each unit is its axle, its heading and its length.
-fn model_units(pose: Pose, lengths: [F64]) -> List<(F64, F64, F64, F64)> {
-  var (x, y) = (F64(pose.at.x) / 1000.0, F64(pose.at.y) / 1000.0)
-  var heading = (F64(pose.heading) / F64(degree)).to_radians()
-  var found: List<(F64, F64, F64, F64)> = [(x, y, heading, lengths[0])]
-  for i, length in lengths[1..] {
-    heading -= (F64(pose.hitches[i]) / F64(degree)).to_radians()
-    (x, y) = (x - length * heading.cos(), y - length * heading.sin())
-    found.push((x, y, heading, length))
+// The rig starts side on to a bay in the corner, so it has to pull out among the pins.
+fn pinned_scene(edit rng: Rng) -> Scene {
+  Scene {
+    size: (2000.0, 1500.0),
+    width: 60.0,
+    lengths: List.filled_by(rng.between(2, 4), _ => draw(edit rng, 100, 180)),
+    start: Spot { x: 650.0, y: draw(edit rng, 700, 1200), heading: draw(edit rng, -15, 15) },
+    bay: Spot { x: 400.0, y: 20.0, heading: 90.0 },
+    boxes: List.filled_by(8, _ => draw_pin(edit rng)),
+    trim: draw(edit rng, -3, 3),
+    slip: draw(edit rng, 0, 10),
   }
-
-  found
 }
 
-test "among scattered pins, an accepted run covers none, and ends in the bay" (seed: u32) {
-  set_time_limit(120s)
-  var rng = random.new(seed)
-  lengths = List.filled_by(rng.between(2, 4), _ => F64(rng.between(100, 180)))
-  pins = List.filled_by(8, _ => (F64(rng.between(800, 2000)), F64(rng.between(0, 1500))))
-  text = """
-    size 2000 1500
-    tractor {lengths[0]} 60
-    trailers {lengths[1..].map(length => "{length}").join(" ")}
-    start 650 {rng.between(700, 1200)} {rng.between(-15, 15)}
-    bay 400 20 90
-    flaws {rng.between(-3, 3)} {rng.between(0, 10)}
-    {pins.map(((x, y)) => "box {x} {y} 0 0").join("\n")}
-    """
+fn draw_pin(edit rng: Rng) -> Rectangle {
+  center = Spot { x: draw(edit rng, 800, 2000), y: draw(edit rng, 0, 1500), heading: 0.0 }
+  Rectangle { center, length: 0.0, width: 0.0 }
+}
 
-  // The sample yards show that it finds plans. Here, it may give up, but it mustn't be wrong.
-  yard = yard_file.parse(text) catch _ { return }  // A pin is under the tractor.
-  :parked(run) = park(yard, 1 << 20).verdict else return
-  for truck in run.ticks {
-    expect truck.pose.hitches.all(hitch => hitch.abs() < 60 * degree)
-    for (x, y, heading, length) in model_units(truck.pose, lengths) {
-      (cos, sin) = (heading.cos(), heading.sin())
-      for (pin_x, pin_y) in pins {
-        (ahead, left) =
-          ((pin_x - x) * cos + (pin_y - y) * sin, (pin_y - y) * cos - (pin_x - x) * sin)
-        expect not (-15.0 <= ahead <= length + 15.0 and left.abs() <= 30.0)
-      }
+// A rig with one trailer can start facing any way. The longer it is, the more nearly it starts in
+// line with the bay, since its searches are slow.
+fn scattered_scene(edit rng: Rng, trailer_count: Int) -> Scene {
+  lengths = List.filled_by(trailer_count + 1, _ => draw(edit rng, 100, 180))
+  bay = Spot { x: 1000.0, y: 250.0, heading: draw(edit rng, 70, 110) }
+  turn = [180, 90, 30, 15, 8][trailer_count - 1]
+  bend = draw(edit rng, -turn, turn)
+  ahead = lengths.sum() + draw(edit rng, 400, 700)
+  start = Spot { ..bay.moved(ahead, bend.clamp(-30.0, 30.0) * 5.0), heading: bay.heading + bend }
+  width = draw(edit rng, 40, 70)
 
-      for (ahead, left) in [
-        (-15.0, -30.0),
-        (-15.0, 30.0),
-        (length + 15.0, -30.0),
-        (length + 15.0, 30.0),
-      ] {
-        expect 0.0 < x + ahead * cos - left * sin < 2000.0
-        expect 0.0 < y + ahead * sin + left * cos < 1500.0
-      }
+  // The bay has a wall on each side.
+  var boxes = List<Rectangle>()
+  for side in [-1.0, 1.0] {
+    boxes.push(Rectangle {
+      center: bay.moved(60.0, side * (width + 20.0)),
+      length: 160.0,
+      width: 20.0,
+    })
+  }
+
+  var scene = Scene {
+    size: (2000.0, 2400.0),
+    width,
+    lengths,
+    start,
+    bay,
+    boxes,
+    tolerance: (draw(edit rng, 6, 15), draw(edit rng, 2, 5)),
+    lock: draw(edit rng, 25, 45),
+    servo_speed: draw(edit rng, 15, 200),
+    hitch_limit: draw(edit rng, 40, 90),
+    sensor_step: draw(edit rng, 1, 30) / 10.0,
+    trim: draw(edit rng, -3, 3),
+    slip: draw(edit rng, 0, 10),
+  }
+
+  // The other boxes can be anywhere, except where the rig starts and ends.
+  ends = [start, bay.moved(width / 4.0 + lengths[1..].sum())].map(spot => spot.straight_pose())
+  while scene.boxes.size < 10 {
+    box = draw_box(edit rng, draw(edit rng, 0, 2000), draw(edit rng, 0, 2400), 300)
+    if ends.all(pose => Scene { ..scene, boxes: [box] }.clearance(pose) > 10.0) {
+      scene.boxes.push(box)
     }
   }
 
-  (x, y, heading, _) = model_units(run.ticks[run.ticks.size - 1].pose, lengths)[lengths.size - 1]
-  expect (x - 15.0 * heading.cos() - 400.0).hypot(y - 15.0 * heading.sin() - 20.0) < 10.01
-  expect heading.sin() > 3.01.to_radians().cos()
+  scene
+}
+
+// Returns true if the rig parked. It may give up, but it mustn't be wrong.
+fn parks_by_the_rules(scene: Scene) -> Bool {
+  :parked(run) = park(yard_file.parse(scene.text()), 1 << 20).verdict else return false
+  (first, last) = (run.ticks[0], run.ticks[run.ticks.size - 1])
+  start = scene.axles(first.pose)
+  expect start[0].distance_to(scene.start) < 0.001 and first.steering == 0
+  expect start.all(axle => axle.heading == scene.start.heading)
+
+  for i, truck in run.ticks {
+    expect scene.clearance(truck.pose) > 0.0
+    expect truck.pose.hitches.all(hitch => in_degrees(hitch).abs() < scene.hitch_limit)
+    if i > 0 { check_tick(scene, run.ticks[i - 1], truck) }
+  }
+
+  (distance, angle) = scene.miss(last.pose)
+  expect distance < scene.tolerance.0 + 0.01 and angle < scene.tolerance.1 + 0.01
+  expect last.motor == 0
+    and run.ticks.last_where(truck => truck.motor != 0) is some(moving)
+    and moving.motor < 0
+  true
+}
+
+fn check_tick(scene: Scene, before: Truck, after: Truck) {
+  expect in_degrees(after.steering).abs() <= scene.lock
+  expect in_degrees(after.steering - before.steering).abs() <= scene.servo_speed / 100.0
+
+  // The tractor goes as far as its tires take it, at up to 100 mm a second, and turns as it's
+  // steered.
+  (from, to) = (scene.axles(before.pose), scene.axles(after.pose))
+  travel = in_millimeters(after.motor) * (1.0 - scene.slip / 100.0)
+  turn = travel * in_degrees(after.steering).to_radians().tan() / scene.lengths[0]
+  expect travel.abs() <= 1.0 and (from[0].offset_of(to[0]).0 - travel).abs() < 0.003
+  expect ((to[0].heading - from[0].heading).to_radians() - turn).abs() < 0.00002
+
+  // No wheel slides sideways.
+  for unit, axle in from { expect axle.offset_of(to[unit]).1.abs() < 0.01 }
+
+  if travel < 0.0 {
+    for hitch in after.pose.hitches {
+      reading = ((in_degrees(hitch) / scene.sensor_step).floor() + 0.5) * scene.sensor_step
+      expect reading.abs() < scene.hitch_limit
+    }
+  }
+}
+
+// Any one yard may have no plan, but one of the first few has to.
+test "among scattered pins or boxes, a rig parks, and by the rules" (seed: u32) {
+  set_time_limit(120s)
+  var rng = random.new(seed)
+  (has_pins, trailer_count) = (rng.chance(0.5), rng.between(1, 5))
+  for _ in 0..40 {
+    scene = if has_pins { pinned_scene(edit rng) } else { scattered_scene(edit rng, trailer_count) }
+    if scene.clearance(scene.start.straight_pose()) > 0.1 and parks_by_the_rules(scene) { return }
+  }
+
+  panic("nothing parked")
+}
+
+// Today 12, 12, 12, 10 and 8 of the 12 park, in a budget that's a 64th of the default.
+test "among scattered boxes, most rigs park" {
+  set_time_limit(120s)
+  var rng = random.new(1), parked = 0
+  (trailer_count, fewest) = each((1, 11), (2, 11), (3, 11), (4, 8), (5, 6))
+  for _ in 0..12 {
+    parked += Int(parks_by_the_rules(scattered_scene(edit rng, trailer_count)))
+  }
+
+  expect parked >= fewest
 }
