@@ -29,5 +29,6 @@
 - A hitch sensor reads the middle of its step, and straight ahead is on the line between two steps.
 - The first plan that's accepted is used, and it needn't be the shortest. The same input gives the same run.
 - The search tries at most 200 routes on each of its four grids.
-- `--svg` is written even if there's no plan, and never replaces the yard's file.
+- `--svg` is written even if there's no plan, and never replaces the yard's file, even one that's
+  redirected to standard input. The tool can't tell which file is behind a pipe.
 - The sketch has color only on a terminal, and not if NO_COLOR is set.

@@ -42,8 +42,15 @@ fn read_budget(text: Str) -> Size {
   fail Failure.bad_input("--memory needs a size, such as 64M")
 }
 
-fn refuse_overwrite(input: cli.File, output: cli.File) {
-  is_same = io.is_same_file(input.path(), output.path()) catch e { fail Failure.bad_input("{e}") }
+// With no file named, standard input may still come from one. That can't be asked once it's read.
+fn is_yard_file(input: cli.File?, output: cli.File) -> Bool {
+  if input is some(file) { return io.is_same_file(file.path(), output.path()) }
+  :ok(source) = Stdin.stat_file() else return false
+  io.stat(output.path()) is some(target) and source.is_same_file(target)
+}
+
+fn refuse_overwrite(input: cli.File?, output: cli.File) {
+  is_same = is_yard_file(input, output) catch e { fail Failure.bad_input("{e}") }
   if is_same { fail Failure.bad_input("--svg would overwrite the yard") }
 }
 
@@ -51,8 +58,8 @@ fn run(options: Options) -> u8 {
   claim if succeeds and parking.park returned Result { verdict: :out_of_memory, .. } { result == 4 }
 
   budget = read_budget(options.memory)
+  if options.svg is some(output) { refuse_overwrite(options.file, output) }
   yard = read_yard(options.file)
-  if options.file is some(input) and options.svg is some(output) { refuse_overwrite(input, output) }
 
   result = parking.park(yard, budget)
   has_color = Terminal.is_terminal(:output) and Env.get("NO_COLOR") is none

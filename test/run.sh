@@ -29,3 +29,19 @@ expect_text out 'there may still be a way to park'
 
 expect_exit 2 "$PROGRAM" missing
 expect_text err 'no such file or folder'
+
+# The drawing never replaces the yard, by whatever name or route that's read.
+cp "$yards/shuffle.yard" mine.yard
+ln mine.yard hard.yard
+ln -s mine.yard soft.yard
+for output in mine.yard hard.yard soft.yard; do
+  expect_exit 2 "$PROGRAM" mine.yard --svg "$output"
+  expect_exit 2 "$PROGRAM" --svg "$output" < mine.yard
+  expect_text err '--svg would overwrite the yard'
+  cmp mine.yard "$yards/shuffle.yard"
+done
+
+# It does replace an earlier drawing.
+echo old > out.svg
+expect_exit 0 "$PROGRAM" --svg out.svg < mine.yard
+expect_text out.svg '<polyline'
