@@ -55,7 +55,21 @@ fn refuse_overwrite(input: cli.File?, output: cli.File) {
 }
 
 fn run(options: Options) -> u8 {
-  claim if succeeds and parking.park returned Result { verdict: :out_of_memory, .. } { result == 4 }
+  claim if succeeds {
+    (result == 0) == parking.park returned Result { verdict: :parked(_), .. }
+  }
+
+  claim if succeeds {
+    (result == 4) == parking.park returned Result { verdict: :out_of_memory, .. }
+  }
+
+  // It parks in the yard that it read, within the budget that it was given.
+  claim before parking.park(given_yard, given_budget) {
+    last read_yard returned found
+      and identical(found, given_yard)
+      and last read_budget returned size
+      and size == given_budget
+  }
 
   budget = read_budget(options.memory)
   if options.svg is some(output) { refuse_overwrite(options.file, output) }

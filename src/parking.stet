@@ -1,4 +1,5 @@
 // Searches in more and more detail, until the autopilot has driven one of the routes.
+import ./hardware { Truck }
 import ./route { Leg }
 import ./search { Detail, Search }
 import ./trial { Rejection, Run }
@@ -28,9 +29,14 @@ pub data Result { verdict: Verdict, effort: Effort }
 pub fn park(yard: Yard, budget: Size) -> Result {
   claim if result.verdict is :parked(run) { trial.is_accepted(yard, run.ticks) }
   claim result.effort.bytes <= budget
-  claim if Search.new returned none or Search.advance returned :out_of_memory {
-    result.verdict is :out_of_memory
-  }
+  claim before Search.new(_, _, given) { given == budget }
+  claim (result.verdict is :out_of_memory)
+    == (Search.new returned none or Search.advance returned :out_of_memory)
+
+  // The first route that's accepted is used.
+  claim (result.verdict is :parked(_)) == trial.drive returned _
+  claim before trial.drive(_, _) { not trial.drive returned _ }
+  claim never uses Truck.tick except [trial.drive]
 
   var effort = Effort {}
   if yard.is_parked(yard.start) and try_route(yard, [], edit effort) is some(run) {
@@ -48,9 +54,13 @@ pub fn park(yard: Yard, budget: Size) -> Result {
 }
 
 fn search_once(yard: Yard, detail: Detail, budget: Size, edit effort: Effort) -> Verdict {
+  claim trial.drive.calls.size <= 200
+
   var search = Search(yard, detail, budget) else return :out_of_memory
   earlier_poses = effort.poses
-  for _ in 0..trials_per_search {
+  for tried in 0..trials_per_search {
+    invariant trial.drive.calls.size <= tried
+
     outcome = search.advance()
     effort.poses = earlier_poses + search.pose_count()
     effort.bytes = max(effort.bytes, search.bytes())

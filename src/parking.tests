@@ -1,5 +1,5 @@
 import random { Rng }
-import ./hardware { Truck }
+import tasks
 import ./model { Rectangle, Scene, Spot, draw, draw_box, in_degrees, in_millimeters }
 import ./yard_file
 
@@ -37,6 +37,18 @@ test "a bay that the straight rig doesn't fit in isn't searched for" {
 
 test "with too little memory, a yard that can be parked in is only ever out of memory" {
   expect verdict_for(corner, each(0, 1, 5000, 9000, 12_345)) is :out_of_memory
+}
+
+// This measures what's really allocated, and not what the search counts. A wall keeps the trees
+// apart, so the search goes on from grid to grid, and has to let go of each before the next.
+test "the searches together never hold much more than the budget" {
+  budget = each(1 << 20, 3 << 20)
+  yard = yard_file.parse(corner + "box 700 500 1600 1")
+  effort = tasks.isolated(limits: tasks.Limits { memory: budget + (16 << 10) }, () => {
+    park(yard, budget).effort
+  })
+
+  expect budget - 100 < effort.bytes <= budget
 }
 
 test "a rig that's boxed in has no route" {

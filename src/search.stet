@@ -92,6 +92,7 @@ pub type Outcome = met(start: Id, bay: Id) | no_moves_left | out_of_memory
 pub fn Search.advance(edit self) -> Outcome {
   // A pose is only ever dropped when the store is full, and a full store stays full.
   claim if result is :no_moves_left { not @store.is_full() }
+  claim if result is :out_of_memory { @store.is_full() }
   claim @bytes() == old @bytes()
   claim never allocates
 
