@@ -50,9 +50,13 @@ fn may_reverse(parts: Parts, readings: Readings) -> Bool {
 pub fn Autopilot.command(edit self, readings: Readings) -> Command {
   claim if result.speed < 0 {
     every hitch in readings.hitches {
-      hitch.abs() + @parts.sensor_step + max_swing < @parts.hitch_limit
+      hitch.abs() + @parts.sensor_step + 3 * degree < @parts.hitch_limit
     }
   }
+
+  // Once it has stopped, it stays stopped.
+  claim if old @status != :driving { @status == old @status }
+  claim if @status != :driving { result.speed == 0 }
 
   @estimate.update(@rig, @parts, @steering, readings)
   speed = if @status == :driving { @follow_route() } else { 0 }

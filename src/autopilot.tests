@@ -1,5 +1,6 @@
 import ./hardware { Flaws, Truck }
 import ./rig { Pose }
+import ./route { Gear }
 import ./samples { leg_from, rig_with }
 
 const origin = Pose { at: Point { x: 0, y: 0 }, heading: 0 }
@@ -56,4 +57,41 @@ test "it backs four trailers down a long straight" {
   line = leg_from(rig, origin, :forward, [(0, 1400)])
   (status, truck) = drive(rig, Parts {}, Flaws {}, origin, [line, line.retraced()])
   expect status == :arrived and rig.tail(truck.pose).distance_to(rig.tail(origin)) < 10 * mm
+}
+
+// Returns the first command, and the status after it, with one hitch reading the given angle.
+fn first_command(parts: Parts, gear: Gear, hitch: Int, reading: Int) -> (Command, Status) {
+  rig = rig_with(5)
+  var pose = origin
+  pose.hitches[hitch] = reading
+  readings = Readings { at: pose.at, heading: 0, hitches: pose.hitches, motor: 0 }
+  route = [leg_from(rig, pose, gear, [(0, 100)])]
+  var autopilot = Autopilot(rig, parts, route, readings)
+  (autopilot.command(readings), autopilot.status)
+}
+
+test "it stops reversing once any hitch reads within a step and 3 degrees of the limit" {
+  (limit, step) = each((60, 2), (20, 10))
+  parts = Parts { hitch_limit: limit * degree, sensor_step: step * degree }
+  (hitch, side, line) = (each(0..5), each(-1, 1), (limit - step - 3) * degree)
+
+  (short_of_it, status) = first_command(parts, :backward, hitch, side * (line - 1))
+  expect short_of_it.speed < 0 and status == :driving
+  expect first_command(parts, :backward, hitch, side * line)
+    is (Command { speed: 0, .. }, :stopped_by_hitch)
+
+  // It may still pull forward, which is how a bent rig gets straight.
+  expect first_command(parts, :forward, hitch, side * line).0.speed > 0
+}
+
+test "it stands still until the servo is within 10 degrees" {
+  (rig, parts, side) = (rig_with(1), Parts { servo_speed: 10 * degree }, each(-1, 1))
+  route = [leg_from(rig, origin, :forward, [(side * 25, 100)])]
+  var truck = Truck { pose: origin }, autopilot = Autopilot(rig, parts, route, truck.read(parts))
+  for _ in 0..200 {
+    truck.tick(rig, parts, Flaws { trim: 0 }, autopilot.command(truck.read(parts)))
+    if truck.motor != 0 { break }
+  }
+
+  expect 15 * degree < side * truck.steering < 16 * degree
 }
