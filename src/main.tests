@@ -40,6 +40,23 @@ test "the drawing has a track for every wheel, with y going up" with scenarios {
   })
 }
 
+test "the sketch is of the run that's reported" with scenarios {
+  with_tool(() => {
+    yard = yard_file.parse(lined_up)
+    result = parking.park(yard, 1 << 20)
+    expect run_command("in -m 1M").stdout
+      == sketch.draw(yard, result.verdict.run(), false) + report.describe(yard, result, 1 << 20)
+  })
+}
+
+test "the sketch has color only on a terminal, and not if NO_COLOR is set" with scenarios {
+  with_tool(() => {
+    expect run_command("in -m 0", has_terminal: true).stdout.contains("\u{1b}[31m")
+    expect not run_command("NO_COLOR=1 in -m 0", has_terminal: true).stdout.contains("\u{1b}")
+    expect not run_command("in -m 0").stdout.contains("\u{1b}")
+  })
+}
+
 test "without a plan, the drawing has the yard and no tracks" with scenarios {
   with_tool(() => {
     expect run_command("in -m 0 --svg out.svg").exit_code == 4

@@ -103,6 +103,13 @@ pub fn Scene.axles(self, pose: Pose) -> List<Spot> {
   axles
 }
 
+// Returns each wheel, left and then right from the front. They're a twelfth of the width inboard.
+pub fn Scene.wheels(self, pose: Pose) -> List<Spot> {
+  axles = @axles(pose)
+  rows: List<Spot> = [axles[0].moved(@lengths[0])]
+  (rows + axles).flat_map(axle => [5.0, -5.0].map(side => axle.moved(0.0, side * @width / 12.0)))
+}
+
 // Returns the least gap between a unit and anything that it mustn't touch.
 pub fn Scene.clearance(self, pose: Pose) -> F64 {
   var bodies = List<Rectangle>(), least = F64.infinity()

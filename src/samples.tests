@@ -1,12 +1,32 @@
-// Rigs and routes that several modules' tests use.
+// Rigs, routes and runs that several modules' tests use.
+import ./model { Scene, Spot }
+import ./parking
 import ./rig { Pose, Rig, slope }
 import ./route { Gear, Leg, Waypoint }
+import ./trial { Run }
 import ./units { degree, mm }
+import ./yard { Yard }
 
 pub fn rig_with(trailer_count: Int) -> Rig {
   var lengths: List<rig.Length> = [100 * mm]
   for length in [180, 160, 160, 160, 160][..trailer_count] { lengths.push(length * mm) }
   Rig { width: 60 * mm, lengths }
+}
+
+// The rig has to pull forward and then back around a corner.
+pub fn corner_scene() -> Scene {
+  Scene {
+    size: (1560.0, 1200.0),
+    width: 60.0,
+    lengths: [100.0, 130.0, 110.0],
+    start: Spot { x: 400.0, y: 700.0, heading: 0.0 },
+    bay: Spot { x: 700.0, y: 50.0, heading: 90.0 },
+  }
+}
+
+pub fn parked_run(yard: Yard) -> Run {
+  :parked(run) = parking.park(yard, 1 << 20).verdict else panic("it didn't park")
+  run
 }
 
 // Each stretch is a steering angle in degrees, and a distance in millimeters.

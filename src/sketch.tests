@@ -1,3 +1,4 @@
+import ./samples { corner_scene, parked_run }
 import ./yard_file
 
 // This makes a canvas of 78 by 1 characters, with dots of 10 by 10.
@@ -26,4 +27,29 @@ test "a table of any shape fits in 80 columns" {
   lines = draw(yard, none, has_color: false).lines()
   expect lines.size <= max_rows + 2 and lines[0].char_count() <= 80
   expect lines.all(line => line.char_count() == lines[0].char_count())
+}
+
+// Returns true if the dot that's this far right and down is raised. Braille numbers its dots down
+// the left and then down the right, with the bottom row last.
+fn has_dot(rows: [List<Char>], right: Int, down: Int) -> Bool {
+  cell = rows[1 + down / 4][1 + right / 2]
+  place = if down % 4 == 3 { 6 + right % 2 } else { 3 * (right % 2) + down % 4 }
+  cell != ' ' and ((Int(cell) - 0x2800) >> place) & 1 == 1
+}
+
+// The table is 1,560 mm wide, so a dot is 10 mm. A track can clip a dot's corner without raising
+// it.
+test "every wheel leaves dots where the model says that it went" {
+  scene = corner_scene()
+  yard = yard_file.parse(scene.text())
+  run = parked_run(yard)
+  rows = draw(yard, run, has_color: false).lines().map(line => line.char_list())
+  for truck in run.ticks {
+    for wheel in scene.wheels(truck.pose) {
+      (right, down) = (wheel.x / 10.0, (scene.size.1 - wheel.y) / 10.0)
+      expect [(-0.5, -0.5), (-0.5, 0.5), (0.5, -0.5), (0.5, 0.5)].any(((dx, dy)) => {
+        has_dot(rows, (right + dx).to_int_clamped(0, 155), (down + dy).to_int_clamped(0, 119))
+      })
+    }
+  }
 }

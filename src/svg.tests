@@ -1,0 +1,39 @@
+import ./model { Spot }
+import ./samples { corner_scene, parked_run }
+import ./yard_file
+
+// Reads a polyline's points back into the yard's own coordinates.
+fn points_of(polyline: Str, depth: F64) -> List<Spot> {
+  listed = polyline.split('"').get(1) else panic("it has no points")
+  listed.words().map(pair => {
+    [x, down] =
+      pair.split(',').filter_map(number => number.to_float()) else panic("it isn't a point")
+    Spot { x, y: depth - down, heading: 0.0 }
+  })
+}
+
+fn is_near(spot: Spot, others: [Spot], most: F64) -> Bool {
+  others.any(other => spot.distance_to(other) <= most)
+}
+
+test "each wheel's track is drawn where the model says that it went, and nowhere else" {
+  scene = corner_scene()
+  yard = yard_file.parse(scene.text())
+  run = parked_run(yard)
+  polylines = draw(yard, run).lines().filter(line => line.starts_with("<polyline"))
+
+  // Each stretch in one gear has a line for each of the 8 wheels.
+  stretches = run.ticks.filter(truck => truck.motor != 0).chunks_by(truck => truck.motor > 0).list()
+  expect stretches.size >= 2 and polylines.size == 8 * stretches.size
+  for i, stretch in stretches {
+    wheels = stretch.map(truck => scene.wheels(truck.pose))
+    for wheel in 0..8 {
+      polyline = polylines[8 * i + wheel]
+      (drawn, driven) = (points_of(polyline, scene.size.1), wheels.map(spots => spots[wheel]))
+      expect drawn.all(spot => is_near(spot, driven, 0.1))
+      expect driven.all(spot => is_near(spot, drawn, 4.0))
+      expect polyline.contains(`opacity="0.3"`) == (stretch[0].motor > 0)
+      expect polyline.contains(colors[[0, 0, 0, 0, 1, 1, 2, 2][wheel]])
+    }
+  }
+}
