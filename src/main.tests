@@ -86,6 +86,10 @@ test "running out of memory has its own words and exit code" with scenarios {
   })
 }
 
+test "the budget is 64M unless it's given" with scenarios {
+  with_tool(() => { expect run_command("in").stdout.contains(" of 65,536 KiB. ") })
+}
+
 test "finding no plan exits with 1" with scenarios {
   with_tool(() => {
     result = run_command("", input: lined_up + "\nbox 300 300 5 5")

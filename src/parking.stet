@@ -33,6 +33,9 @@ pub fn park(yard: Yard, budget: Size) -> Result {
   claim (result.verdict is :out_of_memory)
     == (Search.new returned none or Search.advance returned :out_of_memory)
 
+  // It doesn't give up before it has searched all four grids.
+  claim if result.verdict is :no_route_found { search_once.calls.size == 4 }
+
   // The first route that's accepted is used.
   claim (result.verdict is :parked(_)) == trial.drive returned _
   claim before trial.drive(_, _) { not trial.drive returned _ }
@@ -45,7 +48,9 @@ pub fn park(yard: Yard, budget: Size) -> Result {
 
   if not yard.is_clear(yard.target()) { return Result { verdict: :no_room_in_bay, effort } }
 
-  for detail in Detail.all {
+  for searched, detail in Detail.all {
+    invariant search_once.calls.size == searched
+
     verdict = search_once(yard, detail, budget, edit effort)
     if verdict is not :no_route_found { return Result { verdict, effort } }
   }

@@ -19,6 +19,16 @@ test "a rig that's lined up just backs in" {
   expect run.ticks.all(truck => truck.motor <= 0)
 }
 
+test "a rig that could drive straight forward onto the mark still backs in" {
+  behind = corner.replace("300 700 0", "700 300 90").replace("700 50 90", "700 500 90")
+  :parked(run) = verdict_for(behind) else panic("not parked")
+  expect ends_in_reverse(run)
+}
+
+fn ends_in_reverse(run: Run) -> Bool {
+  run.ticks.last_where(truck => truck.motor != 0) is some(truck) and truck.motor < 0
+}
+
 test "a rig that's already parked stays where it is, and needs no memory" {
   :parked(run) = verdict_for(corner.replace("300 700 0", "700 245 90"), 0) else {
     panic("not parked")
@@ -140,9 +150,7 @@ fn parks_by_the_rules(scene: Scene) -> Bool {
 
   (distance, angle) = scene.miss(last.pose)
   expect distance < scene.tolerance.0 + 0.01 and angle < scene.tolerance.1 + 0.01
-  expect last.motor == 0
-    and run.ticks.last_where(truck => truck.motor != 0) is some(moving)
-    and moving.motor < 0
+  expect last.motor == 0 and ends_in_reverse(run)
   true
 }
 

@@ -53,3 +53,13 @@ test "every wheel leaves dots where the model says that it went" {
     }
   }
 }
+
+test "a box is filled in" {
+  yard = yard_file.parse(corner_scene().text() + "box 1300 1000 190 90")
+  rows = draw(yard, none, has_color: false).lines().map(line => line.char_list())
+  for right in 115..145 {
+    for down in 10..30 {
+      expect has_dot(rows, right, down) == (120 <= right < 140 and 15 <= down < 25)
+    }
+  }
+}

@@ -2,9 +2,9 @@ import ./model { Spot }
 import ./samples { corner_scene, parked_run }
 import ./yard_file
 
-// Reads a polyline's points back into the yard's own coordinates.
-fn points_of(polyline: Str, depth: F64) -> List<Spot> {
-  listed = polyline.split('"').get(1) else panic("it has no points")
+// Reads a shape's points back into the yard's own coordinates.
+fn points_of(shape: Str, depth: F64) -> List<Spot> {
+  listed = shape.split('"').get(1) else panic("it has no points")
   listed.words().map(pair => {
     [x, down] =
       pair.split(',').filter_map(number => number.to_float()) else panic("it isn't a point")
@@ -34,6 +34,21 @@ test "each wheel's track is drawn where the model says that it went, and nowhere
       expect driven.all(spot => is_near(spot, drawn, 4.0))
       expect polyline.contains(`opacity="0.3"`) == (stretch[0].motor > 0)
       expect polyline.contains(colors[[0, 0, 0, 0, 1, 1, 2, 2][wheel]])
+    }
+  }
+}
+
+test "the rig is drawn in full where it ended" {
+  scene = corner_scene()
+  yard = yard_file.parse(scene.text())
+  run = parked_run(yard)
+  solid = draw(yard, run).cut_text(`<g opacity="1">`).1 else panic("no rig is drawn in full")
+  outlines = solid.lines().filter(line => line.starts_with("<polygon"))
+  for unit, axle in scene.axles(run.ticks[run.ticks.size - 1].pose) {
+    for ahead in [-15.0, scene.lengths[unit] + 15.0] {
+      for left in [-30.0, 30.0] {
+        expect is_near(axle.moved(ahead, left), points_of(outlines[unit], scene.size.1), 0.1)
+      }
     }
   }
 }

@@ -1,3 +1,5 @@
+import ./array
+
 const least = "size 2000 1000\ntractor 100 60\ntrailers 200 150\nstart 1000 500 0\nbay 100 500 0\n"
 
 fn mistake_in(text: Str) -> Text {
@@ -41,6 +43,24 @@ test "every kind of line is read" {
     bay: Bay { at: Point { x: 100 * mm, y: 500 * mm }, heading: 180 * degree },
     tolerance: Tolerance { distance: 5 * mm, angle: 3 * degree / 2 },
   }
+}
+
+test "a line that's left out has README.md's default" {
+  expect parse(least) == parse(least + "tolerance 10 3\nservo 35 40\nhitch 60 2\nflaws 1 3")
+}
+
+test "every box is kept, however many there are" {
+  places = List.filled_by(2000, i => i)
+  yard = parse(least + places.map(x => "box {x} 900 1 1").join("\n"))
+  expect yard.obstacles.map(box => box.center.x / mm) == places
+}
+
+test "each of five hitches starts at its own angle, which the yard's own limit bounds" {
+  longest =
+    least.replace("200 150", "150 150 150 150 150").replace("500 0\nbay", "500 0 1 -2 3 -4 25\nbay")
+  expect parse(longest + "hitch 25.1 2").start.hitches
+    == array.map([1, -2, 3, -4, 25], angle => angle * degree)
+  expect mistake_in(longest + "hitch 25 2") == "4: a hitch starts at its limit, or past it"
 }
 
 test "a mistake is reported with its line" {

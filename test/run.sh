@@ -30,6 +30,12 @@ expect_text out 'there may still be a way to park'
 expect_exit 2 "$PROGRAM" missing
 expect_text err 'no such file or folder'
 
+# A report that can't be written isn't a success.
+code=0
+"$PROGRAM" "$yards/shuffle.yard" > /dev/full 2> err || code=$?
+[ "$code" = 3 ]
+expect_text err 'the output is incomplete'
+
 # The drawing never replaces the yard, by whatever name or route that's read.
 cp "$yards/shuffle.yard" mine.yard
 ln mine.yard hard.yard
