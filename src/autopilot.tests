@@ -95,3 +95,16 @@ test "it stands still until the servo is within 10 degrees" {
 
   expect 15 * degree < side * truck.steering < 16 * degree
 }
+
+// The estimate's rounding errors once grew with every trailer's length, until it lost the rig.
+test "it backs down 15 meters of straight" {
+  rig = rig_with(each(1..=4))
+  line = leg_from(rig, origin, :forward, [(0, 15_000)]).retraced()
+  (status, truck) = drive(rig, Parts {}, Flaws {}, line.waypoints[0].pose, [line])
+  expect status == :arrived
+
+  // On these sensors, four trailers weave by some centimeters from the first meter on.
+  if rig.trailer_count() < 4 {
+    expect rig.tail(truck.pose).distance_to(rig.tail(origin)) < 10 * mm
+  }
+}

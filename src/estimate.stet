@@ -111,6 +111,12 @@ fn Estimate.spread_doubt(edit self, rig: Rig, travel: Int) {
     @doubt = array.filled_by(i => array.map(rows, row => row[i]))
   }
 
+  // Rounding leaves the two halves of the matrix a little different. Reversing makes that
+  // difference grow and no reading shrinks it, so in a few meters it would swamp the rest.
+  for row in 0..variable_count {
+    for column in 0..row { @doubt[row][column] = @doubt[column][row] }
+  }
+
   millimeters = F64(travel.abs()) / F64(mm)
   for i in 0..variable_count {
     @doubt[i][i] += millimeters * (if i == trim_index { trim_drift } else { angle_drift }).powi(2)

@@ -19,6 +19,12 @@ test "a rig that's lined up just backs in" {
   expect run.ticks.all(truck => truck.motor <= 0)
 }
 
+test "a rig that's lined up 7.5 meters away backs in at the first try" {
+  alley = "size 12000 1000\ntractor 100 60\ntrailers 180 160\nstart 8000 500 0\nbay 100 500 0"
+  result = park(yard_file.parse(alley), plenty)
+  expect result.verdict is :parked(_) and result.effort.routes == 1
+}
+
 test "a rig that could drive straight forward onto the mark still backs in" {
   behind = corner.replace("300 700 0", "700 300 90").replace("700 50 90", "700 500 90")
   :parked(run) = verdict_for(behind) else panic("not parked")

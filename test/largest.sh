@@ -30,3 +30,21 @@ code=0
 [ "$code" = 4 ]
 grep -q '^Out of search memory: there may still be a way to park' out
 grep -q 'in 24,576 of 24,576 KiB' out
+
+# No run can meet this tolerance, so it tries long routes until its memory is full. One of them once
+# made the autopilot's estimate overflow.
+cat > exacting.yard <<END
+size 17762.322833773567 17762.322833773567
+tractor 2000 500
+trailers 1134.1667509690353 2000
+bay 12764.130440152441 7542.229294080274 -199.02530651015047
+start 9459.412258884602 8681.980583613202 -207.1602615746184 1.7339718389820753 47.23599075966242
+servo 32.78168378256626 1000
+hitch 47.23699075966242 0.1
+flaws 1 3
+tolerance 0 180
+END
+code=0
+"$PROGRAM" exacting.yard --memory 400K > out || code=$?
+[ "$code" = 4 ]
+grep -q '^The last route was rejected because the rig stopped outside' out
