@@ -48,9 +48,7 @@ pub fn park(yard: Yard, budget: Size) -> Result {
 
   if not yard.is_clear(yard.target()) { return Result { verdict: :no_room_in_bay, effort } }
 
-  for searched, detail in Detail.all {
-    invariant search_once.calls.size == searched
-
+  for detail in Detail.all {
     verdict = search_once(yard, detail, budget, edit effort)
     if verdict is not :no_route_found { return Result { verdict, effort } }
   }

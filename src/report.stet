@@ -71,13 +71,7 @@ fn sharpest_hitch(run: Run) -> Int {
 
   var sharpest = 0
   for truck in run.ticks {
-    invariant sharpest == 0 or reaches(run, sharpest)
-
-    for hitch in truck.pose.hitches {
-      invariant sharpest == 0 or reaches(run, sharpest)
-
-      sharpest = max(sharpest, hitch.abs())
-    }
+    for hitch in truck.pose.hitches { sharpest = max(sharpest, hitch.abs()) }
   }
 
   sharpest

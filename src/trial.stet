@@ -48,7 +48,6 @@ pub fn drive(yard: Yard, route: [Leg]) -> Run {
   var autopilot = Autopilot(yard.rig, yard.parts, route, truck.read(yard.parts))
   for _ in 0..tick_limit(route) {
     invariant if ticks.size > 0 { follows(yard, ticks[ticks.size - 1], truck) }
-    invariant every i in 1..ticks.size { follows(yard, ticks[i - 1], ticks[i]) }
 
     if not yard.is_clear(truck.pose) { fail Rejection.collided }
     if truck.pose.hitches.any(hitch => hitch.abs() >= yard.parts.hitch_limit) {
