@@ -26,6 +26,7 @@
 - A rig that starts within the bay's tolerance is parked, and doesn't move.
 - The autopilot stops reversing once a hitch reads within one sensor step and 3 degrees of the limit. That route is then rejected.
 - The rig goes at up to 100 mm a second, stops without coasting, and waits when its servo is 10 degrees behind.
+- A slip that isn't a whole percentage is rounded to one.
 - A hitch sensor reads the middle of its step, and straight ahead is on the line between two steps.
 - The first plan that's accepted is used, and it needn't be the shortest. The same input gives the same run.
 - The search tries at most 200 routes on each of its four grids.

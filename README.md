@@ -49,6 +49,7 @@ are more samples in yards/. With no file, the yard is read from standard input.
 `--memory 256M` sets the search's budget, which is 64M by default. It covers the bit grid and the
 search's nodes, but not the yard itself or the record of a run. Up to three trailers usually take
 under a second, and four a few seconds. Five can take a minute, and may need finer hitch sensors.
+Four or more weave by some centimeters as they back, so more of their routes are rejected.
 
 | Exit code | Meaning |
 |-|-|
@@ -88,23 +89,42 @@ run touches anything, folds or misses the bay, the search goes on, and in time s
 finer grid.
 
 ## What's proved
+The proofs are about calls that return. Overflow and indexes are checked at run time.
+
+- **A rig that's reported as parked drove there.** Its run begins at rest at the start, and ends
+  stopped within the bay's tolerance. No tick is left out: each is the one before, rolled by the
+  motor's travel less the yard's slip, so the tractor moves at most 1 mm each way and no hitch swings
+  more than 3 degrees. That it rolls as a real rig would, and measuring its distance from the bay,
+  are only tested.
 - **A run is only accepted if every tick of it passed the check** that each unit is on the table,
-  apart from every obstacle and within its hitch limit. The run also has to begin at the start, and
-  end stopped and within the bay's tolerance. That's checked on every run, and it's proved that the
-  search returns no other as parked. Two rectangles that the check calls apart are proved to share
-  no point. Working out each unit's rectangle, and its distance from the bay, is only tested.
+  apart from every obstacle, apart from every unit that it isn't hitched to, and within its hitch
+  limit. That's checked on every run, and it's proved that the search returns no other as parked.
+  Two rectangles that the check calls apart share no point, and each axle is placed behind the one
+  ahead. The sines, and the rectangle around each axle, are only tested. Their rounding can put the
+  longest rig's outline out by under a millimeter. Nothing is checked between two ticks.
 - **Reversing never takes a hitch to its limit,** either as it's measured or as it really is, on
-  any route, accepted or not.
-- **If the search finds its memory full, the verdict is that it ran out of memory,** and the exit
-  code is 4 unless the output fails. It never reports that it has run out of moves once its memory
-  is full. The messages' wording is only tested.
+  any route, accepted or not. The autopilot never reverses while a hitch reads within a sensor step
+  and 3 degrees of the limit, and once it has stopped, it stays stopped.
+- **The steering never turns faster than the servo can, or past its lock,** at any tick. It turns
+  toward the autopilot's angle plus the yard's trim.
+- **The verdict is out of memory exactly when the search says that its memory is full,** or that
+  its grid doesn't fit. It never says that it has run out of moves once its memory is full. The
+  report's words for that verdict begin "Out of search memory: there may still be a way to park".
+  Unless the input or the output fails, the exit code is 4 for that verdict alone, and 0 only for a
+  parked rig. The other messages' wording, and printing them, are only tested.
 - **The grid and the nodes fit in the budget,** and growing the trees allocates nothing. The size
-  that's counted for a node is only tested.
+  that's counted for a node, and that each search is freed before the next, are only tested.
+- The first route that's accepted is used. A search tries at most 200 routes, and there are four
+  searches before it gives up for want of a route.
+- The angle that's worked out for "Sharpest hitch" is the largest of the run, to either side.
 - Setting a bit of the grid changes no other.
-- In a tick, the steering never turns faster than the servo can, or past its lock.
 
 ## What's only tested
-That plans are found at all, that the autopilot follows them, that the rig rolls as a real one would
-and doesn't touch itself, and the reading of yards and the drawings. Accepted runs are also compared
-with a separate floating-point model of the rig's outline. Overflow and indexes are checked at run
-time.
+That plans are found at all, that they end by backing in, that the autopilot follows them, the
+reading of yards and options, the report's other numbers, the drawings, and that `--svg` leaves the
+yard's file alone. A tool that never parked would meet every claim above, so the tests fail unless
+the sample yards and most of 60 random ones park.
+
+src/model.tests is a separate model of a yard, in floats. The clearance check is compared with it
+for rigs of any size. So is every tick of the runs in random yards, which have up to five trailers,
+slanted boxes and varied hardware, and so are the tracks in both drawings.
