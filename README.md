@@ -93,9 +93,9 @@ The proofs are about calls that return. Overflow and indexes are checked at run 
 
 - **A rig that's reported as parked drove there.** Its run begins at rest at the start, and ends
   stopped within the bay's tolerance. No tick is left out: each is the one before, rolled by the
-  motor's travel less the yard's slip, so the tractor moves at most 1 mm each way and no hitch swings
-  more than 3 degrees. That it rolls as a real rig would, and measuring its distance from the bay,
-  are only tested.
+  motor's travel less the yard's slip, so the tractor moves at most 1 mm along x or y, and no hitch
+  swings more than 3 degrees. That it rolls as a real rig would, and measuring its distance from
+  the bay, are only tested.
 - **A run is only accepted if every tick of it passed the check** that each unit is on the table,
   apart from every obstacle, apart from every unit that it isn't hitched to, and within its hitch
   limit. That's checked on every run, and it's proved that the search returns no other as parked.

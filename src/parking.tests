@@ -29,6 +29,9 @@ test "a rig that could drive straight forward onto the mark still backs in" {
   behind = corner.replace("300 700 0", "700 300 90").replace("700 50 90", "700 500 90")
   :parked(run) = verdict_for(behind) else panic("not parked")
   expect ends_in_reverse(run)
+
+  // With a wall at the parked rig's nose, the only way in is forward.
+  expect verdict_for(behind + "box 700 820 1600 10") is :no_route_found
 }
 
 fn ends_in_reverse(run: Run) -> Bool {
