@@ -210,3 +210,14 @@ test "among scattered boxes, most rigs park" {
 
   expect parked >= fewest
 }
+
+// The rig's heading passes through 0 in the first yard, and through 180 in the second.
+test "a yard is no harder for facing along the x axis" {
+  table = "size 1500 400\ntractor 100 60\ntrailers 180\n"
+  :parked(east) = verdict_for(table + "start 1300 221 -3\nbay 50 162 0") else panic("not parked")
+  :parked(west) = verdict_for(table + "start 200 179 177\nbay 1450 238 180") else {
+    panic("not parked")
+  }
+
+  expect east.ticks.size < west.ticks.size * 12 / 10
+}
