@@ -1,3 +1,4 @@
+import random
 import ./hardware { Flaws, Truck }
 import ./rig { Pose }
 import ./route { Gear }
@@ -107,4 +108,23 @@ test "it backs down 15 meters of straight" {
   if rig.trailer_count() < 4 {
     expect rig.tail(truck.pose).distance_to(rig.tail(origin)) < 10 * mm
   }
+}
+
+// Poses come from several places, which needn't agree on how many whole turns a heading includes.
+test "whole turns in a route's headings make no difference to the drive" (seed: u32) {
+  var rng = random.new(seed)
+  rig = rig_with(rng.between(1, 3))
+  start = Pose { ..origin, heading: rng.between(-360, 360) * degree }
+  out = leg_from(rig, start, :forward, List.filled_by(3, _ => (rng.between(-13, 13), 100)))
+  route = [out, out.retraced()]
+
+  var respelled = copy route
+  for edit leg in respelled {
+    for edit waypoint in leg.waypoints {
+      waypoint.pose.heading += rng.between(-2, 2) * 360 * degree
+    }
+  }
+
+  expect drive(rig, Parts {}, Flaws {}, start, respelled)
+    == drive(rig, Parts {}, Flaws {}, start, route)
 }
