@@ -120,7 +120,7 @@ fn Autopilot.locate(self, leg: Leg) -> Fix {
   }
 
   at = Point { x: mix(passed.at.x, next.at.x, progress), y: mix(passed.at.y, next.at.y, progress) }
-  heading = mix(passed.heading, next.heading, progress)
+  heading = passed.heading + scale(units.shortest(next.heading - passed.heading), progress)
   errors = Errors {
     sideways: actual.at.beyond(at, Direction.of(heading).left()),
     heading: units.shortest(actual.heading - heading),
