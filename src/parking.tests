@@ -50,6 +50,16 @@ test "a bay can be hard against the table's edge" {
   expect verdict_for(corner.replace("700 50 90", "700 0 90")) is :parked(_)
 }
 
+test "a wider tolerance doesn't take the plan away from the mark" {
+  yard = yard_file.parse(corner + "box 700 600 40 40\ntolerance {each(10, 120, 400, 700)} 3")
+  :parked(run) = park(yard, plenty).verdict else panic("not parked")
+  expect in_millimeters(yard.miss(run.ticks[run.ticks.size - 1].pose).0) < 15.0
+}
+
+test "a mark can be past the table's edge, by most of the tolerance" {
+  expect verdict_for(corner.replace("700 50 90", "700 -12 90") + "tolerance 20 3") is :parked(_)
+}
+
 test "a bay that the straight rig doesn't fit in isn't searched for" {
   expect verdict_for(corner + "box 700 300 10 10") is :no_room_in_bay
 }
