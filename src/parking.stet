@@ -33,6 +33,11 @@ pub fn park(yard: Yard, budget: Size) -> Result {
   claim (result.verdict is :out_of_memory)
     == (Search.new returned none or Search.advance returned :out_of_memory)
 
+  // A rig that fits on the mark is never told that it doesn't.
+  claim if result.verdict is :no_room_in_bay {
+    not yard.is_clear(yard.rig.straight_from(yard.bay.at, yard.bay.heading), 0)
+  }
+
   // It doesn't give up before it has searched all four grids.
   claim if result.verdict is :no_route_found { search_once.calls.size == 4 }
 

@@ -118,3 +118,33 @@ test "it measures the same miss as the model" (seed: u32) {
   expect (in_millimeters(distance) - expected.0).abs() < rounding_of(scene)
   expect (in_degrees(angle) - expected.1).abs() < 0.001
 }
+
+// The model slides the straight rig along the bay's line, among boxes that are near both its ends.
+test "if the rig fits in line with the mark, a plan aims for such a place" (seed: u32) {
+  var rng = random.new(seed)
+  for _ in 0..20 {
+    var scene = Scene { ..any_scene(edit rng), width: draw(edit rng, 20, 70) }
+    (tolerance, length) = (draw(edit rng, 1, [20, 1000][rng.below(2)]), scene.lengths.sum())
+    scene.tolerance = (tolerance, 3.0)
+    scene.boxes = [0.0, length + scene.width / 2.0].map(end => {
+      spot = scene.bay.moved(end + tolerance * draw(edit rng, -100, 150) / 100.0)
+      draw_box(edit rng, spot.x, spot.y, 40)
+    })
+
+    yard = yard_file.parse(scene.text())
+    tractor = scene.bay.moved(scene.width / 4.0 + scene.lengths[1..].sum())
+    gaps = [0.0, 0.3, 0.6, 0.9].map(share => {
+      scene.clearance(tractor.moved(share * tolerance).straight_pose())
+    })
+
+    if gaps.any(gap => gap > 2.0 * rounding_of(scene)) {
+      expect yard.is_clear(yard.target())
+      expect scene.miss(yard.target()).0 < tolerance + rounding_of(scene)
+    }
+
+    // It only stops short of a mark that it fits on to leave a little room behind it.
+    if gaps[0] > 2.0 * rounding_of(scene) {
+      expect scene.miss(yard.target()).0 < scene.width / 4.0 + rounding_of(scene)
+    }
+  }
+}
