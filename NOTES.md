@@ -21,8 +21,10 @@
 ## Other rules
 - Touching counts as a collision. A rig that starts touching something, or at a hitch's limit, is bad input.
 - Units that aren't hitched to each other mustn't touch.
-- Every plan ends by backing in, and aims to leave the whole rig straight. If it doesn't fit that way, no plan is found.
-- If the bay's mark is against a wall, the plan aims half the tolerance short of it.
+- Every plan ends by backing in, and aims to leave the whole rig straight, on the bay's mark or short
+  of it within the tolerance. It never aims to one side. If the rig doesn't fit that way, no plan is found.
+- If the tail would end against a wall, the plan aims short by half the tolerance that's left, and by
+  at most a quarter of the rig's width.
 - A rig that starts within the bay's tolerance is parked, and doesn't move.
 - The autopilot stops reversing once a hitch reads within one sensor step and 3 degrees of the limit. That route is then rejected.
 - The rig goes at up to 100 mm a second, stops without coasting, and waits when its servo is 10 degrees behind.

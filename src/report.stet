@@ -32,7 +32,8 @@ pub fn describe(yard: Yard, outcome: Result, budget: Size) -> Text {
   details = match outcome.verdict {
     :parked(run) => describe_run(yard, run)
     :out_of_memory => "there may still be a way to park, so try a larger --memory.\n"
-    :no_room_in_bay => "plans end with the rig straight, and it doesn't fit in the bay that way.\n"
+    :no_room_in_bay =>
+      "plans end with the rig straight and in line with the mark, where it doesn't fit.\n"
     :no_route_found => "the search gave up, though finer driving might still do it.\n"
   }
 

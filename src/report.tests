@@ -65,7 +65,7 @@ test "each way of not parking has its own words" {
   expect words_for(:no_route_found)
     == "No plan found: the search gave up, though finer driving might still do it.\n{effort_line}"
   expect words_for(:no_room_in_bay)
-    == "No plan found: plans end with the rig straight, and it doesn't fit in the bay that way.\n{effort_line}"
+    == "No plan found: plans end with the rig straight and in line with the mark, where it doesn't fit.\n{effort_line}"
 }
 
 test "it ends with why the last route was rejected" {

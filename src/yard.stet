@@ -76,12 +76,26 @@ pub fn Yard.is_parked(self, pose: Pose) -> Bool {
   distance <= @tolerance.distance and angle <= @tolerance.angle
 }
 
-// Returns the pose that a plan should end at. If the bay is hard against a dock, that's a little
-// short of it.
+// Returns the pose that a plan should end at. That's on the mark, or as little short of it as the
+// rig fits. If there's nowhere, it's on the mark and isn't clear.
 pub fn Yard.target(self) -> Pose {
-  spare = @tolerance.distance / 2
-  outward = Direction.of(@bay.heading)
-  overshot = @rig.straight_from(@bay.at.moved(outward, -spare), @bay.heading)
-  short_by = if @is_clear(overshot) { 0 } else { spare }
-  @rig.straight_from(@bay.at.moved(outward, short_by), @bay.heading)
+  claim if @is_clear(@rig.straight_from(@bay.at, @bay.heading), 0) { @is_clear(result, 0) }
+
+  for percent in 0..=100 {
+    short_by = @tolerance.distance * percent / 100
+    if not @fits(short_by) { continue }
+
+    // If that's hard against a dock, it leaves the autopilot some room to overshoot.
+    spare = min((@tolerance.distance - short_by) / 2, @rig.overhang())
+    needs_room = not @fits(short_by - spare) and @fits(short_by + spare)
+    return @straight_in_bay(if needs_room { short_by + spare } else { short_by })
+  }
+
+  @straight_in_bay(0)
+}
+
+fn Yard.fits(self, short_by: Int) -> Bool { @is_clear(@straight_in_bay(short_by)) }
+
+fn Yard.straight_in_bay(self, short_by: Int) -> Pose {
+  @rig.straight_from(@bay.at.moved(Direction.of(@bay.heading), short_by), @bay.heading)
 }

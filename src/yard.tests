@@ -57,7 +57,9 @@ test "a rig is parked if its tail is near enough and straight enough" {
 
 test "a plan stops short of a dock" {
   expect sample().target().at == point(1000, 500)
-  expect sample([post(634, 500)]).target().at == point(1005, 500)
+
+  // It first fits 0.1 mm short, and goes on by half of the 9.9 mm that are left.
+  expect sample([post(634, 500)]).target().at == Point { x: 1_005_050, y: 500 * mm }
 }
 
 // Any rig that's allowed, with a few boxes. It starts out of their way, on a table that's wide
