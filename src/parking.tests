@@ -80,6 +80,12 @@ test "the searches together never hold much more than the budget" {
   expect budget - 100 < effort.bytes <= budget
 }
 
+// The rig has a short lane to move in, and then an alley with 2 mm to spare on each side.
+test "a rig that's lined up backs down a long, tight alley" {
+  lane = "size 8600 100\ntractor 100 60\ntrailers 180\nstart 8400 50 0\nbay 50 50 0\n"
+  expect verdict_for(lane + "box 4000 0 8000 36\nbox 4000 100 8000 36") is :parked(_)
+}
+
 test "a rig that's boxed in has no route" {
   cage = "box 260 780 460 10\nbox 260 620 460 10\nbox 60 700 10 90\nbox 460 700 10 90"
   expect verdict_for(corner + cage) is :no_route_found
