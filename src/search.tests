@@ -1,3 +1,4 @@
+import random
 import ./block { Block }
 import ./samples { rig_with }
 import ./units { Direction, Point, degree, mm }
@@ -52,4 +53,25 @@ test "a small budget runs out, and isn't exceeded" {
   var search = search_in(yard, budget)
   expect search.advance() == :out_of_memory and search.advance() == :out_of_memory
   expect budget - bytes_per_node < search.bytes() <= budget
+}
+
+// The lane has a tight alley at one end, where either the start or the bay is.
+test "a straight, clear way into the bay is always found" (seed: u32) {
+  var rng = random.new(seed)
+  (alley, lane) = (rng.between(400, 15_000), rng.between(500, 800))
+  (length, depth) = (alley + lane, 2 * rng.between(50, 70))
+  middle = if rng.chance(0.5) { alley / 2 } else { length - alley / 2 }
+  beside = 30 + rng.between(1, 20)
+  yard = Yard {
+    size: point(length, depth),
+    obstacles: [-1, 1].map(side => {
+      Block(point(middle, depth / 2 + side * beside), Direction.of(0), alley / 2 * mm, 0)
+    }),
+    rig: rig_with(1),
+    start: Pose { at: point(length - 150, depth / 2), heading: 0 },
+    bay: Bay { at: point(50, depth / 2), heading: 0 },
+  }
+
+  var search = Search(yard, Detail.all[rng.below(4)], 2 << 20) else panic("the grid didn't fit")
+  expect search.advance() is :met(_, _)
 }
