@@ -31,6 +31,8 @@
 - A slip that isn't a whole percentage is rounded to one.
 - A hitch sensor reads the middle of its step, and straight ahead is on the line between two steps.
 - The first plan that's accepted is used, and it needn't be the shortest. The same input gives the same run.
+- The search keeps a margin from obstacles, from 25% of the rig's width on its first grid to 4% on its
+  last. It only goes closer while it's leaving a start or a bay that's closer.
 - The search tries at most 200 routes on each of its four grids.
 - `--svg` is written even if there's no plan, and never replaces the yard's file, even one that's
   redirected to standard input. The tool can't tell which file is behind a pipe.

@@ -90,7 +90,7 @@ pub type Outcome = met(start: Id, bay: Id) | no_moves_left | out_of_memory
 
 // Grows the trees until they meet. It can be called again, for the next meeting.
 pub fn Search.advance(edit self) -> Outcome {
-  // A pose is only ever dropped when the store is full, and a full store stays full.
+  // A move is only ever dropped for want of room when the store is full, and it then stays full.
   claim if result is :no_moves_left { not @store.is_full() }
   claim if result is :out_of_memory { @store.is_full() }
   claim @bytes() == old @bytes()
@@ -107,10 +107,21 @@ pub fn Search.advance(edit self) -> Outcome {
 
     if @store.is_full() { return :out_of_memory }
 
-    // Any move can be retraced, so once one tree has been everywhere, the other can't reach more.
     @turn = @turn.other()
-    (id, was_taken) = @store.take_next(@turn) else return :no_moves_left
+    next = @store.take_next(@turn) else @take_next_tight(@turn.other())
+    (id, was_taken) = next else return :no_moves_left
     @expand(id, was_taken)
+  }
+}
+
+// Once one tree has been everywhere that it can, the other could only reach it from a tight spot,
+// where the first wasn't allowed to go. So the other goes on from its tight nodes alone, and from
+// those that have just come out, since the first may have stopped up to a move short of them.
+fn Search.take_next_tight(edit self, side: Side) -> (Id, Bool)? {
+  loop {
+    (id, was_taken) = try @store.take_next(side)
+    parent = @store.node(id).parent
+    if parent == no_node or @store.node(parent).is_tight { return (id, was_taken) }
   }
 }
 

@@ -55,23 +55,38 @@ test "a small budget runs out, and isn't exceeded" {
   expect budget - bytes_per_node < search.bytes() <= budget
 }
 
-// The lane has a tight alley at one end, where either the start or the bay is.
-test "a straight, clear way into the bay is always found" (seed: u32) {
-  var rng = random.new(seed)
-  (alley, lane) = (rng.between(400, 15_000), rng.between(500, 800))
-  (length, depth) = (alley + lane, 2 * rng.between(50, 70))
-  middle = if rng.chance(0.5) { alley / 2 } else { length - alley / 2 }
-  beside = 30 + rng.between(1, 20)
-  yard = Yard {
+// A straight lane, with an alley at one end whose walls are `gap` from the rig's sides.
+fn lane_yard(lane: Int, depth: Int, alley: Int, gap: Int, alley_holds: Side) -> Yard {
+  length = alley + lane
+  middle = if alley_holds == :bay { alley / 2 } else { length - alley / 2 }
+  Yard {
     size: point(length, depth),
     obstacles: [-1, 1].map(side => {
-      Block(point(middle, depth / 2 + side * beside), Direction.of(0), alley / 2 * mm, 0)
+      Block(point(middle, depth / 2 + side * (30 + gap)), Direction.of(0), alley / 2 * mm, 0)
     }),
     rig: rig_with(1),
     start: Pose { at: point(length - 150, depth / 2), heading: 0 },
     bay: Bay { at: point(50, depth / 2), heading: 0 },
   }
+}
 
-  var search = Search(yard, Detail.all[rng.below(4)], 2 << 20) else panic("the grid didn't fit")
-  expect search.advance() is :met(_, _)
+fn meets(yard: Yard, detail: Detail) -> Bool {
+  var search = Search(yard, detail, 2 << 20) else panic("the grid didn't fit")
+  search.advance() is :met(_, _)
+}
+
+test "a straight, clear way into the bay is always found" (seed: u32, alley_holds: Side) {
+  var rng = random.new(seed)
+  (lane, depth) = (rng.between(500, 800), 2 * rng.between(50, 70))
+  yard = lane_yard(lane, depth, rng.between(400, 15_000), rng.between(1, 20), alley_holds)
+  expect Detail.all.any(detail => meets(yard, detail))
+}
+
+test "a tree that comes out of an alley between two of the other's nodes still meets it" {
+  expect meets(lane_yard(642, 108, 8834, 3, :start), :rough)
+}
+
+// On the rough grid, a move that turns takes the cell that the straight one needs.
+test "a way that one grid misses is found on the next" {
+  expect meets(lane_yard(642, 124, 11_295, 12, :start), :medium)
 }
