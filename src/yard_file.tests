@@ -84,6 +84,13 @@ test "a start that can't be is refused" {
     == "4: a hitch starts at its limit, or past it"
 }
 
+test "a pin that's a fifth of a millimeter inside the longest rig's last trailer touches it" {
+  longest = "size 20000 20000\ntractor 2000 500\ntrailers 2000 2000 2000 2000 2000\n"
+  places = "start 12000 12000 44.66\nbay 4798.185 4883.155 44.66\nbox 5062.680 4793.337 0 0"
+  expect mistake_in(longest + places)
+    == "4: the rig starts against a box, the table's edge or itself"
+}
+
 test "a number that isn't finite is refused" {
   expect mistake_in(least + "box {each("nan", "inf", "1e999")} 0 1 1").starts_with("6: ")
 }
