@@ -1,5 +1,5 @@
 import random { Rng }
-import ./model { Scene, Spot, draw, draw_box, in_degrees, in_millimeters }
+import ./model { Rectangle, Scene, Spot, draw, draw_box, in_degrees, in_millimeters }
 import ./yard_file
 
 fn point(x: Int, y: Int) -> Point { Point { x: x * mm, y: y * mm } }
@@ -108,6 +108,33 @@ test "a pose is clear if the model finds a gap, and not if it finds an overlap" 
       expect yard.is_clear(pose) == (gap > 0.0)
       if gap > 0.0 { clear += 1 } else { blocked += 1 }
     }
+  }
+}
+
+// A wall of any length and slant overlaps one corner of one unit, by 3 micrometers.
+test "however slightly the model finds an overlap, the pose isn't clear" (seed: u32) {
+  var rng = random.new(seed)
+  for _ in 0..20 {
+    var scene = Scene { ..any_scene(edit rng), boxes: [] }
+    empty = yard_file.parse(scene.text()) catch _ { continue }  // It's too wide for its lengths.
+    pose = any_pose(edit rng, empty, 15_000 * mm)
+
+    (unit, side) = (rng.below(scene.lengths.size), [-1.0, 1.0][rng.below(2)])
+    corner = scene.axles(pose)[unit].moved(-scene.width / 4.0, side * scene.width / 2.0)
+    outward = Spot { ..corner, heading: corner.heading + side * draw(edit rng, 90, 180) }
+    span = draw(edit rng, 1, [100, 40_000][rng.below(2)])
+    center = outward.moved(4.997, span * draw(edit rng, -49, 49) / 100.0)
+    scene.boxes = [
+      Rectangle {
+        center: Spot { ..center, heading: center.heading % 360.0 },
+        length: 10.0,
+        width: span,
+      },
+    ]
+
+    // The wall may be out of range, or in the way of the start.
+    yard = yard_file.parse(scene.text()) catch _ { continue }
+    expect scene.clearance(pose) < 0.0 and not yard.is_clear(pose)
   }
 }
 
