@@ -19,7 +19,9 @@
 6. The steering never turns faster than its servo can, or past its lock.
 
 ## Other rules
-- Touching counts as a collision. A rig that starts touching something, or at a hitch's limit, is bad input.
+- Touching counts as a collision, and so can a gap that's within the rounding: about 0.02 mm for the
+  sample rigs, and up to a millimeter for the largest rig and box.
+- A rig that starts touching something, or at a hitch's limit, is bad input.
 - Units that aren't hitched to each other mustn't touch.
 - Every plan ends by backing in, and aims to leave the whole rig straight, on the bay's mark or short
   of it within the tolerance. It never aims to one side. If the rig doesn't fit that way, no plan is found.

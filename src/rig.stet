@@ -9,6 +9,9 @@ pub const max_units = max_trailers + 1
 // The most that a hitch can swing while the tractor rolls a millimeter.
 pub const max_swing = 3 * degree
 
+// Each axle, and each body's center and size, is rounded to a micrometer. This covers them all.
+const placing_error = 10
+
 pub type Length = Int where 40 * mm <= it <= 2000 * mm
 pub type Width = Int where 20 * mm <= it <= 500 * mm
 
@@ -123,11 +126,13 @@ pub fn Rig.straight_from(self, tail: Point, heading: Int) -> Pose {
   Pose { at: tail.moved(Direction.of(heading), @overhang() + @lengths[1..].sum()), heading }
 }
 
-// Returns all that a unit covers, wheels included, with a margin on every side.
+// Returns all that a unit covers, wheels included, with a margin on every side. It's grown by as
+// much as rounding could have moved it, so that it's never too small.
 pub inline fn Rig.body(self, unit: Int, axle: Axle, margin: Size) -> Block {
   half = @lengths[unit] / 2
   center = axle.at.moved(axle.facing, half)
-  Block(center, axle.facing, half + @overhang() + margin, @width / 2 + margin)
+  extra = margin + units.rounding_over(@lengths.sum() + @width) + placing_error
+  Block(center, axle.facing, half + @overhang() + extra, @width / 2 + extra)
 }
 
 // Returns true if every two units are apart, unless they're hitched to each other.

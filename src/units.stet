@@ -21,9 +21,12 @@ pub data Direction { x: Ratio, y: Ratio }
 
 const table_step = degree / 4
 
+// The table is this much finer than its answers, so that they're only rounded once.
+const table_scale = 256
+
 // The last entry repeats the first, so that every entry has a next one to interpolate toward.
 const sines: List<i32> = List.filled_by(full_turn / table_step + 1, i => {
-  i32(nearest((F64(i * table_step) / F64(degree)).to_radians().sin() * F64(one)))
+  i32(nearest((F64(i * table_step) / F64(degree)).to_radians().sin() * F64(one * table_scale)))
 })
 
 // Rounds a float that's known to be of a moderate size.
@@ -35,7 +38,7 @@ pub fn sin(angle: Int) -> Ratio {
   wrapped = angle.floor_mod(full_turn)
   below = Int(sines[wrapped / table_step])
   above = Int(sines[wrapped / table_step + 1])
-  below + (above - below) * (wrapped % table_step) / table_step
+  divide_rounded(below + (above - below) * (wrapped % table_step) / table_step, table_scale)
 }
 
 pub fn cos(angle: Int) -> Ratio { sin(angle + 90 * degree) }
@@ -53,6 +56,9 @@ pub inline fn divide_rounded(value: Int, divisor: Int) -> Int {
 pub inline fn scale(value: Int, ratio: Int) -> Int { divide_rounded(value * ratio, one) }
 
 pub fn Direction.of(heading: Int) -> Direction { Direction { x: cos(heading), y: sin(heading) } }
+
+// Returns the most that a point can be out by, after it's moved this far by a rounded Direction.
+pub inline fn rounding_over(distance: Size) -> Size { distance.ceil_div(one) }
 
 pub fn Direction.left(self) -> Direction { Direction { x: -@y, y: @x } }
 

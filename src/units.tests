@@ -1,7 +1,8 @@
-test "sines and cosines are within two parts in 65,536" (angle: i32) {
+// So a Direction is out by less than one part, as `rounding_over` assumes.
+test "sines and cosines are within 0.7 parts in 65,536" (angle: i32) {
   radians = (F64(angle) / F64(degree)).to_radians()
-  expect (F64(sin(angle)) - radians.sin() * F64(one)).abs() < 2.0
-  expect (F64(cos(angle)) - radians.cos() * F64(one)).abs() < 2.0
+  expect (F64(sin(angle)) - radians.sin() * F64(one)).abs() < 0.7
+  expect (F64(cos(angle)) - radians.cos() * F64(one)).abs() < 0.7
 }
 
 test "right angles are exact" {

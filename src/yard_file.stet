@@ -155,7 +155,10 @@ fn read_box(line: Line) -> Block {
   heading = if line.values.size == 5 { line.heading(4) } else { 0 }
   length = line.length(2, "the length", 0.0, 2.0 * max_side)
   width = line.length(3, "the width", 0.0, 2.0 * max_side)
-  Block(line.point(), Direction.of(heading), length.ceil_div(2), width.ceil_div(2))
+
+  // Its direction is rounded, so it's grown by as much as that could move a corner.
+  extra = units.rounding_over((length + width) / 2)
+  Block(line.point(), Direction.of(heading), length.ceil_div(2) + extra, width.ceil_div(2) + extra)
 }
 
 fn Line.mistake(self, message: Str) -> Mistake { Mistake { line_number: @number, message } }

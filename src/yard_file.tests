@@ -24,12 +24,13 @@ test "every kind of line is read" {
     flaws -0.5 7
     """)
 
+  // Each box is grown by a few micrometers, for rounding.
   hitches = [10 * degree, -20 * degree, 0, 0, 0]
   expect yard == Yard {
     size: Point { x: 2000 * mm, y: 1_000_500 },
     obstacles: [
-      Block(Point { x: 1500 * mm, y: 200 * mm }, Direction.of(90 * degree), 150 * mm, 10 * mm),
-      Block(Point { x: 50 * mm, y: 50 * mm }, Direction.of(0), 5 * mm, 5 * mm),
+      Block(Point { x: 1500 * mm, y: 200 * mm }, Direction.of(90 * degree), 150_003, 10_003),
+      Block(Point { x: 50 * mm, y: 50 * mm }, Direction.of(0), 5001, 5001),
     ],
     rig: Rig { width: 60 * mm, lengths: [100 * mm, 200 * mm, 150 * mm] },
     parts: Parts {
