@@ -74,6 +74,13 @@ test "the drawing never replaces the yard, and one that can't be saved exits wit
   })
 }
 
+test "the drawing doesn't replace a yard that came through a pipe" with scenarios {
+  with_tool(() => {
+    expect run_command("-m 0 --svg in", input: lined_up).exit_code == 2
+    expect read_file("in") == lined_up
+  })
+}
+
 test "running out of memory has its own words and exit code" with scenarios {
   with_tool(() => {
     result = run_command("in --memory 1K")
