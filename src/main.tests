@@ -1,6 +1,7 @@
 // These tests run the real main on a simulated machine.
+import random
 import tasks
-import server/scenarios { CommandResult, read_file, run_command }
+import server/scenarios { CommandResult, read_file, run_command, write_file }
 
 const lined_up = """
   size 600 1200
@@ -78,6 +79,20 @@ test "the drawing doesn't replace a yard that came through a pipe" with scenario
   with_tool(() => {
     expect run_command("-m 0 --svg in", input: lined_up).exit_code == 2
     expect read_file("in") == lined_up
+  })
+}
+
+// The yard's lines come in any order, among comments and blank lines.
+test "no yard is lost to --svg, whatever is being parked" (seed: u32) with scenarios {
+  var rng = random.new(seed), lines = lined_up.lines()
+  for _ in 0..rng.below(4) { lines.push(["", " \t", "# <svg>"][rng.below(3)]) }
+  rng.shuffle(edit lines)
+  precious = ["", "\u{feff}", "  "][rng.below(3)] + lines.join(["\n", "\r\n"][rng.below(2)])
+  (file, input) = [("mine", ""), ("in", ""), ("", precious[..]), ("", lined_up)][rng.below(4)]
+  with_tool(() => {
+    write_file("mine", precious)
+    expect run_command("{file} -m 0 --svg mine", input: input).exit_code == 2
+    expect read_file("mine") == precious
   })
 }
 
