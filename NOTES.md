@@ -36,6 +36,6 @@
 - The search keeps a margin from obstacles, from 25% of the rig's width on its first grid to 4% on its
   last. It only goes closer while it's leaving a start or a bay that's closer.
 - The search tries at most 200 routes on each of its four grids.
-- `--svg` is written even if there's no plan, and never replaces the yard's file, even one that's
-  redirected to standard input. The tool can't tell which file is behind a pipe.
+- `--svg` is written even if there's no plan, and never replaces a yard, which is any file whose first
+  word, comments aside, is one of a yard's keywords. A file that can't be read isn't replaced either.
 - The sketch has color only on a terminal, and not if NO_COLOR is set.

@@ -121,8 +121,8 @@ The proofs are about calls that return. Overflow and indexes are checked at run 
 
 ## What's only tested
 That plans are found at all, that they end by backing in, that the autopilot follows them, the
-reading of yards and options, the report's other numbers, the drawings, and that `--svg` leaves the
-yard's file alone. A tool that never parked would meet every claim above, so the tests fail unless
+reading of yards and options, the report's other numbers, the drawings, and that `--svg` leaves every
+yard alone. A tool that never parked would meet every claim above, so the tests fail unless
 the sample yards and most of 60 random ones park.
 
 src/model.tests is a separate model of a yard, in floats. The clearance check is compared with it

@@ -42,16 +42,20 @@ fn read_budget(text: Str) -> Size {
   fail Failure.bad_input("--memory needs a size, such as 64M")
 }
 
-// With no file named, standard input may still come from one. That can't be asked once it's read.
-fn is_yard_file(input: cli.File?, output: cli.File) -> Bool {
-  if input is some(file) { return io.is_same_file(file.path(), output.path()) }
-  :ok(source) = Stdin.stat_file() else return false
-  io.stat(output.path()) is some(target) and source.is_same_file(target)
+// This goes by what's in the file, since the yard may have reached us through a pipe.
+fn holds_a_yard(path: Path) -> Bool {
+  if io.stat(path)?.kind != :file { return false }
+  var reader = io.reader(path)
+  while reader.read_line() is some(line) {
+    if yard_file.has_keyword(line.utf8_lossy()) is some(answer) { return answer }
+  }
+
+  false
 }
 
-fn refuse_overwrite(input: cli.File?, output: cli.File) {
-  is_same = is_yard_file(input, output) catch e { fail Failure.bad_input("{e}") }
-  if is_same { fail Failure.bad_input("--svg would overwrite the yard") }
+fn refuse_overwrite(output: cli.File) {
+  is_yard = holds_a_yard(output.path()) catch e { fail Failure.bad_input("{e}") }
+  if is_yard { fail Failure.bad_input("--svg would overwrite a yard") }
 }
 
 fn run(options: Options) -> u8 {
@@ -72,7 +76,7 @@ fn run(options: Options) -> u8 {
   }
 
   budget = read_budget(options.memory)
-  if options.svg is some(output) { refuse_overwrite(options.file, output) }
+  if options.svg is some(output) { refuse_overwrite(output) }
   yard = read_yard(options.file)
 
   result = parking.park(yard, budget)

@@ -69,7 +69,7 @@ test "without a plan, the drawing has the yard and no tracks" with scenarios {
 test "the drawing never replaces the yard, and one that can't be saved exits with 3"
     with scenarios {
   with_tool(() => {
-    expect run_command("in --svg ./in") == refusal("--svg would overwrite the yard")
+    expect run_command("in --svg ./in") == refusal("--svg would overwrite a yard")
     expect read_file("in") == lined_up
     expect run_command("in -m 0 --svg missing/out.svg").exit_code == 3
   })

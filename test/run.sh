@@ -43,7 +43,8 @@ ln -s mine.yard soft.yard
 for output in mine.yard hard.yard soft.yard; do
   expect_exit 2 "$PROGRAM" mine.yard --svg "$output"
   expect_exit 2 "$PROGRAM" --svg "$output" < mine.yard
-  expect_text err '--svg would overwrite the yard'
+  cat mine.yard | expect_exit 2 "$PROGRAM" --svg "$output"
+  expect_text err '--svg would overwrite a yard'
   cmp mine.yard "$yards/shuffle.yard"
 done
 
@@ -51,3 +52,8 @@ done
 echo old > out.svg
 expect_exit 0 "$PROGRAM" --svg out.svg < mine.yard
 expect_text out.svg '<polyline'
+expect_exit 0 "$PROGRAM" mine.yard --svg out.svg
+
+# The drawing can go down a pipe, which mustn't be read to see whether it's a yard.
+"$PROGRAM" mine.yard --svg /dev/stdout | cat > out
+expect_text out '<polyline'
