@@ -1,4 +1,5 @@
-import ./model { Spot }
+import random
+import ./model { Scene, Spot, draw_box }
 import ./samples { corner_scene, parked_run }
 import ./yard_file
 
@@ -51,4 +52,20 @@ test "the rig is drawn in full where it ended" {
       }
     }
   }
+}
+
+// A pin has no area to fill, and SVG only strokes a shape of no length if its lines have caps.
+test "every box shows where the model has it, even a pin" (seed: u32) {
+  var rng = random.new(seed)
+  scene = Scene { ..corner_scene(), boxes: [draw_box(edit rng, 1200.0, 900.0, 300)] }
+  lines = draw(yard_file.parse(scene.text()), none).lines()
+  [shape] = lines.filter(line => line.contains(`fill="#6f7780"`)) else panic("it isn't drawn once")
+
+  box = scene.boxes[0]
+  for (ahead, left) in [(-0.5, -0.5), (-0.5, 0.5), (0.5, -0.5), (0.5, 0.5)] {
+    corner = box.center.moved(ahead * box.length, left * box.width)
+    expect is_near(corner, points_of(shape, scene.size.1), 0.1)
+  }
+
+  expect box.length > 0.0 or lines[0].contains(`stroke-linecap="round"`)
 }
