@@ -27,7 +27,7 @@ pub fn draw(yard: Yard, run: Run?) -> Text {
 
   (width, depth) = (millimeters(yard.size.x), millimeters(yard.size.y))
   picture: Html = """
-    <svg xmlns="http://www.w3.org/2000/svg" viewBox="0 0 {width} {depth}" stroke-width="{millimeters(yard.rig.width / 24)}" stroke-linejoin="round">
+    <svg xmlns="http://www.w3.org/2000/svg" viewBox="0 0 {width} {depth}" stroke-width="{millimeters(yard.rig.width / 24)}" stroke-linejoin="round" stroke-linecap="round">
     <rect width="{width}" height="{depth}" fill="#f3efe6"/>
     {shapes}</svg>
 
