@@ -107,6 +107,7 @@ The proofs are about calls that return. Overflow and indexes are checked at run 
   and 3 degrees of the limit, and once it has stopped, it stays stopped.
 - **The steering never turns faster than the servo can, or past its lock,** at any tick. It turns
   toward the autopilot's angle plus the yard's trim.
+- Every route is driven on the yard's own hardware, so those limits and sensors are the ones given.
 - **The verdict is out of memory exactly when the search says that its memory is full,** or that
   its grid doesn't fit. It never says that it has run out of moves once its memory is full. The
   report's words for that verdict begin "Out of search memory: there may still be a way to park".

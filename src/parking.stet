@@ -44,6 +44,9 @@ pub fn park(yard: Yard, budget: Size) -> Result {
   // The first route that's accepted is used.
   claim (result.verdict is :parked(_)) == trial.drive returned _
   claim before trial.drive(_, _) { not trial.drive returned _ }
+
+  // Every route is driven on the yard's own hardware, and not with better sensors, say.
+  claim before trial.drive(given, _) { identical(given, yard) }
   claim never uses Truck.tick except [trial.drive]
 
   var effort = Effort {}

@@ -43,6 +43,7 @@ pub fn drive(yard: Yard, route: [Leg]) -> Run {
 
   // So what's claimed of `tick` holds of every tick, even in a run that's rejected.
   claim never uses Truck.tick except [tick]
+  claim before tick(given, _, _) { identical(given, yard) }
 
   var truck = Truck { pose: yard.start }, ticks = List<Truck>()
   var autopilot = Autopilot(yard.rig, yard.parts, route, truck.read(yard.parts))
