@@ -34,11 +34,18 @@ test "a rig that's beside its line comes onto it, in either gear" (trailers: Tra
 }
 
 // With five trailers, a whole degree at the last hitch can need more steering than the lock allows.
-test "a bend is straightened in reverse" (trailers: Trailers) {
-  rig = rig_with(trailers)
+fn straightens_a_bend(rig: Rig) -> Bool {
   var bent = Pose { at: Point { x: 0, y: 0 }, heading: 0 }
   bent.hitches[rig.trailer_count() - 1] = degree / 2
-  expect is_straight(errors_after(rig, for_holding_a_bend(rig), -2 * mm, bent))
+  is_straight(errors_after(rig, for_holding_a_bend(rig), -2 * mm, bent))
+}
+
+test "a bend is straightened in reverse" (trailers: Trailers) {
+  expect straightens_a_bend(rig_with(trailers))
+}
+
+test "a bend is straightened behind three long trailers" {
+  expect straightens_a_bend(rig_with([180, 238, 238, 120, 120]))
 }
 
 test "one trailer's gain is the one that's worked out by hand" {
