@@ -48,6 +48,14 @@ test "a bend is straightened behind three long trailers" {
   expect straightens_a_bend(rig_with([180, 238, 238, 120, 120]))
 }
 
+// The hardest rigs are at the ends of the range, where they're seldom drawn.
+test "a bend is straightened for every mix of five short, middling and long trailers" {
+  lengths: [Trailer; 3] = [120, 180, 240]
+  for mix in 0..3.pow(5) {
+    expect straightens_a_bend(rig_with(List.filled_by(5, i => lengths[mix / 3.pow(i) % 3])))
+  }
+}
+
 test "one trailer's gain is the one that's worked out by hand" {
   // The hitch folds at (hitch / 200 - steering / 100), so steering = hitch makes that -hitch / 200.
   errors = Errors { hitches: [1000, 0, 0, 0, 0] }
