@@ -35,7 +35,8 @@ pub fn for_reversing(rig: Rig) -> Gains {
   sideways = constant(1.0)
   heading = times(sideways, 0.0, -1.0)
   last_hitch = times(heading, 0.0, -F64(rig.lengths[rig.trailer_count()]))
-  var rest = place_hitch_poles(rig, last_hitch, times(times(sideways, rate, 1.0), rate, 1.0))
+  var rest =
+    place_hitch_poles(rig, last_hitch, times(times(sideways, rate, 1.0), rate, 1.0), haste: 1.0)
   rest.gains.heading = -rest.low_terms[1]
   rest.gains.sideways = rest.low_terms[0]
   rest.gains
@@ -43,22 +44,30 @@ pub fn for_reversing(rig: Rig) -> Gains {
 
 // These only hold the hitches at chosen angles in reverse, wherever that takes the rig.
 pub fn for_holding_a_bend(rig: Rig) -> Gains {
-  place_hitch_poles(rig, constant(1.0), constant(1.0)).gains
+  // To straighten the last of five trailers, the others swing so far that the linear model is well
+  // out. It takes firmer steering to be sure of bringing them back.
+  haste = if rig.trailer_count() < 5 { 1.0 } else { 1.1 }
+  place_hitch_poles(rig, constant(1.0), constant(1.0), haste).gains
 }
 
 data Placement { gains: Gains, low_terms: Polynomial }
 
 // A trailer of length L folds at a rate of 1/L. Making it straighten at that same rate takes the
-// least steering. Returns the hitches' gains, and the terms that are left for other gains to
-// cancel.
-fn place_hitch_poles(rig: Rig, last_hitch: Polynomial, other_poles: Polynomial) -> Placement {
+// least steering, and `haste` multiplies that rate. Returns the hitches' gains, and the terms that
+// are left for other gains to cancel.
+fn place_hitch_poles(
+  rig: Rig,
+  last_hitch: Polynomial,
+  other_poles: Polynomial,
+  haste: F64,
+) -> Placement {
   count = rig.trailer_count()
   var hitches = [last_hitch; max_trailers], steering = last_hitch, wanted = other_poles
   for i in reverse 0..count {
     (ahead, behind) = (F64(rig.lengths[i]), F64(rig.lengths[i + 1]))
     hitches[i] = steering
     steering = times(steering, ahead / behind, -ahead)
-    wanted = times(wanted, 1.0 / behind, 1.0)
+    wanted = times(wanted, haste / behind, 1.0)
   }
 
   top = steering.find_last_where(term => term != 0.0) else panic("the steering has no effect")
