@@ -9,12 +9,21 @@
 - **May the tool ever say that parking is impossible?** Here it doesn't, even of a bay that's walled
   off, since a search on a grid can miss a route. It says that it found no plan, or ran out of memory.
 - **Where does a trailer hitch on?** Above the axle of the unit in front, as on a B-train.
+- **How many trailers should the default sensors handle?** With 2 degree steps, four trailers weave by
+  some centimeters, and five don't manage 15 m of straight reverse. Both park with 0.5 degree steps.
+  The default could be finer, but SPEC.md asks for coarse sensors.
+- **Should a plan use the bay's tolerance sideways?** Here it doesn't, so a bay whose mark puts the
+  rig's side against a wall gets no plan. The alternative is to aim beside the mark.
+- **How short should the shortest move be?** Here it's about a quarter of a unit's length, and a plan
+  ends with at least one. So a bay with less room than that ahead of the parked rig gets no plan.
+- **Does the memory budget cover the record of a run?** Here it doesn't. That takes about 8 KB for each
+  second of driving, while a route is being tried.
 
 ## Rules that must always hold
 1. In an accepted plan, no trailer touches an obstacle or the table's edge at any tick, and nor does the tractor.
 2. The autopilot stops reversing before a measured hitch angle reaches its limit.
 3. Running out of search memory is never reported as proof that parking is impossible.
-4. The search never holds more memory than its budget.
+4. The search's grid and nodes never hold more memory than its budget.
 5. A rig that's reported as parked drove there from the start, and is standing in the bay.
 6. The steering never turns faster than its servo can, or past its lock.
 
@@ -24,7 +33,7 @@
 - A rig that starts touching something, or at a hitch's limit, is bad input.
 - Units that aren't hitched to each other mustn't touch.
 - Every plan ends by backing in, and aims to leave the whole rig straight, on the bay's mark or short
-  of it within the tolerance. It never aims to one side. If the rig doesn't fit that way, no plan is found.
+  of it within the tolerance. If the rig doesn't fit that way, no plan is found.
 - If the tail would end against a wall, the plan aims short by half the tolerance that's left, and by
   at most a quarter of the rig's width.
 - A rig that starts within the bay's tolerance is parked, and doesn't move.

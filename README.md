@@ -24,8 +24,8 @@ wheel's track.
 │      ⡤⠤⠤⠤⢤⡤⠤⠤⠤⣤⠤⠤⢤⠤⠴⠶⣿⡷⣿⠵⣿⣿⣿⣧                                                │
 │      ⠓⠒⠒⠒⠚⠓⠒⠒⠒⠛⠒⠒⠚⠚⠛⠛⠛⠛⠒⠛⠋⠻⣿⣿⣷⡀                                              │
 │                            ⠈⠿⣯⡻⣄⡀                                            │
-│                               ⠻⣮⣿⣷⢤⣄⡀                                        │
-│                                ⠈⠻⣿⣿⣿⣿⣦                                       │
+│                              ⠈⠻⣮⣿⣷⢤⣄⡀                                        │
+│                                ⠈⠻⣿⣿⣿⡿⣦                                       │
 │                                  ⠙⢿⣽⣿⡻⣿                                      │
 │                                   ⠈⢻⣿⣿⣿                                      │
 │                                   ⣶⣶⣿⡿⣿⢰⣶⣶                                   │
@@ -38,18 +38,22 @@ wheel's track.
 └──────────────────────────────────────────────────────────────────────────────┘
 Parked: 5.2 mm and 0.8° from the mark, after 37.0 s.
   forward   1231 mm
-  backward  1471 mm
+  backward  1470 mm
 Sharpest hitch: 43.2°, of 60.0° allowed.
-Poses searched: 18,099, in 7,866 of 65,536 KiB. Routes tried: 3.
+Poses searched: 18,098, in 7,866 of 65,536 KiB. Routes tried: 3.
 ```
 
 Each unit's tracks have their own color, and in the SVG those made going forward are faint. There
 are more samples in yards/. With no file, the yard is read from standard input.
 
 `--memory 256M` sets the search's budget, which is 64M by default. It covers the bit grid and the
-search's nodes, but not the yard itself or the record of a run. Up to three trailers usually take
-under a second, and four a few seconds. Five can take a minute, and may need finer hitch sensors.
-Four or more weave by some centimeters as they back, so more of their routes are rejected.
+search's nodes, but not the yard itself or the record of a run. A search on a large table takes its
+whole budget at the outset, so don't give it more than the machine has.
+
+Up to three trailers usually take under a second, and four a few seconds. Five can take a minute, and
+each thousand boxes adds to that: about a second for dock.yard. With the default hitch sensors, four
+or more trailers weave by some centimeters as they back, so more of their routes are rejected, and
+five may not manage a long reverse at all. Finer sensors, such as `hitch 60 0.5`, steady them.
 
 | Exit code | Meaning |
 |-|-|
@@ -100,8 +104,8 @@ The proofs are about calls that return. Overflow and indexes are checked at run 
   apart from every obstacle, apart from every unit that it isn't hitched to, and within its hitch
   limit. That's checked on every run, and it's proved that the search returns no other as parked.
   Two rectangles that the check calls apart share no point, and each axle is placed behind the one
-  ahead. The sines, and the rectangle around each axle, are only tested. Their rounding can put the
-  longest rig's outline out by under a millimeter. Nothing is checked between two ticks.
+  ahead. The sines, the rectangle around each axle, and that each outline is grown by enough to cover
+  its rounding, are only tested. Nothing is checked between two ticks.
 - **Reversing never takes a hitch to its limit,** either as it's measured or as it really is, on
   any route, accepted or not. The autopilot never reverses while a hitch reads within a sensor step
   and 3 degrees of the limit, and once it has stopped, it stays stopped.
@@ -115,6 +119,8 @@ The proofs are about calls that return. Overflow and indexes are checked at run 
   parked rig. The other messages' wording, and printing them, are only tested.
 - **The grid and the nodes fit in the budget,** and growing the trees allocates nothing. The size
   that's counted for a node, and that each search is freed before the next, are only tested.
+- A rig that passes the clearance check standing straight on the bay's mark is never told that it
+  doesn't fit. Finding room short of the mark is only tested.
 - The first route that's accepted is used. A search tries at most 200 routes, and there are four
   searches before it gives up for want of a route.
 - The angle that's worked out for "Sharpest hitch" is the largest of the run, to either side.

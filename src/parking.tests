@@ -215,7 +215,7 @@ test "among scattered pins or boxes, a rig parks, and by the rules" (seed: u32) 
   panic("nothing parked")
 }
 
-// Today 12, 12, 12, 10 and 8 of the 12 park, in a budget that's a 64th of the default.
+// Today 12, 12, 12, 10 and 9 of the 12 park, in a budget that's a 64th of the default.
 test "among scattered boxes, most rigs park" {
   set_time_limit(120s)
   var rng = random.new(1), parked = 0
