@@ -1,43 +1,51 @@
 # Notes
 
 ## Open questions
-- **How does the autopilot know where it is?** SPEC.md names only hitch sensors, and those can't
-  place a truck on a table. It gets the tractor's position and heading from an overhead camera, to
-  the nearest millimeter and quarter degree. It learns about the trailers from the hitch sensors alone.
-- **What makes a plan accepted?** Here, the autopilot has to drive it on the simulated hardware, and
-  every tick of that run has to pass. The run that's drawn is that run.
-- **May the tool ever say that parking is impossible?** Here it doesn't, even of a bay that's walled
-  off, since a search on a grid can miss a route. It says that it found no plan, or ran out of memory.
-- **Where does a trailer hitch on?** Above the axle of the unit in front, as on a B-train.
-- **How many trailers should the default sensors handle?** With 2 degree steps, four trailers weave by
-  some centimeters, and five don't manage 15 m of straight reverse. Both park with 0.5 degree steps.
-  The default could be finer, but SPEC.md asks for coarse sensors.
-- **Should a plan use the bay's tolerance sideways?** Here it doesn't, so a bay whose mark puts the
-  rig's side against a wall gets no plan. The alternative is to aim beside the mark.
-- **How short should the shortest move be?** Here it's about a quarter of a unit's length, and a plan
-  ends with at least one. So a bay with less room than that ahead of the parked rig gets no plan.
-- **Does the memory budget cover the record of a run?** Here it doesn't. That takes about 8 KB for each
-  second of driving, while a route is being tried.
+There are none.
 
 ## Rules that must always hold
-1. In an accepted plan, no trailer touches an obstacle or the table's edge at any tick, and nor does the tractor.
-2. The autopilot stops reversing before a measured hitch angle reaches its limit.
+1. At every tick of an accepted plan, every true body and bar is clear of obstacles and the table's edge,
+   and units that must stay apart do.
+2. With any coupling allowed, the autopilot stops reversing before a hitch reaches its limit, measured or real.
 3. Running out of search memory is never reported as proof that parking is impossible.
 4. The search's grid and nodes never hold more memory than its budget.
 5. A rig that's reported as parked drove there from the start, and is standing in the bay.
 6. The steering never turns faster than its servo can, or past its lock.
 
 ## Other rules
+- The autopilot gets the tractor's position and heading from an overhead camera, to the nearest
+  millimeter and quarter degree. It learns about the trailers from the hitch sensors alone.
+- A plan is accepted once the autopilot has driven it on the simulated hardware, and every tick of that
+  run has passed. The run that's drawn is that run.
+- The tool never says that parking is impossible, even of a bay that's walled off. It says that it found
+  no plan, or ran out of memory.
+- A trailer hitches on above the axle of the unit in front, unless a `coupling` line moves its hitch.
+- The default hitch sensors have 2 degree steps, even though four trailers weave on them, and five don't
+  manage 15 m of straight reverse.
+- A plan doesn't use the bay's tolerance sideways, so a mark that puts the rig's side against a wall gets no plan.
+- The shortest move is about a quarter of a unit's length, and a plan ends with at least one. So a bay
+  with less room than that ahead of the parked rig gets no plan.
+- The memory budget doesn't cover the record of a run, which takes about 8 KB for each second of driving.
+- A `body` line gives a unit's rectangle and its wheels' spacing. The bay's mark is for the middle of the
+  last body's rear end. Where a rule here speaks of the rig's width, it's the `tractor` line's.
+- Where a hitch is outside a unit's body, a bar of no width joins them along that unit's center line. It
+  has to stay on the table and clear of boxes, but may pass under any unit.
+- Two hitched units whose bodies are apart when the rig is straight must stay apart. If they touch or
+  overlap when it's straight, one rides over the other. Other pairs never touch.
+- A `body` or `coupling` line with a number out of range, a unit that the rig doesn't have, or a unit
+  that already has such a line, is bad input. So is `coupling 0`.
+- `--check` searches nothing. It says that there's no room in the bay just when a normal run would, so
+  it says that there is room for a rig that starts parked. Half a millimeter is rounded up.
 - Touching counts as a collision, and so can a gap that's within the rounding: about 0.02 mm for the
   sample rigs, and up to a millimeter for the largest rig and box.
 - A rig that starts touching something, or at a hitch's limit, is bad input.
-- Units that aren't hitched to each other mustn't touch.
 - Every plan ends by backing in, and aims to leave the whole rig straight, on the bay's mark or short
   of it within the tolerance. If the rig doesn't fit that way, no plan is found.
 - If the tail would end against a wall, the plan aims short by half the tolerance that's left, and by
   at most a quarter of the rig's width.
 - A rig that starts within the bay's tolerance is parked, and doesn't move.
-- The autopilot stops reversing once a hitch reads within one sensor step and 3 degrees of the limit. That route is then rejected.
+- The autopilot stops reversing once a hitch reads within one sensor step and 3 degrees of the limit.
+  That's 3.25 degrees if any coupling is off its axle, since a hitch can then swing faster. The route is then rejected.
 - The rig goes at up to 100 mm a second, stops without coasting, and waits when its servo is 10 degrees behind.
 - A slip that isn't a whole percentage is rounded to one.
 - A hitch sensor reads the middle of its step, and straight ahead is on the line between two steps.
