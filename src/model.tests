@@ -24,7 +24,7 @@ fn Spot.text(self) -> Text { "{@x} {@y} {@heading}" }
 
 pub data Rectangle { center: Spot, length: F64, width: F64 }
 
-fn Rectangle.corners(self) -> List<Spot> {
+pub fn Rectangle.corners(self) -> List<Spot> {
   [(-0.5, -0.5), (-0.5, 0.5), (0.5, -0.5), (0.5, 0.5)].map(
     ((ahead, left)) => @center.moved(ahead * @length, left * @width)
   )
@@ -46,11 +46,14 @@ fn Rectangle.gap_outside(self, other: Rectangle) -> F64 {
 // It's negative if they overlap.
 fn gap_between(a: Rectangle, b: Rectangle) -> F64 { max(a.gap_outside(b), b.gap_outside(a)) }
 
+pub data Outline { front: F64, rear: F64, width: F64 }
+
 // The defaults are README.md's.
 pub data Scene {
   size: (F64, F64),
   width: F64,
   lengths: List<F64>,
+  outlines: Map<Int, Outline> = Map(),
   start: Spot,
   bay: Spot,
   boxes: List<Rectangle> = [],
@@ -69,6 +72,8 @@ pub fn Scene.text(self) -> Text {
     "box {box.center.x} {box.center.y} {box.length} {box.width} {box.center.heading}"
   })
 
+  bodies = @outlines.map((unit, body) => "body {unit} {body.front} {body.rear} {body.width}")
+
   """
     size {@size.0} {@size.1}
     tractor {@lengths[0]} {@width}
@@ -79,6 +84,7 @@ pub fn Scene.text(self) -> Text {
     servo {@lock} {@servo_speed}
     hitch {@hitch_limit} {@sensor_step}
     flaws {@trim} {@slip}
+    {bodies.join("\n")}
     {boxes.join("\n")}
     """
 }
@@ -103,24 +109,35 @@ pub fn Scene.axles(self, pose: Pose) -> List<Spot> {
   axles
 }
 
+pub fn Scene.outline(self, unit: Int) -> Outline {
+  @outlines.get(unit) else Outline { front: @width / 4.0, rear: @width / 4.0, width: @width }
+}
+
+pub fn Scene.bodies(self, pose: Pose) -> List<Rectangle> {
+  var bodies = List<Rectangle>()
+  for unit, axle in @axles(pose) {
+    outline = @outline(unit)
+    length = outline.front + @lengths[unit] + outline.rear
+    center = axle.moved(length / 2.0 - outline.rear)
+    bodies.push(Rectangle { center, length, width: outline.width })
+  }
+
+  bodies
+}
+
 // Returns each wheel, left and then right from the front. They're a twelfth of the width inboard.
 pub fn Scene.wheels(self, pose: Pose) -> List<Spot> {
   axles = @axles(pose)
-  rows: List<Spot> = [axles[0].moved(@lengths[0])]
-  (rows + axles).flat_map(axle => [5.0, -5.0].map(side => axle.moved(0.0, side * @width / 12.0)))
+  var rows: List<(Spot, F64)> = [(axles[0].moved(@lengths[0]), @outline(0).width)]
+  for unit, axle in axles { rows.push((axle, @outline(unit).width)) }
+  rows.flat_map(((axle, width)) => [5.0, -5.0].map(side => axle.moved(0.0, side * width / 12.0)))
 }
 
 // Returns the least gap between a unit and anything that it mustn't touch.
 pub fn Scene.clearance(self, pose: Pose) -> F64 {
-  var bodies = List<Rectangle>(), least = F64.infinity()
-  for unit, axle in @axles(pose) {
-    length = @lengths[unit]
-    body = Rectangle {
-      center: axle.moved(length / 2.0),
-      length: length + @width / 2.0,
-      width: @width,
-    }
-
+  bodies = @bodies(pose)
+  var least = F64.infinity()
+  for unit, body in bodies {
     for corner in body.corners() {
       for gap in [corner.x, corner.y, @size.0 - corner.x, @size.1 - corner.y] {
         least = min(least, gap)
@@ -130,16 +147,22 @@ pub fn Scene.clearance(self, pose: Pose) -> F64 {
     for other in @boxes + bodies.first_items(max(unit - 1, 0)) {
       least = min(least, gap_between(body, other))
     }
-
-    bodies.push(body)
   }
 
   least
 }
 
+pub fn Scene.tail(self, pose: Pose) -> Spot {
+  last = @lengths.size - 1
+  @axles(pose)[last].moved(-@outline(last).rear)
+}
+
+// Returns where the tractor is when the rig stands straight on the bay's mark.
+pub fn Scene.parked(self) -> Spot { @bay.moved(@tail(@bay.straight_pose()).distance_to(@bay)) }
+
 // Returns how far the last trailer's tail is from the bay's mark, and by what angle.
 pub fn Scene.miss(self, pose: Pose) -> (F64, F64) {
-  tail = @axles(pose)[@lengths.size - 1].moved(-@width / 4.0)
+  tail = @tail(pose)
   (tail.distance_to(@bay), (tail.heading - @bay.heading).to_radians().cos().acos().to_degrees())
 }
 

@@ -18,7 +18,15 @@ pub type Width = Int where 20 * mm <= it <= 500 * mm
 // The tractor's wheelbase, and then each trailer's length from its hitch to its axle.
 pub type Lengths = List<Length> where 2 <= it.size <= max_units
 
-pub data Rig { width: Width, lengths: Lengths }
+pub type Front = Int where -2000 * mm <= it <= 2000 * mm
+pub type Rear = Int where 0 <= it <= 2000 * mm
+
+// A unit's rectangle. `front` is its reach ahead of the tractor's front axle or of a trailer's
+// hitch, and `rear` is its reach behind the rear axle.
+pub data Shape { front: Front, rear: Rear, width: Width }
+
+// `width` sets the shape of each unit that isn't given one, and the margins that a plan keeps.
+pub data Rig { width: Width, lengths: Lengths, shapes: [Shape?; max_units] = [none; max_units] }
 
 // hitches[i] is the heading of unit i less that of the trailer behind it. Unused ones are 0.
 pub type Hitches = [Int; max_trailers]
@@ -33,8 +41,11 @@ pub fn Rig.unit_count(self) -> Int { @lengths.size }
 pub fn Rig.trailer_count(self) -> Int { @lengths.size - 1 }
 pub fn Rig.mean_length(self) -> Int { @lengths.sum() / @lengths.size }
 
-// How far each body sticks out at both ends.
-pub fn Rig.overhang(self) -> Int { @width / 4 }
+pub inline fn Rig.shape(self, unit: Int) -> Shape {
+  @shapes[unit] else Shape { front: @width / 4, rear: @width / 4, width: @width }
+}
+
+fn Rig.tail_length(self) -> Int { @shape(@trailer_count()).rear }
 
 // Returns the tangent of a steering angle, which is what sets the tractor's curve.
 pub fn slope(steering: Int) -> Ratio {
@@ -118,21 +129,28 @@ pub fn Rig.last_axle(self, pose: Pose) -> Axle { @axles(pose)[@trailer_count()] 
 // Returns the middle of the last trailer's rear end.
 pub fn Rig.tail(self, pose: Pose) -> Point {
   axle = @last_axle(pose)
-  axle.at.moved(axle.facing, -@overhang())
+  axle.at.moved(axle.facing, -@tail_length())
 }
 
 // Returns the pose of a straight rig whose tail is at the given point.
 pub fn Rig.straight_from(self, tail: Point, heading: Int) -> Pose {
-  Pose { at: tail.moved(Direction.of(heading), @overhang() + @lengths[1..].sum()), heading }
+  Pose { at: tail.moved(Direction.of(heading), @tail_length() + @lengths[1..].sum()), heading }
 }
 
-// Returns all that a unit covers, wheels included, with a margin on every side. It's grown by as
-// much as rounding could have moved it, so that it's never too small.
+// Returns a unit's rectangle, wheels included, with a margin on every side.
 pub inline fn Rig.body(self, unit: Int, axle: Axle, margin: Size) -> Block {
-  half = @lengths[unit] / 2
-  center = axle.at.moved(axle.facing, half)
-  extra = margin + units.rounding_over(@lengths.sum() + @width) + placing_error
-  Block(center, axle.facing, half + @overhang() + extra, @width / 2 + extra)
+  shape = @shape(unit)
+  (back, front) = (-shape.rear, @lengths[unit] + shape.front)
+  center = axle.at.moved(axle.facing, (back + front) / 2)
+  extra = margin + @rounding(shape)
+  Block(center, axle.facing, (front - back) / 2 + extra, shape.width / 2 + extra)
+}
+
+// Returns as much as rounding could have moved any point of a unit. Its outline is grown by this,
+// so that it's never too small.
+inline fn Rig.rounding(self, shape: Shape) -> Size {
+  to_corner = max(shape.front, shape.rear) + shape.width / 2
+  units.rounding_over(@lengths.sum() + max(to_corner, @width)) + placing_error
 }
 
 // Returns true if every two units are apart, unless they're hitched to each other.
@@ -173,10 +191,10 @@ pub fn Rig.touches_itself(self, axles: [Axle; max_units]) -> Bool {
 pub fn Rig.wheels(self, pose: Pose) -> List<Point> {
   axles = @axles(pose)
   front = Axle { ..axles[0], at: pose.at.moved(axles[0].facing, @lengths[0]) }
-  half_track = @width * 5 / 12
   var wheels = List<Point>()
   for row in 0..=@unit_count() {
     axle = if row == 0 { front } else { axles[row - 1] }
+    half_track = @shape(max(row - 1, 0)).width * 5 / 12
     wheels.push(axle.at.moved(axle.facing.left(), half_track))
     wheels.push(axle.at.moved(axle.facing.left(), -half_track))
   }

@@ -1,5 +1,5 @@
 // Rigs, routes and runs that several modules' tests use.
-import ./model { Scene, Spot }
+import ./model { Outline, Scene, Spot }
 import ./parking
 import ./rig { Pose, Rig, slope }
 import ./route { Gear, Leg, Waypoint }
@@ -22,6 +22,17 @@ pub fn corner_scene() -> Scene {
     start: Spot { x: 400.0, y: 700.0, heading: 0.0 },
     bay: Spot { x: 700.0, y: 50.0, heading: 90.0 },
   }
+}
+
+// The same, with a shape of its own for each unit.
+pub fn shaped_corner_scene() -> Scene {
+  outlines = Map.of_pairs([
+    (0, Outline { front: 35.0, rear: 25.0, width: 54.0 }),
+    (1, Outline { front: 10.0, rear: 20.0, width: 72.0 }),
+    (2, Outline { front: 20.0, rear: 60.0, width: 40.0 }),
+  ])
+
+  Scene { ..corner_scene(), outlines }
 }
 
 pub fn parked_run(yard: Yard) -> Run {

@@ -1,4 +1,4 @@
-import ./samples { corner_scene, parked_run }
+import ./samples { corner_scene, parked_run, shaped_corner_scene }
 import ./yard_file
 
 // This makes a canvas of 78 by 1 characters, with dots of 10 by 10.
@@ -40,7 +40,7 @@ fn has_dot(rows: [List<Char>], right: Int, down: Int) -> Bool {
 // The table is 1,560 mm wide, so a dot is 10 mm. A track can clip a dot's corner without raising
 // it.
 test "every wheel leaves dots where the model says that it went" {
-  scene = corner_scene()
+  scene = each(corner_scene(), shaped_corner_scene())
   yard = yard_file.parse(scene.text())
   run = parked_run(yard)
   rows = draw(yard, run, has_color: false).lines().map(line => line.char_list())

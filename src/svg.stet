@@ -1,7 +1,7 @@
 // Draws a yard and every wheel's track as an SVG, at one unit to the millimeter.
 import markup
 import ./block { Block }
-import ./rig { Pose, max_units }
+import ./rig { Axle, Pose, Rig, max_units }
 import ./tracks { Track }
 import ./trial { Run }
 import ./units { Direction, Point, mm }
@@ -50,11 +50,15 @@ fn truck(yard: Yard, pose: Pose, opacity: F64) -> Html {
     shapes.push(polygon(yard, rig.body(unit, axles[unit], 0), colors[unit], "#22262a"))
   }
 
-  facing = axles[0].facing
-  windshield =
-    Block(pose.at.moved(facing, rig.lengths[0] * 4 / 5), facing, rig.width / 8, rig.width * 2 / 5)
-  shapes.push(polygon(yard, windshield, "#cfeaff", "#22262a"))
+  shapes.push(polygon(yard, windshield(rig, axles[0]), "#cfeaff", "#22262a"))
   "<g opacity=\"{opacity}\">\n{shapes}</g>\n"
+}
+
+// It stays inside the tractor's body, however short and wide that is.
+fn windshield(rig: Rig, axle: Axle) -> Block {
+  (cab, wheelbase) = (rig.shape(0), rig.lengths[0])
+  half_depth = min(cab.width / 8, min(cab.front, cab.rear) + wheelbase / 5)
+  Block(axle.at.moved(axle.facing, wheelbase * 4 / 5), axle.facing, half_depth, cab.width * 2 / 5)
 }
 
 fn polygon(yard: Yard, block: Block, fill: Str, stroke: Str) -> Html {

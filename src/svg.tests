@@ -1,6 +1,6 @@
 import random
 import ./model { Scene, Spot, draw_box }
-import ./samples { corner_scene, parked_run }
+import ./samples { corner_scene, parked_run, shaped_corner_scene }
 import ./yard_file
 
 // Reads a shape's points back into the yard's own coordinates.
@@ -18,7 +18,7 @@ fn is_near(spot: Spot, others: [Spot], most: F64) -> Bool {
 }
 
 test "each wheel's track is drawn where the model says that it went, and nowhere else" {
-  scene = corner_scene()
+  scene = each(corner_scene(), shaped_corner_scene())
   yard = yard_file.parse(scene.text())
   run = parked_run(yard)
   polylines = draw(yard, run).lines().filter(line => line.starts_with("<polyline"))
@@ -40,18 +40,22 @@ test "each wheel's track is drawn where the model says that it went, and nowhere
 }
 
 test "the rig is drawn in full where it ended" {
-  scene = corner_scene()
+  scene = each(corner_scene(), shaped_corner_scene())
   yard = yard_file.parse(scene.text())
   run = parked_run(yard)
   solid = draw(yard, run).cut_text(`<g opacity="1">`).1 else panic("no rig is drawn in full")
   outlines = solid.lines().filter(line => line.starts_with("<polygon"))
-  for unit, axle in scene.axles(run.ticks[run.ticks.size - 1].pose) {
-    for ahead in [-15.0, scene.lengths[unit] + 15.0] {
-      for left in [-30.0, 30.0] {
-        expect is_near(axle.moved(ahead, left), points_of(outlines[unit], scene.size.1), 0.1)
-      }
+  for unit, body in scene.bodies(run.ticks[run.ticks.size - 1].pose) {
+    for corner in body.corners() {
+      expect is_near(corner, points_of(outlines[unit], scene.size.1), 0.1)
     }
   }
+}
+
+test "the windshield stays inside a short, wide cab" {
+  yard = yard_file.parse(corner_scene().text() + "body 0 0 0 500")
+  corners = windshield(yard.rig, yard.rig.axles(yard.start)[0]).corners()
+  expect corners.all(corner => 400 * mm <= corner.x <= 500 * mm)
 }
 
 // A pin has no area to fill, and SVG only strokes a shape of no length if its lines have caps.

@@ -86,7 +86,7 @@ pub fn Yard.target(self) -> Pose {
     if not @fits(short_by) { continue }
 
     // If that's hard against a dock, it leaves the autopilot some room to overshoot.
-    spare = min((@tolerance.distance - short_by) / 2, @rig.overhang())
+    spare = min((@tolerance.distance - short_by) / 2, @rig.width / 4)
     needs_room = not @fits(short_by - spare) and @fits(short_by + spare)
     return @straight_in_bay(if needs_room { short_by + spare } else { short_by })
   }

@@ -1,5 +1,5 @@
 import random { Rng }
-import ./model { Rectangle, Scene, Spot, draw, draw_box, in_degrees, in_millimeters }
+import ./model { Outline, Rectangle, Scene, Spot, draw, draw_box, in_degrees, in_millimeters }
 import ./yard_file
 
 fn point(x: Int, y: Int) -> Point { Point { x: x * mm, y: y * mm } }
@@ -62,7 +62,14 @@ test "a plan stops short of a dock" {
   expect sample([post(634, 500)]).target().at == Point { x: 1_005_050, y: 500 * mm }
 }
 
-// Any rig that's allowed, with a few boxes. It starts out of their way, on a table that's wide
+test "the mark is for the true tail, and the room that's left behind it goes by the rig's width" {
+  var yard = Yard { ..sample(), tolerance: Tolerance { distance: 100 * mm } }
+  yard.rig.shapes[2] = rig.Shape { front: 0, rear: 250 * mm, width: 200 * mm }
+  expect yard.target().at == point(1235, 500) and yard.miss(yard.target()) == (0, 0)
+  expect Yard { ..yard, obstacles: [post(633, 500)] }.target().at == point(1250, 500)
+}
+
+// Any rig of plain units, with a few boxes. It starts out of their way, on a table that's wide
 // enough for it, and the poses that are tried are among the boxes at the other end.
 fn any_scene(edit rng: Rng) -> Scene {
   longest = [200, 2000][rng.below(2)]
@@ -81,6 +88,24 @@ fn any_scene(edit rng: Rng) -> Scene {
   }
 }
 
+// Half of these are plain, and the rest have any bodies that are allowed.
+fn any_shaped_scene(edit rng: Rng) -> Scene {
+  var scene = any_scene(edit rng)
+  if rng.chance(0.5) { return scene }
+  reach = [20, 200, 2000][rng.below(3)]
+  for unit, length in scene.lengths {
+    if rng.chance(0.25) { continue }
+    least_front = if unit == 0 { 0 } else { -units.nearest(length) }
+    scene.outlines[unit] = Outline {
+      front: draw(edit rng, least_front, reach),
+      rear: draw(edit rng, 0, reach),
+      width: draw(edit rng, 20, 500),
+    }
+  }
+
+  scene
+}
+
 // The tractor is somewhere in a square whose corner is the table's.
 fn any_pose(edit rng: Rng, yard: Yard, side: Int) -> Pose {
   var hitches = [0; rig.max_trailers]
@@ -94,12 +119,15 @@ fn any_pose(edit rng: Rng, yard: Yard, side: Int) -> Pose {
 }
 
 // Sines are rounded to 1 part in 65,536, so a long rig's outline is a little out.
-fn rounding_of(scene: Scene) -> F64 { 0.01 + (scene.lengths.sum() + 2000.0) / 20_000.0 }
+fn rounding_of(scene: Scene) -> F64 {
+  longest_overhang = scene.outlines.map((_, body) => max(body.front, body.rear)).max() else 0.0
+  0.01 + (scene.lengths.sum() + longest_overhang + 2000.0) / 20_000.0
+}
 
 test "a pose is clear if the model finds a gap, and not if it finds an overlap" (seed: u32) {
   var rng = random.new(seed), clear = 0, blocked = 0
   while clear < 20 or blocked < 20 {
-    scene = any_scene(edit rng)
+    scene = any_shaped_scene(edit rng)
     yard = yard_file.parse(scene.text()) catch _ { continue }  // It's too wide for its lengths.
     for _ in 0..20 {
       pose = any_pose(edit rng, yard, 5 * yard.rig.mean_length())
@@ -115,13 +143,18 @@ test "a pose is clear if the model finds a gap, and not if it finds an overlap" 
 test "however slightly the model finds an overlap, the pose isn't clear" (seed: u32) {
   var rng = random.new(seed)
   for _ in 0..20 {
-    var scene = Scene { ..any_scene(edit rng), boxes: [] }
+    var scene = Scene { ..any_shaped_scene(edit rng), boxes: [] }
     empty = yard_file.parse(scene.text()) catch _ { continue }  // It's too wide for its lengths.
     pose = any_pose(edit rng, empty, 15_000 * mm)
 
     (unit, side) = (rng.below(scene.lengths.size), [-1.0, 1.0][rng.below(2)])
-    corner = scene.axles(pose)[unit].moved(-scene.width / 4.0, side * scene.width / 2.0)
-    outward = Spot { ..corner, heading: corner.heading + side * draw(edit rng, 90, 180) }
+    (body, end) = (scene.bodies(pose)[unit], [-1.0, 1.0][rng.below(2)])
+    corner = body.center.moved(end * body.length / 2.0, side * body.width / 2.0)
+    outward = Spot {
+      ..corner,
+      heading: corner.heading + side * (90.0 - end * draw(edit rng, 0, 90)),
+    }
+
     span = draw(edit rng, 1, [100, 40_000][rng.below(2)])
     center = outward.moved(4.997, span * draw(edit rng, -49, 49) / 100.0)
     scene.boxes = [
@@ -140,7 +173,9 @@ test "however slightly the model finds an overlap, the pose isn't clear" (seed: 
 
 test "it measures the same miss as the model" (seed: u32) {
   var rng = random.new(seed)
-  scene = Scene { ..any_scene(edit rng), width: 20.0 }
+  var scene = Scene { ..any_scene(edit rng), width: 20.0 }
+  last = Outline { front: 0.0, rear: draw(edit rng, 0, 2000), width: 20.0 }
+  if rng.chance(0.5) { scene.outlines[scene.lengths.size - 1] = last }
   yard = yard_file.parse(scene.text())
   pose = any_pose(edit rng, yard, 10_000 * mm)
   ((distance, angle), expected) = (yard.miss(pose), scene.miss(pose))

@@ -2,7 +2,7 @@
 // README.md describes them.
 import ./block { Block }
 import ./hardware { Flaws, Parts }
-import ./rig { Pose, Rig, max_trailers }
+import ./rig { Pose, Rig, Shape, max_trailers }
 import ./units { Direction, Point, degree, mm, nearest }
 import ./yard { Bay, Tolerance, Yard }
 
@@ -22,6 +22,7 @@ table Keyword | usage: Str                   | fewest: Int | most: Int {
   servo       | "LOCK SPEED"                 | 2           | 2
   hitch       | "LIMIT STEP"                 | 2           | 2
   flaws       | "TRIM SLIP"                  | 2           | 2
+  body        | "UNIT FRONT REAR WIDTH"      | 4           | 4
 }
 
 data Line { number: Int, keyword: Keyword, values: List<F64> }
@@ -34,7 +35,7 @@ pub fn parse(text: Str) -> Yard {
     y: size_line.length(1, "the depth", 1.0, max_side),
   }
 
-  rig = read_rig(required(lines, :tractor), required(lines, :trailers))
+  rig = read_rig(lines)
   parts = read_parts(optional(lines, :servo), optional(lines, :hitch))
   start = required(lines, :start)
   bay = required(lines, :bay)
@@ -99,13 +100,43 @@ fn required(lines: [Line], keyword: Keyword) -> Line {
   }
 }
 
-fn read_rig(tractor: Line, trailers: Line) -> Rig {
+// Returns the lines that begin with the keyword, by the unit that each is for.
+fn by_unit(lines: [Line], keyword: Keyword, first: Int, last: Int) -> Map<Int, Line> {
+  var found = Map<Int, Line>()
+  for line in lines.filter(each_line => each_line.keyword == keyword) {
+    value = line.value(0, "the unit", F64(first), F64(last))
+    if value != value.round() { fail line.mistake("the unit has to be a whole number") }
+    unit = nearest(value)
+    if found.has(unit) {
+      fail line.mistake("there's already a {keyword.name} line for unit {unit}")
+    }
+
+    found[unit] = line
+  }
+
+  found
+}
+
+fn read_rig(lines: [Line]) -> Rig {
+  (tractor, trailers) = (required(lines, :tractor), required(lines, :trailers))
   var lengths: List<rig.Length> = [tractor.length(0, "the wheelbase", 40.0, 2000.0)]
   for i in 0..trailers.values.size {
     lengths.push(trailers.length(i, "a trailer's length", 40.0, 2000.0))
   }
 
-  Rig { width: tractor.length(1, "the width", 20.0, 500.0), lengths }
+  var rig = Rig { width: tractor.length(1, "the width", 20.0, 500.0), lengths }
+
+  // The limits come from the lengths as they were written, so that rounding can't move them.
+  written = [tractor.values[0]] + trailers.values
+  for unit, line in by_unit(lines, :body, 0, rig.trailer_count()) {
+    rig.shapes[unit] = Shape {
+      front: line.length(1, "the front", if unit == 0 { 0.0 } else { -written[unit] }, 2000.0),
+      rear: line.length(2, "the rear", 0.0, 2000.0),
+      width: line.length(3, "the width", 20.0, 500.0),
+    }
+  }
+
+  rig
 }
 
 fn read_parts(servo: Line?, hitch: Line?) -> Parts {

@@ -104,3 +104,38 @@ test "both ends of each range are accepted" {
 
   expect mistake_in(least + ends) == "none"
 }
+
+test "a body line shapes its own unit, wherever it comes" {
+  rig = parse("body 2 -150 2 500\n" + least + "body 0 30.5 0 20").rig
+  expect rig.shape(0) == Shape { front: 30_500, rear: 0, width: 20 * mm }
+  expect rig.shape(1) == Shape { front: 15 * mm, rear: 15 * mm, width: 60 * mm }
+  expect rig.shape(2) == Shape { front: -150 * mm, rear: 2 * mm, width: 500 * mm }
+}
+
+test "a body may reach 2,000 mm each way, or begin as far back as its axle" {
+  roomy = least.replace("2000 1000", "9000 1000").replace("1000 500 0", "5000 500 0")
+  expect mistake_in(roomy + "body 0 2000 0 60\nbody 2 0 2000 60") == "none"
+  expect mistake_in(least.replace("200 150", "200.0004 150") + "body 1 -200.0004 0 60") == "none"
+}
+
+test "a body that can't be is refused, with its line" {
+  for (line, message) in [
+    ("body 1 0 0", "expected body UNIT FRONT REAR WIDTH"),
+    ("body 3 0 0 60", "the unit has to be from 0 to 2"),
+    ("body -1 0 0 60", "the unit has to be from 0 to 2"),
+    ("body nan 0 0 60", "`nan` isn't a number"),
+    ("body 0.5 0 0 60", "the unit has to be a whole number"),
+    ("body 0 -0.1 0 60", "the front has to be from 0 to 2000"),
+    ("body 1 -200.1 0 60", "the front has to be from -200 to 2000"),
+    ("body 2 2000.1 0 60", "the front has to be from -150 to 2000"),
+    ("body 1 0 -0.1 60", "the rear has to be from 0 to 2000"),
+    ("body 1 0 2000.1 60", "the rear has to be from 0 to 2000"),
+    ("body 1 0 0 19.9", "the width has to be from 20 to 500"),
+    ("body 1 0 0 500.1", "the width has to be from 20 to 500"),
+  ] {
+    expect mistake_in(least + line) == "6: {message}"
+  }
+
+  expect mistake_in(least + "body 1 0 0 60\nbody 2 0 0 60\nbody 1.0 0 0 60")
+    == "8: there's already a body line for unit 1"
+}
