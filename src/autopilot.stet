@@ -3,7 +3,7 @@ import ./array
 import ./estimate { Estimate }
 import ./gains { Errors, Gains }
 import ./hardware { Command, Parts, Readings, Speed, top_speed }
-import ./rig { Rig, max_swing }
+import ./rig { Rig }
 import ./route { Leg }
 import ./units { Direction, Point, degree, mm, one, scale }
 
@@ -17,7 +17,7 @@ const crawl = top_speed / 10
 pub type Status = driving | arrived | stopped_by_hitch
 
 pub type Autopilot {
-  rig: Rig,
+  pub readonly rig: Rig,
   pub readonly parts: Parts,
   route: [Leg],
   forward_gains: Gains,
@@ -42,8 +42,9 @@ pub fn Autopilot.new(rig: Rig, parts: Parts, route: [Leg], readings: Readings) -
 
 // Returns true if no hitch could read as its limit after one more tick. A hitch can be half a step
 // past its reading, then swing, and then be read as half a step further again.
-fn may_reverse(parts: Parts, readings: Readings) -> Bool {
-  readings.hitches.all(hitch => hitch.abs() + parts.sensor_step + max_swing < parts.hitch_limit)
+fn may_reverse(rig: Rig, parts: Parts, readings: Readings) -> Bool {
+  margin = parts.sensor_step + rig.max_swing()
+  readings.hitches.all(hitch => hitch.abs() + margin < parts.hitch_limit)
 }
 
 // Decides what to do for the next tick.
@@ -60,7 +61,7 @@ pub fn Autopilot.command(edit self, readings: Readings) -> Command {
 
   @estimate.update(@rig, @parts, @steering, readings)
   speed = if @status == :driving { @follow_route() } else { 0 }
-  if speed < 0 and not may_reverse(@parts, readings) {
+  if speed < 0 and not may_reverse(@rig, @parts, readings) {
     @status = :stopped_by_hitch
     return Command { speed: 0, steering: @steering }
   }

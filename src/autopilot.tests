@@ -61,8 +61,13 @@ test "it backs four trailers down a long straight" {
 }
 
 // Returns the first command, and the status after it, with one hitch reading the given angle.
-fn first_command(parts: Parts, gear: Gear, hitch: Int, reading: Int) -> (Command, Status) {
-  rig = rig_with(5)
+fn first_command(
+  rig: Rig,
+  parts: Parts,
+  gear: Gear,
+  hitch: Int,
+  reading: Int,
+) -> (Command, Status) {
   var pose = origin
   pose.hitches[hitch] = reading
   readings = Readings { at: pose.at, heading: 0, hitches: pose.hitches, motor: 0 }
@@ -72,17 +77,20 @@ fn first_command(parts: Parts, gear: Gear, hitch: Int, reading: Int) -> (Command
 }
 
 test "it stops reversing once any hitch reads within a step and 3 degrees of the limit" {
+  // It's a quarter of a degree more if any coupling is off its axle.
+  (coupling, swing) = each((0, 3 * degree), (mm, 13 * degree / 4), (-mm, 13 * degree / 4))
+  rig = Rig { ..rig_with(5), couplings: [0, 0, coupling, 0, 0] }
   (limit, step) = each((60, 2), (20, 10))
   parts = Parts { hitch_limit: limit * degree, sensor_step: step * degree }
-  (hitch, side, line) = (each(0..5), each(-1, 1), (limit - step - 3) * degree)
+  (hitch, side, line) = (each(0..5), each(-1, 1), (limit - step) * degree - swing)
 
-  (short_of_it, status) = first_command(parts, :backward, hitch, side * (line - 1))
+  (short_of_it, status) = first_command(rig, parts, :backward, hitch, side * (line - 1))
   expect short_of_it.speed < 0 and status == :driving
-  expect first_command(parts, :backward, hitch, side * line)
+  expect first_command(rig, parts, :backward, hitch, side * line)
     is (Command { speed: 0, .. }, :stopped_by_hitch)
 
   // It may still pull forward, which is how a bent rig gets straight.
-  expect first_command(parts, :forward, hitch, side * line).0.speed > 0
+  expect first_command(rig, parts, :forward, hitch, side * line).0.speed > 0
 }
 
 test "it stands still until the servo is within 10 degrees" {

@@ -65,7 +65,7 @@ pub fn Truck.tick(edit self, rig: Rig, parts: Parts, flaws: Flaws, command: Comm
   spec target = (command.steering + flaws.trim).clamp(-parts.lock, parts.lock)
   claim min(old @steering, target) <= @steering <= max(old @steering, target)
   claim if old @steering != target { @steering != old @steering }
-  claim is_small_step(old @pose, @pose)
+  claim is_small_step(rig, old @pose, @pose)
   claim if @motor == 0 { @pose == old @pose }
 
   @steering = parts.turn_servo(@steering, command.steering + flaws.trim)

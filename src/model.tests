@@ -54,6 +54,7 @@ pub data Scene {
   width: F64,
   lengths: List<F64>,
   outlines: Map<Int, Outline> = Map(),
+  couplings: Map<Int, F64> = Map(),
   start: Spot,
   bay: Spot,
   boxes: List<Rectangle> = [],
@@ -85,6 +86,7 @@ pub fn Scene.text(self) -> Text {
     hitch {@hitch_limit} {@sensor_step}
     flaws {@trim} {@slip}
     {bodies.join("\n")}
+    {@couplings.map((unit, offset) => "coupling {unit} {offset}").join("\n")}
     {boxes.join("\n")}
     """
 }
@@ -98,11 +100,14 @@ pub fn Spot.straight_pose(self) -> Pose {
   Pose { at, heading: nearest(@heading * 1_048_576.0) }
 }
 
+pub fn Scene.coupling(self, trailer: Int) -> F64 { @couplings.get(trailer) else 0.0 }
+
 pub fn Scene.axles(self, pose: Pose) -> List<Spot> {
   (x, y) = (in_millimeters(pose.at.x), in_millimeters(pose.at.y))
   var axles: List<Spot> = [Spot { x, y, heading: in_degrees(pose.heading) }]
   for i, length in @lengths[1..] {
-    hitch = Spot { ..axles[i], heading: axles[i].heading - in_degrees(pose.hitches[i]) }
+    heading = axles[i].heading - in_degrees(pose.hitches[i])
+    hitch = Spot { ..axles[i].moved(-@coupling(i + 1)), heading }
     axles.push(hitch.moved(-length))
   }
 
@@ -168,6 +173,12 @@ pub fn Scene.miss(self, pose: Pose) -> (F64, F64) {
 
 // Returns a whole number, as a float.
 pub fn draw(edit rng: Rng, low: Int, high: Int) -> F64 { F64(rng.between(low, high)) }
+
+// Returns any offset that's allowed for this trailer, and often one at an end of its range.
+pub fn draw_coupling(edit rng: Rng, lengths: [F64], trailer: Int) -> F64 {
+  (low, high) = (-min(lengths[trailer - 1], lengths[trailer]) / 4.0, lengths[trailer - 1] / 2.0)
+  [low, high, low + (high - low) * draw(edit rng, 0, 64) / 64.0][min(rng.below(4), 2)]
+}
 
 // One box in four is a pin, which has no size.
 pub fn draw_box(edit rng: Rng, x: F64, y: F64, longest: Int) -> Rectangle {

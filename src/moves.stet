@@ -2,7 +2,7 @@
 import ./array
 import ./gains { Errors, Gains }
 import ./hardware { Parts }
-import ./rig { Hitches, Pose, Rig, max_swing, max_trailers, slope }
+import ./rig { Hitches, Pose, Rig, max_trailers, slope }
 import ./route { Gear, Waypoint }
 import ./units { nearest, radian }
 
@@ -33,7 +33,7 @@ pub type Moves {
 // Plans keep some steering and some hitch angle in hand, for the autopilot's corrections.
 pub fn Moves.new(rig: Rig, parts: Parts, length: Int) -> Moves {
   max_steering = parts.lock * 7 / 10
-  max_hitch = (parts.hitch_limit - parts.sensor_step - max_swing) * 8 / 10
+  max_hitch = (parts.hitch_limit - parts.sensor_step - rig.max_swing()) * 8 / 10
 
   var curvature = 1.0 / F64(rig.lengths[rig.trailer_count()])
   while not bend_for(rig, curvature).is_within(max_steering * 9 / 10, max_hitch * 9 / 10) {

@@ -1,15 +1,13 @@
 // The truck's shape, and how it rolls. A rig is a chain of units: unit 0 is the tractor, and each
-// trailer hitches on above the axle of the unit before it.
+// trailer hitches on to the center line of the unit before it, at or near that one's rear axle.
 import ./block { Block, are_apart }
-import ./units { Direction, Point, Ratio, degree, mm, one, radian, scale }
+import ./units { Direction, Point, Ratio, degree, divide_rounded, mm, one, radian }
 
 pub const max_trailers = 5
 pub const max_units = max_trailers + 1
 
-// The most that a hitch can swing while the tractor rolls a millimeter.
-pub const max_swing = 3 * degree
-
-// Each axle, and each body's center and size, is rounded to a micrometer. This covers them all.
+// Each hitch and axle, and each body's center and size, is rounded to a micrometer. This covers
+// them all.
 const placing_error = 10
 
 pub type Length = Int where 40 * mm <= it <= 2000 * mm
@@ -26,7 +24,13 @@ pub type Rear = Int where 0 <= it <= 2000 * mm
 pub data Shape { front: Front, rear: Rear, width: Width }
 
 // `width` sets the shape of each unit that isn't given one, and the margins that a plan keeps.
-pub data Rig { width: Width, lengths: Lengths, shapes: [Shape?; max_units] = [none; max_units] }
+// couplings[i] is how far behind unit i's rear axle the next one hitches on.
+pub data Rig {
+  width: Width,
+  lengths: Lengths,
+  shapes: [Shape?; max_units] = [none; max_units],
+  couplings: [Int; max_trailers] = [0; max_trailers],
+} where every i in 0..lengths.size - 1 { couplings[i].abs() <= lengths[i].ceil_div(2) }
 
 // hitches[i] is the heading of unit i less that of the trailer behind it. Unused ones are 0.
 pub type Hitches = [Int; max_trailers]
@@ -47,6 +51,12 @@ pub inline fn Rig.shape(self, unit: Int) -> Shape {
 
 fn Rig.tail_length(self) -> Int { @shape(@trailer_count()).rear }
 
+// Returns the most that a hitch can swing while the tractor rolls a millimeter. A coupling that's
+// off the tractor's axle can move 12% faster than that axle does.
+pub fn Rig.max_swing(self) -> Int {
+  if @couplings.all(coupling => coupling == 0) { 3 * degree } else { 13 * degree / 4 }
+}
+
 // Returns the tangent of a steering angle, which is what sets the tractor's curve.
 pub fn slope(steering: Int) -> Ratio {
   require steering.abs() <= 45 * degree
@@ -55,35 +65,44 @@ pub fn slope(steering: Int) -> Ratio {
 }
 
 // Returns true if the rig hasn't jumped from one pose to the other.
-pub spec fn is_small_step(from: Pose, to: Pose) -> Bool {
+pub spec fn is_small_step(rig: Rig, from: Pose, to: Pose) -> Bool {
   (to.at.x - from.at.x).abs() <= mm
     and (to.at.y - from.at.y).abs() <= mm
     and (to.heading - from.heading).abs() <= 3 * degree / 2
-    and every i in 0..max_trailers { (to.hitches[i] - from.hitches[i]).abs() <= 3 * degree }
+    and every i in 0..max_trailers { (to.hitches[i] - from.hitches[i]).abs() <= rig.max_swing() }
 }
 
 // Rolls the tractor a short distance, which is negative in reverse. No wheel slides sideways.
 pub fn Rig.roll(self, edit pose: Pose, steering_slope: Ratio, distance: Int) {
-  claim if distance.abs() <= mm { is_small_step(old pose, pose) }
+  claim if distance.abs() <= mm { is_small_step(self, old pose, pose) }
   claim if distance == 0 { pose == old pose }
 
-  var turn = turn_over(distance, steering_slope, @lengths[0]), travel = distance
+  var turn = turn_over(distance * steering_slope, @lengths[0]), travel = distance
   pose.at = pose.at.moved(Direction.of(pose.heading + turn / 2), distance)
   pose.heading += turn
   for i in 0..@trailer_count() {
-    invariant if distance.abs() <= mm { travel.abs() <= mm and turn.abs() <= max_swing / 2 }
     invariant if distance == 0 { travel == 0 and turn == 0 and pose == old pose }
     invariant every j in i..max_trailers { pose.hitches[j] == old pose.hitches[j] }
 
+    pull = Pull { ahead: travel, right: divide_rounded(turn * @couplings[i], radian) }
+
     // Using the angle at the middle of the step lets the planner take long steps.
     (hitch, length) = (pose.hitches[i], @lengths[i + 1])
-    halfway = Direction.of(hitch + (turn - turn_over(travel, units.sin(hitch), length)) / 2)
-    trailer_turn = turn_over(travel, halfway.y, length)
+    halfway = Direction.of(hitch + (turn - turn_over(pull.across(Direction.of(hitch)), length)) / 2)
+    trailer_turn = turn_over(pull.across(halfway), length)
     pose.hitches[i] = hitch + turn - trailer_turn
     turn = trailer_turn
-    travel = scale(travel, halfway.x)
+    travel = divide_rounded(pull.along(halfway), one)
   }
 }
+
+// How far a hitch moves in one step, as the unit in front sees it. If the hitch is off that unit's
+// axle, a turn swings it sideways.
+data Pull { ahead: Int, right: Int }
+
+// These are the same move as the trailer sees it, times `one`, when the hitch is bent this way.
+inline fn Pull.along(self, bend: Direction) -> Int { @ahead * bend.x + @right * bend.y }
+inline fn Pull.across(self, bend: Direction) -> Int { @ahead * bend.y - @right * bend.x }
 
 // Returns the pose that `roll` leaves, for claims to name.
 pub fn Rig.rolled(self, pose: Pose, steering_slope: Ratio, distance: Int) -> Pose {
@@ -92,18 +111,20 @@ pub fn Rig.rolled(self, pose: Pose, steering_slope: Ratio, distance: Int) -> Pos
   rolled
 }
 
-// Returns the angle that a unit turns through, when this share of its travel swings its front end.
-inline fn turn_over(travel: Int, sideways: Ratio, length: Length) -> Int {
-  claim if travel.abs() <= mm { result.abs() <= max_swing / 2 }
-
-  travel * sideways * radian / one / length
-}
+// Returns the angle that a unit turns through, when its front end goes `left / one` to the left.
+inline fn turn_over(left: Int, length: Length) -> Int { left * radian / one / length }
 
 // Returns each unit's axle. The entries past the last trailer repeat the tractor's.
 pub fn Rig.axles(self, pose: Pose) -> [Axle; max_units] {
   claim result[0] == Axle { at: pose.at, heading: pose.heading, facing: Direction.of(pose.heading) }
   claim every unit in 1..@lengths.size {
-    trails(result[unit], result[unit - 1], pose.hitches[unit - 1], @lengths[unit])
+    trails(
+      result[unit],
+      result[unit - 1],
+      pose.hitches[unit - 1],
+      @couplings[unit - 1],
+      @lengths[unit],
+    )
   }
 
   tractor = Axle { at: pose.at, heading: pose.heading, facing: Direction.of(pose.heading) }
@@ -111,17 +132,18 @@ pub fn Rig.axles(self, pose: Pose) -> [Axle; max_units] {
   for unit in 1..@unit_count() {
     heading = axles[unit - 1].heading - pose.hitches[unit - 1]
     facing = Direction.of(heading)
-    axles[unit] = Axle { at: axles[unit - 1].at.moved(facing, -@lengths[unit]), heading, facing }
+    hitch = axles[unit - 1].at.moved(axles[unit - 1].facing, -@couplings[unit - 1])
+    axles[unit] = Axle { at: hitch.moved(facing, -@lengths[unit]), heading, facing }
   }
 
   axles
 }
 
-// Returns true if the axle is a trailer's length behind the one ahead, at the hitch's angle.
-spec fn trails(axle: Axle, ahead: Axle, hitch: Int, length: Length) -> Bool {
+// Returns true if the axle is a trailer's length behind its coupling, at the hitch's angle.
+spec fn trails(axle: Axle, ahead: Axle, hitch: Int, coupling: Int, length: Length) -> Bool {
   ahead.heading - axle.heading == hitch
     and axle.facing == Direction.of(axle.heading)
-    and axle.at == ahead.at.moved(axle.facing, -length)
+    and axle.at == ahead.at.moved(ahead.facing, -coupling).moved(axle.facing, -length)
 }
 
 pub fn Rig.last_axle(self, pose: Pose) -> Axle { @axles(pose)[@trailer_count()] }
@@ -132,9 +154,12 @@ pub fn Rig.tail(self, pose: Pose) -> Point {
   axle.at.moved(axle.facing, -@tail_length())
 }
 
+// Returns how far the tail is behind the tractor's rear axle, when the rig is straight.
+fn Rig.length_behind(self) -> Int { @couplings.sum() + @lengths[1..].sum() + @tail_length() }
+
 // Returns the pose of a straight rig whose tail is at the given point.
 pub fn Rig.straight_from(self, tail: Point, heading: Int) -> Pose {
-  Pose { at: tail.moved(Direction.of(heading), @tail_length() + @lengths[1..].sum()), heading }
+  Pose { at: tail.moved(Direction.of(heading), @length_behind()), heading }
 }
 
 // Returns a unit's rectangle, wheels included, with a margin on every side.
@@ -150,7 +175,8 @@ pub inline fn Rig.body(self, unit: Int, axle: Axle, margin: Size) -> Block {
 // so that it's never too small.
 inline fn Rig.rounding(self, shape: Shape) -> Size {
   to_corner = max(shape.front, shape.rear) + shape.width / 2
-  units.rounding_over(@lengths.sum() + max(to_corner, @width)) + placing_error
+  chain = @lengths.sum() + @couplings.sum(coupling => coupling.abs())
+  units.rounding_over(chain + max(to_corner, @width)) + placing_error
 }
 
 // Returns true if every two units are apart, unless they're hitched to each other.

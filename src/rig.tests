@@ -1,3 +1,6 @@
+import random
+import ./model { Scene, Spot, draw, draw_coupling }
+
 const sample = Rig { width: 60 * mm, lengths: [100 * mm, 200 * mm, 150 * mm] }
 const origin = Pose { at: Point { x: 0, y: 0 }, heading: 0 }
 
@@ -57,4 +60,41 @@ test "it agrees with a chain of rods" (course: Course) {
     expected = Point { x: units.nearest(point.0 * 1000.0), y: units.nearest(point.1 * 1000.0) }
     expect sample.axles(pose)[unit].at.distance_to(expected) < mm
   }
+}
+
+test "couplings lengthen or shorten a straight rig" {
+  rig = Rig { ..sample, couplings: [-20 * mm, 70 * mm, 0, 0, 0] }
+  expect rig.axles(origin)[..3].map(axle => axle.at.x / mm) == [0, -180, -400]
+  expect rig.straight_from(Point { x: -415 * mm, y: 0 }, 0) == origin
+}
+
+// The model only places the axles. Each has to move along its own heading at the step's middle.
+test "with any couplings, no wheel slides sideways" (seed: u32) {
+  var rng = random.new(seed), pose = origin
+  lengths =
+    List.filled_by(rng.between(2, 6), _ => draw(edit rng, 40, [40, 200, 2000][rng.below(3)]))
+  nowhere = Spot { x: 0.0, y: 0.0, heading: 0.0 }
+  var scene = Scene { size: (0.0, 0.0), width: 60.0, lengths, start: nowhere, bay: nowhere }
+  var rig = Rig { width: 60 * mm, lengths: lengths.map(length => units.nearest(length) * mm) }
+  for unit in 1..lengths.size {
+    scene.couplings[unit] = draw_coupling(edit rng, lengths, unit)
+    rig.couplings[unit - 1] = units.nearest(scene.coupling(unit) * 1000.0)
+  }
+
+  for _ in 0..200 {
+    for i in 0..rig.trailer_count() { pose.hitches[i] = rng.between(-90 * degree, 90 * degree) }
+    from = scene.axles(pose)
+    rig.roll(edit pose, rng.between(-one, one), rng.between(-mm, mm))
+    for unit, to in scene.axles(pose) {
+      halfway = Spot { ..from[unit], heading: (from[unit].heading + to.heading) / 2.0 }
+      expect halfway.offset_of(to).1.abs() < 0.003
+    }
+  }
+}
+
+test "the shortest rig's hitch swings more than 3 degrees in a millimeter, behind a long coupling" {
+  rig = Rig { width: 20 * mm, lengths: [40 * mm, 40 * mm], couplings: [20 * mm, 0, 0, 0, 0] }
+  bent = Pose { ..origin, hitches: [62 * degree, 0, 0, 0, 0] }
+  swing = rig.rolled(bent, -one, -mm).hitches[0] - bent.hitches[0]
+  expect 3 * degree < swing <= rig.max_swing()
 }

@@ -24,7 +24,7 @@ pub spec fn is_safe(yard: Yard, truck: Truck) -> Bool {
 
 pub spec fn follows(yard: Yard, before: Truck, after: Truck) -> Bool {
   hardware.is_one_tick(yard.rig, yard.parts, yard.flaws, before, after)
-    and rig.is_small_step(before.pose, after.pose)
+    and rig.is_small_step(yard.rig, before.pose, after.pose)
     and (after.motor != 0 or after.pose == before.pose)
 }
 
@@ -70,8 +70,8 @@ pub fn drive(yard: Yard, route: [Leg]) -> Run {
 
 // One tick of the clock: the sensors are read, the autopilot decides, and the motor and servo move.
 fn tick(yard: Yard, edit truck: Truck, edit autopilot: Autopilot) {
-  proved require autopilot.parts == yard.parts
-  claim autopilot.parts == yard.parts
+  proved require autopilot.parts == yard.parts and autopilot.rig == yard.rig
+  claim autopilot.parts == yard.parts and autopilot.rig == yard.rig
   claim follows(yard, old truck, truck)
 
   // The autopilot is given this tick's readings, and the yard's own hardware carries out its

@@ -1,5 +1,7 @@
 import random { Rng }
-import ./model { Outline, Rectangle, Scene, Spot, draw, draw_box, in_degrees, in_millimeters }
+import ./model {
+  Outline, Rectangle, Scene, Spot, draw, draw_box, draw_coupling, in_degrees, in_millimeters,
+}
 import ./yard_file
 
 fn point(x: Int, y: Int) -> Point { Point { x: x * mm, y: y * mm } }
@@ -88,12 +90,16 @@ fn any_scene(edit rng: Rng) -> Scene {
   }
 }
 
-// Half of these are plain, and the rest have any bodies that are allowed.
+// Half of these are plain, and the rest have any bodies and couplings that are allowed.
 fn any_shaped_scene(edit rng: Rng) -> Scene {
   var scene = any_scene(edit rng)
   if rng.chance(0.5) { return scene }
   reach = [20, 200, 2000][rng.below(3)]
   for unit, length in scene.lengths {
+    if unit > 0 {
+      scene.couplings[unit] = draw_coupling(edit rng, scene.lengths, unit)
+    }
+
     if rng.chance(0.25) { continue }
     least_front = if unit == 0 { 0 } else { -units.nearest(length) }
     scene.outlines[unit] = Outline {
@@ -121,7 +127,8 @@ fn any_pose(edit rng: Rng, yard: Yard, side: Int) -> Pose {
 // Sines are rounded to 1 part in 65,536, so a long rig's outline is a little out.
 fn rounding_of(scene: Scene) -> F64 {
   longest_overhang = scene.outlines.map((_, body) => max(body.front, body.rear)).max() else 0.0
-  0.01 + (scene.lengths.sum() + longest_overhang + 2000.0) / 20_000.0
+  chain = scene.lengths.sum() + scene.couplings.values().sum(offset => offset.abs())
+  0.01 + (chain + longest_overhang + 2000.0) / 20_000.0
 }
 
 test "a pose is clear if the model finds a gap, and not if it finds an overlap" (seed: u32) {

@@ -23,6 +23,7 @@ table Keyword | usage: Str                   | fewest: Int | most: Int {
   hitch       | "LIMIT STEP"                 | 2           | 2
   flaws       | "TRIM SLIP"                  | 2           | 2
   body        | "UNIT FRONT REAR WIDTH"      | 4           | 4
+  coupling    | "UNIT OFFSET"                | 2           | 2
 }
 
 data Line { number: Int, keyword: Keyword, values: List<F64> }
@@ -134,6 +135,11 @@ fn read_rig(lines: [Line]) -> Rig {
       rear: line.length(2, "the rear", 0.0, 2000.0),
       width: line.length(3, "the width", 20.0, 500.0),
     }
+  }
+
+  for unit, line in by_unit(lines, :coupling, 1, rig.trailer_count()) {
+    (ahead, shorter) = (written[unit - 1], min(written[unit - 1], written[unit]))
+    rig.couplings[unit - 1] = line.length(1, "the offset", -shorter / 4.0, ahead / 2.0)
   }
 
   rig

@@ -139,3 +139,29 @@ test "a body that can't be is refused, with its line" {
   expect mistake_in(least + "body 1 0 0 60\nbody 2 0 0 60\nbody 1.0 0 0 60")
     == "8: there's already a body line for unit 1"
 }
+
+test "a coupling may be behind by half the front unit, or ahead by a quarter of the shorter one" {
+  expect parse("coupling 2 100\n" + least + "coupling 1 -25").rig.couplings
+    == [-25 * mm, 100 * mm, 0, 0, 0]
+  expect mistake_in(least + "coupling 1 50\ncoupling 2 -37.5") == "none"
+  expect mistake_in(least.replace("100 60", "100.001 60") + "coupling 1 50.0005") == "none"
+  expect parse(least + "coupling 1 0") == parse(least)
+}
+
+test "a coupling that can't be is refused, with its line" {
+  for (line, message) in [
+    ("coupling 1", "expected coupling UNIT OFFSET"),
+    ("coupling 0 0", "the unit has to be from 1 to 2"),
+    ("coupling 3 0", "the unit has to be from 1 to 2"),
+    ("coupling 1.5 0", "the unit has to be a whole number"),
+    ("coupling 1 50.001", "the offset has to be from -25 to 50"),
+    ("coupling 1 -25.001", "the offset has to be from -25 to 50"),
+    ("coupling 2 100.001", "the offset has to be from -37.5 to 100"),
+    ("coupling 2 -37.501", "the offset has to be from -37.5 to 100"),
+  ] {
+    expect mistake_in(least + line) == "6: {message}"
+  }
+
+  expect mistake_in(least + "coupling 2 5\nbody 2 0 0 60\ncoupling 2 5")
+    == "8: there's already a coupling line for unit 2"
+}
