@@ -130,6 +130,24 @@ pub fn Scene.bodies(self, pose: Pose) -> List<Rectangle> {
   bodies
 }
 
+// There's a bar wherever one of a unit's hitches is outside its body, from there to the body.
+pub fn Scene.bars(self, pose: Pose) -> List<Rectangle> {
+  var bars = List<Rectangle>()
+  for unit, axle in @axles(pose) {
+    var hitches = List<F64>()
+    if unit > 0 { hitches.push(@lengths[unit]) }
+    if unit + 1 < @lengths.size { hitches.push(-@coupling(unit + 1)) }
+    for hitch in hitches {
+      joint = hitch.clamp(-@outline(unit).rear, @lengths[unit] + @outline(unit).front)
+      if joint == hitch { continue }
+      center = axle.moved((hitch + joint) / 2.0)
+      bars.push(Rectangle { center, length: (hitch - joint).abs(), width: 0.0 })
+    }
+  }
+
+  bars
+}
+
 // Returns each wheel, left and then right from the front. They're a twelfth of the width inboard.
 pub fn Scene.wheels(self, pose: Pose) -> List<Spot> {
   axles = @axles(pose)
@@ -138,18 +156,22 @@ pub fn Scene.wheels(self, pose: Pose) -> List<Spot> {
   rows.flat_map(((axle, width)) => [5.0, -5.0].map(side => axle.moved(0.0, side * width / 12.0)))
 }
 
-// Returns the least gap between a unit and anything that it mustn't touch.
+// Returns the least gap between a body or a bar and anything that it mustn't touch.
 pub fn Scene.clearance(self, pose: Pose) -> F64 {
   bodies = @bodies(pose)
   var least = F64.infinity()
-  for unit, body in bodies {
-    for corner in body.corners() {
+  for part in bodies + @bars(pose) {
+    for corner in part.corners() {
       for gap in [corner.x, corner.y, @size.0 - corner.x, @size.1 - corner.y] {
         least = min(least, gap)
       }
     }
 
-    for other in @boxes + bodies.first_items(max(unit - 1, 0)) {
+    for box in @boxes { least = min(least, gap_between(part, box)) }
+  }
+
+  for unit, body in bodies {
+    for other in bodies.first_items(max(unit - 1, 0)) {
       least = min(least, gap_between(body, other))
     }
   }

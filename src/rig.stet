@@ -165,10 +165,29 @@ pub fn Rig.straight_from(self, tail: Point, heading: Int) -> Pose {
 // Returns a unit's rectangle, wheels included, with a margin on every side.
 pub inline fn Rig.body(self, unit: Int, axle: Axle, margin: Size) -> Block {
   shape = @shape(unit)
-  (back, front) = (-shape.rear, @lengths[unit] + shape.front)
+  strip(axle, -shape.rear, @lengths[unit] + shape.front, shape.width, margin + @rounding(shape))
+}
+
+pub type End = front | rear
+
+// Returns the bar that joins one end of a unit's body to a hitch that's beyond it. If a coupling
+// is ahead of the body that it's on, it's on that unit's front bar.
+pub inline fn Rig.bar(self, unit: Int, end: End, axle: Axle, margin: Size) -> Block? {
+  shape = @shape(unit)
+  (back, front) = match end {
+    :front => (@lengths[unit] + shape.front, Int(@lengths[unit]))
+    :rear => if unit < @trailer_count() { (-@couplings[unit], -shape.rear) } else { return none }
+  }
+
+  if back >= front { return none }
+  strip(axle, back, front, 0, margin + @rounding(shape))
+}
+
+// Returns a rectangle on a unit's center line. Its ends are given by their distances ahead of the
+// axle, and it's then grown on every side.
+inline fn strip(axle: Axle, back: Int, front: Int, width: Size, extra: Size) -> Block {
   center = axle.at.moved(axle.facing, (back + front) / 2)
-  extra = margin + @rounding(shape)
-  Block(center, axle.facing, (front - back) / 2 + extra, shape.width / 2 + extra)
+  Block(center, axle.facing, (front - back) / 2 + extra, width / 2 + extra)
 }
 
 // Returns as much as rounding could have moved any point of a unit. Its outline is grown by this,

@@ -1,7 +1,7 @@
 // Draws a yard and every wheel's track as an SVG, at one unit to the millimeter.
 import markup
 import ./block { Block }
-import ./rig { Axle, Pose, Rig, max_units }
+import ./rig { Axle, End, Pose, Rig, max_units }
 import ./tracks { Track }
 import ./trial { Run }
 import ./units { Direction, Point, mm }
@@ -41,11 +41,18 @@ fn bay(yard: Yard) -> Html {
   polygon(yard, rig.body(rig.trailer_count(), axle, rig.width / 5), "#ffe27a", "#c9a100")
 }
 
-// Each trailer's nose rides over the unit in front, so it's drawn later.
+// Bars pass under every unit, so they're drawn first. A trailer's nose may ride over the unit in
+// front, so it's drawn later.
 fn truck(yard: Yard, pose: Pose, opacity: F64) -> Html {
   rig = yard.rig
   axles = rig.axles(pose)
   var shapes = List<Html>()
+  for unit in 0..rig.unit_count() {
+    for end in End.all {
+      if rig.bar(unit, end, axles[unit], 0) is some(bar) { shapes.push(line(yard, bar)) }
+    }
+  }
+
   for unit in 0..rig.unit_count() {
     shapes.push(polygon(yard, rig.body(unit, axles[unit], 0), colors[unit], "#22262a"))
   }
@@ -63,6 +70,14 @@ fn windshield(rig: Rig, axle: Axle) -> Block {
 
 fn polygon(yard: Yard, block: Block, fill: Str, stroke: Str) -> Html {
   "<polygon points=\"{points(yard, block.corners())}\" fill=\"{fill}\" stroke=\"{stroke}\"/>\n"
+}
+
+fn line(yard: Yard, bar: Block) -> Html {
+  (from, to) =
+    (bar.center.moved(bar.axis, -bar.half_length), bar.center.moved(bar.axis, bar.half_length))
+  (x1, y1) = (millimeters(from.x), millimeters(yard.size.y - from.y))
+  (x2, y2) = (millimeters(to.x), millimeters(yard.size.y - to.y))
+  "<line x1=\"{x1}\" y1=\"{y1}\" x2=\"{x2}\" y2=\"{y2}\" stroke=\"#22262a\"/>\n"
 }
 
 fn polyline(yard: Yard, track: Track, is_faint: Bool) -> Html {

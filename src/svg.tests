@@ -73,3 +73,13 @@ test "every box shows where the model has it, even a pin" (seed: u32) {
 
   expect box.length > 0.0 or lines[0].contains(`stroke-linecap="round"`)
 }
+
+test "each bar is drawn from its hitch to its body, under the units" {
+  yard = yard_file.parse(corner_scene().text() + "coupling 1 40\nbody 1 -70 15 60")
+  solid = draw(yard, none).cut_text(`<g opacity="1">`).1 else panic("no rig is drawn in full")
+  expect solid.count("<line") == 2 and solid.starts_with("""
+
+    <line x1="360.0" y1="500.0" x2="385.0" y2="500.0" stroke="#22262a"/>
+    <line x1="290.0" y1="500.0" x2="360.0" y2="500.0" stroke="#22262a"/>
+    """)
+}

@@ -1,7 +1,7 @@
 // A parking problem, and the two questions that are asked of a pose: is it clear, and is it parked?
 import ./block { Block, are_apart }
 import ./hardware { Flaws, Parts }
-import ./rig { Pose, Rig, is_pair_apart }
+import ./rig { End, Pose, Rig, is_pair_apart }
 import ./units { Direction, Point, degree, mm }
 
 // `at` is where the last trailer's tail should be, and `heading` is the way that it should face,
@@ -21,12 +21,21 @@ pub data Yard {
   tolerance: Tolerance = Tolerance {},
 }
 
-// Returns true if every unit, grown by the margin, is on the table and apart from every obstacle.
+// Returns true if every body and bar, grown by the margin, is on the table and apart from every
+// obstacle.
 // The rig mustn't curl around into itself either, though neighbors overlap at their hitch.
 pub fn Yard.is_clear(self, pose: Pose, margin: Size = 0) -> Bool {
   claim if result {
     every unit in 0..@rig.lengths.size {
       is_free(self, @rig.body(unit, @rig.axles(pose)[unit], margin))
+    }
+  }
+
+  claim if result {
+    every unit in 0..@rig.lengths.size {
+      every end: End {
+        if @rig.bar(unit, end, @rig.axles(pose)[unit], margin) is some(bar) { is_free(self, bar) }
+      }
     }
   }
 
@@ -41,6 +50,11 @@ pub fn Yard.is_clear(self, pose: Pose, margin: Size = 0) -> Bool {
   axles = @rig.axles(pose)
   for unit in 0..@rig.unit_count() {
     if not @has_room_for(@rig.body(unit, axles[unit], margin)) { return false }
+    for end in End.all {
+      if @rig.bar(unit, end, axles[unit], margin) is some(bar) and not @has_room_for(bar) {
+        return false
+      }
+    }
   }
 
   // The prover needs telling that the claim's axles are these.

@@ -35,6 +35,37 @@ test "the table's edges are in the way" {
   }
 }
 
+// The tractor's bar goes from x = 985 to the hitch at 950, and the trailer's from there to 850.
+fn drawbar_yard(obstacles: List<Block> = []) -> Yard {
+  var yard = sample(obstacles)
+  yard.rig.couplings[0] = 50 * mm
+  yard.rig.shapes[1] = rig.Shape { front: -100 * mm, rear: 15 * mm, width: 60 * mm }
+  yard
+}
+
+test "a post is in the way of either unit's bar, but not if it's beside one" {
+  (x, start) = (each(860, 940, 960, 980), sample().start)
+  expect not drawbar_yard([post(x, 501)]).is_clear(start)
+  expect drawbar_yard([post(x, 502)]).is_clear(start)
+  expect not drawbar_yard([post(x, 502)]).is_clear(start, margin: mm)
+}
+
+test "a bar has to stay on the table, even if both its bodies are on it" {
+  pose = Pose { at: point(1000, 35), heading: 45 * degree, hitches: [90 * degree, 0, 0, 0, 0] }
+  expect drawbar_yard().rig
+    .body(0, drawbar_yard().rig.axles(pose)[0], 0)
+    .is_within(point(2000, 1000))
+  expect not drawbar_yard().is_clear(pose)
+  expect drawbar_yard().is_clear(Pose { ..pose, at: point(1000, 36) })
+}
+
+test "a bar may pass under any unit" {
+  var yard = drawbar_yard()
+  yard.rig.shapes[0] = rig.Shape { front: 0, rear: 140 * mm, width: 60 * mm }
+  yard.rig.shapes[2] = rig.Shape { front: 105 * mm, rear: 0, width: 60 * mm }
+  expect yard.is_clear(yard.start)
+}
+
 test "a rig can't curl into itself" {
   yard = Yard { ..sample(), rig: Rig { width: 60 * mm, lengths: List.filled(6, 100 * mm) } }
   expect yard.is_clear(Pose { ..yard.start, hitches: [40 * degree; 5] })
@@ -146,7 +177,7 @@ test "a pose is clear if the model finds a gap, and not if it finds an overlap" 
   }
 }
 
-// A wall of any length and slant overlaps one corner of one unit, by 3 micrometers.
+// A wall of any length and slant overlaps one corner of one body or bar, by 3 micrometers.
 test "however slightly the model finds an overlap, the pose isn't clear" (seed: u32) {
   var rng = random.new(seed)
   for _ in 0..20 {
@@ -154,9 +185,10 @@ test "however slightly the model finds an overlap, the pose isn't clear" (seed: 
     empty = yard_file.parse(scene.text()) catch _ { continue }  // It's too wide for its lengths.
     pose = any_pose(edit rng, empty, 15_000 * mm)
 
-    (unit, side) = (rng.below(scene.lengths.size), [-1.0, 1.0][rng.below(2)])
-    (body, end) = (scene.bodies(pose)[unit], [-1.0, 1.0][rng.below(2)])
-    corner = body.center.moved(end * body.length / 2.0, side * body.width / 2.0)
+    parts = scene.bodies(pose) + scene.bars(pose)
+    part = parts[rng.below(parts.size)]
+    (end, side) = ([-1.0, 1.0][rng.below(2)], [-1.0, 1.0][rng.below(2)])
+    corner = part.center.moved(end * part.length / 2.0, side * part.width / 2.0)
     outward = Spot {
       ..corner,
       heading: corner.heading + side * (90.0 - end * draw(edit rng, 0, 90)),
