@@ -170,9 +170,13 @@ pub fn Scene.clearance(self, pose: Pose) -> F64 {
     for box in @boxes { least = min(least, gap_between(part, box)) }
   }
 
+  // Neighbors only count if they're apart when the rig is straight.
+  straight = @bodies(Pose { at: Point { x: 0, y: 0 }, heading: 0 })
   for unit, body in bodies {
-    for other in bodies.first_items(max(unit - 1, 0)) {
-      least = min(least, gap_between(body, other))
+    for other in 0..unit {
+      if other < unit - 1 or gap_between(straight[unit], straight[other]) > 0.000_001 {
+        least = min(least, gap_between(body, bodies[other]))
+      }
     }
   }
 

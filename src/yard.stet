@@ -1,7 +1,7 @@
 // A parking problem, and the two questions that are asked of a pose: is it clear, and is it parked?
 import ./block { Block, are_apart }
 import ./hardware { Flaws, Parts }
-import ./rig { End, Pose, Rig, is_pair_apart }
+import ./rig { End, Pose, Rig, is_pair_clear }
 import ./units { Direction, Point, degree, mm }
 
 // `at` is where the last trailer's tail should be, and `heading` is the way that it should face,
@@ -23,7 +23,7 @@ pub data Yard {
 
 // Returns true if every body and bar, grown by the margin, is on the table and apart from every
 // obstacle.
-// The rig mustn't curl around into itself either, though neighbors overlap at their hitch.
+// No two bodies may touch either, unless one rides over the other.
 pub fn Yard.is_clear(self, pose: Pose, margin: Size = 0) -> Bool {
   claim if result {
     every unit in 0..@rig.lengths.size {
@@ -41,8 +41,8 @@ pub fn Yard.is_clear(self, pose: Pose, margin: Size = 0) -> Bool {
 
   claim if result {
     every unit in 0..@rig.lengths.size {
-      every other in 0..unit - 1 {
-        is_pair_apart(@rig, unit, @rig.axles(pose)[unit], other, @rig.axles(pose)[other])
+      every other in 0..unit {
+        is_pair_clear(@rig, unit, @rig.axles(pose)[unit], other, @rig.axles(pose)[other])
       }
     }
   }
@@ -60,8 +60,8 @@ pub fn Yard.is_clear(self, pose: Pose, margin: Size = 0) -> Bool {
   // The prover needs telling that the claim's axles are these.
   prove every unit in 0..@rig.lengths.size {
     every other in 0..unit {
-      is_pair_apart(@rig, unit, axles[unit], other, axles[other])
-        == is_pair_apart(@rig, unit, @rig.axles(pose)[unit], other, @rig.axles(pose)[other])
+      is_pair_clear(@rig, unit, axles[unit], other, axles[other])
+        == is_pair_clear(@rig, unit, @rig.axles(pose)[unit], other, @rig.axles(pose)[other])
     }
   }
 

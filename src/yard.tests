@@ -66,6 +66,27 @@ test "a bar may pass under any unit" {
   expect yard.is_clear(yard.start)
 }
 
+test "hitched bodies that are apart when straight stay apart, and others ride over each other" {
+  var yard = sample()
+  yard.rig.couplings[1] = 40 * mm
+  bent = Pose { ..yard.start, hitches: [50 * degree, each(-25, 25) * degree, 0, 0, 0] }
+  expect yard.is_clear(yard.start) and not yard.is_clear(bent)
+
+  // Each body overhangs by 15 mm, so this is where they come to touch.
+  yard.rig.couplings[1] = 30 * mm + 1
+  expect not yard.is_clear(bent)
+  yard.rig.couplings[1] = 30 * mm
+  expect yard.is_clear(yard.start) and yard.is_clear(bent)
+}
+
+test "units that aren't hitched never ride over each other" {
+  var yard = sample()
+  yard.rig.shapes[2] = rig.Shape { front: 184 * mm, rear: 0, width: 60 * mm }
+  expect yard.is_clear(yard.start)
+  yard.rig.shapes[2] = rig.Shape { front: 185 * mm, rear: 0, width: 60 * mm }
+  expect not yard.is_clear(yard.start)
+}
+
 test "a rig can't curl into itself" {
   yard = Yard { ..sample(), rig: Rig { width: 60 * mm, lengths: List.filled(6, 100 * mm) } }
   expect yard.is_clear(Pose { ..yard.start, hitches: [40 * degree; 5] })
