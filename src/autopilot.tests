@@ -28,6 +28,14 @@ test "it drives out through two bends, and backs in again" {
   expect rig.tail(truck.pose).distance_to(rig.tail(origin)) < 10 * mm
 }
 
+test "it does the same with couplings behind the axles, or ahead of them" {
+  var rig = rig_with(each(1..=3))
+  offsets = each([50, 80], [-25, -40], [50, -40], [-25, 80])
+  for i in 0..rig.trailer_count() { rig.couplings[i] = offsets[min(i, 1)] * mm }
+  (status, truck) = drive(rig, Parts {}, Flaws {}, origin, [s_bend(rig), s_bend(rig).retraced()])
+  expect status == :arrived and rig.tail(truck.pose).distance_to(rig.tail(origin)) < 10 * mm
+}
+
 test "it waits for a very slow servo" {
   rig = rig_with(2)
   parts = Parts { servo_speed: 5 * degree }

@@ -100,14 +100,19 @@ fn Estimate.observe_hitch(
 fn Estimate.spread_doubt(edit self, rig: Rig, travel: Int) {
   // How much each unit turns for each degree of error in the joint that leads it.
   var turns = [0.0; max_trailers + 1], unit_travel = F64(travel)
+
+  // How much each trailer turns the other way for each degree that the unit in front turns.
+  var levers = [0.0; max_trailers]
   turns[0] = unit_travel / F64(rig.lengths[0]) / cosine(@steering).powi(2)
   for i in 0..rig.trailer_count() {
-    unit_travel *= cosine(@pose.hitches[i])
+    in_line = cosine(@pose.hitches[i])
+    unit_travel *= in_line
+    levers[i] = in_line * F64(rig.couplings[i]) / F64(rig.lengths[i + 1])
     turns[i + 1] = unit_travel / F64(rig.lengths[i + 1])
   }
 
   for _ in 0..2 {
-    rows = array.map(@doubt, errors => carry(errors, turns, rig.trailer_count()))
+    rows = array.map(@doubt, errors => carry(errors, turns, levers, rig.trailer_count()))
     @doubt = array.filled_by(i => array.map(rows, row => row[i]))
   }
 
@@ -123,11 +128,16 @@ fn Estimate.spread_doubt(edit self, rig: Rig, travel: Int) {
   }
 }
 
-fn carry(errors: [F64; variable_count], turns: [F64], trailer_count: Int) -> [F64; variable_count] {
+fn carry(
+  errors: [F64; variable_count],
+  turns: [F64],
+  levers: [F64],
+  trailer_count: Int,
+) -> [F64; variable_count] {
   var carried = errors, turn = turns[0] * errors[trim_index]
   carried[heading_index] += turn
   for i in 0..trailer_count {
-    trailer_turn = turns[i + 1] * errors[first_hitch + i]
+    trailer_turn = turns[i + 1] * errors[first_hitch + i] - levers[i] * turn
     carried[first_hitch + i] += turn - trailer_turn
     turn = trailer_turn
   }

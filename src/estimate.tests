@@ -5,13 +5,15 @@ const sample = Rig { width: 60 * mm, lengths: [100 * mm, 180 * mm, 150 * mm] }
 
 test "after a meter's weaving, it knows more than the sensors say" (trim: Trim, slip: Slip) {
   parts = Parts { sensor_step: 6 * degree }
+  couplings = each([0; 5], [50 * mm, -35 * mm, 0, 0, 0], [-25 * mm, 90 * mm, 0, 0, 0])
+  rig = Rig { ..sample, couplings }
   hitches = [2 * degree, -2 * degree, 0, 0, 0]
   var truck = Truck { pose: Pose { at: Point { x: 400, y: -300 }, heading: degree / 9, hitches } }
   var estimate = Estimate(parts, truck.read(parts))
   for tick in 0..1300 {
     command = Command { speed: top_speed, steering: [10, -10, 0][min(tick / 300, 2)] * degree }
-    truck.tick(sample, parts, Flaws { trim, slip }, command)
-    estimate.update(sample, parts, command.steering, truck.read(parts))
+    truck.tick(rig, parts, Flaws { trim, slip }, command)
+    estimate.update(rig, parts, command.steering, truck.read(parts))
   }
 
   expect (estimate.trim - trim).abs() < degree / 4

@@ -3,7 +3,8 @@
 // Near a straight line, each quantity in the chain follows from the one behind it and that one's
 // rate of change: the last axle's sideways error gives its heading, that gives the last hitch, and
 // so on up to the steering. So each is a polynomial in s, the derivative by distance, and each has
-// one more term than the last. The gains are the mix of them that makes the errors die away.
+// one more term than the last. A coupling that's M behind its axle also multiplies all that's
+// behind its hitch by 1 + M s. The gains are the mix of them that makes the errors die away.
 import ./array
 import ./rig { Hitches, Rig, max_trailers }
 import ./units { radian }
@@ -32,14 +33,15 @@ pub fn for_driving_forward(rig: Rig) -> Gains {
 // In reverse, the errors are the last trailer's. They fade over a few trailer lengths.
 pub fn for_reversing(rig: Rig) -> Gains {
   rate = 0.7 / F64(rig.mean_length())
-  sideways = constant(1.0)
+  count = rig.trailer_count()
+  var sideways = constant(1.0)
+  for coupling in rig.couplings { sideways = times(sideways, 1.0, F64(coupling)) }
   heading = times(sideways, 0.0, -1.0)
-  last_hitch = times(heading, 0.0, -F64(rig.lengths[rig.trailer_count()]))
-  var rest =
-    place_hitch_poles(rig, last_hitch, times(times(sideways, rate, 1.0), rate, 1.0), haste: 1.0)
-  rest.gains.heading = -rest.low_terms[1]
-  rest.gains.sideways = rest.low_terms[0]
-  rest.gains
+
+  chain = Chain(rig, times(times(constant(1.0), 0.0, 1.0), 0.0, span(rig, count)))
+  wanted = with_hitch_poles(rig, times(times(constant(1.0), rate, 1.0), rate, 1.0), haste: 1.0)
+  found = place_poles(chain.steering, chain.hitches + [heading, sideways], wanted)
+  Gains { sideways: found[count + 1], heading: found[count], hitches: for_hitches(found[..count]) }
 }
 
 // These only hold the hitches at chosen angles in reverse, wherever that takes the rig.
@@ -47,41 +49,73 @@ pub fn for_holding_a_bend(rig: Rig) -> Gains {
   // To straighten the last of five trailers, the others swing so far that the linear model is well
   // out. It takes firmer steering to be sure of bringing them back.
   haste = if rig.trailer_count() < 5 { 1.0 } else { 1.1 }
-  place_hitch_poles(rig, constant(1.0), constant(1.0), haste).gains
+  chain = Chain(rig, constant(1.0))
+  found = place_poles(chain.steering, chain.hitches, with_hitch_poles(rig, constant(1.0), haste))
+  Gains { hitches: for_hitches(found) }
 }
 
-data Placement { gains: Gains, low_terms: Polynomial }
+fn for_hitches(gains: [F64]) -> [F64; max_trailers] {
+  array.filled_by(i => if i < gains.size { gains[i] } else { 0.0 })
+}
+
+// Returns the distance from a unit's axle to the one in front, when the rig is straight.
+fn span(rig: Rig, unit: Int) -> F64 {
+  F64(rig.lengths[unit] + if unit == 0 { 0 } else { rig.couplings[unit - 1] })
+}
+
+data Chain { steering: Polynomial, hitches: List<Polynomial> }
+
+// `last_hitch` leaves out the couplings' factors, which are put in here.
+fn Chain.new(rig: Rig, last_hitch: Polynomial) -> Chain {
+  count = rig.trailer_count()
+  var hitches = List.filled(count, last_hitch), steering = last_hitch
+  for i in reverse 0..count {
+    (ahead, behind) = (span(rig, i), span(rig, i + 1))
+    hitches[i] = steering
+    steering = times(steering, ahead / behind, -ahead * (F64(rig.lengths[i + 1]) / behind))
+    for edit later in hitches[i + 1..] { later = times(later, 1.0, F64(rig.couplings[i])) }
+  }
+
+  Chain { steering, hitches }
+}
 
 // A trailer of length L folds at a rate of 1/L. Making it straighten at that same rate takes the
-// least steering, and `haste` multiplies that rate. Returns the hitches' gains, and the terms that
-// are left for other gains to cancel.
-fn place_hitch_poles(
-  rig: Rig,
-  last_hitch: Polynomial,
-  other_poles: Polynomial,
-  haste: F64,
-) -> Placement {
-  count = rig.trailer_count()
-  var hitches = [last_hitch; max_trailers], steering = last_hitch, wanted = other_poles
-  for i in reverse 0..count {
-    (ahead, behind) = (F64(rig.lengths[i]), F64(rig.lengths[i + 1]))
-    hitches[i] = steering
-    steering = times(steering, ahead / behind, -ahead)
-    wanted = times(wanted, haste / behind, 1.0)
+// least steering, and `haste` multiplies that rate.
+fn with_hitch_poles(rig: Rig, other_poles: Polynomial, haste: F64) -> Polynomial {
+  var poles = other_poles
+  for length in reverse rig.lengths[1..] { poles = times(poles, haste / F64(length), 1.0) }
+  poles
+}
+
+// Returns a gain for each error, such that adding them to the steering gives the wanted poles.
+// That's one equation for each power of s, and they're solved by Gauss-Jordan elimination.
+//
+// There's no answer if a coupling is ahead of its axle by just the length of a later trailer. The
+// gains are then wild or not numbers, and the routes that use them are rejected.
+fn place_poles(steering: Polynomial, errors: [Polynomial], wanted: Polynomial) -> List<F64> {
+  top = errors.size
+
+  // Each row has the errors' terms for one power, and then what they have to add up to.
+  var rows = List.filled_by(top, power => {
+    errors.map(error => error[power]) + [wanted[power] * steering[top] - steering[power]]
+  })
+
+  var solved = List.filled(top, 0), unsolved = List.filled_by(top, i => i)
+  for power in reverse 0..top {
+    row = copy rows[power]
+    unsolved.sort_by(error => row[error].abs())
+    error = unsolved.pop() else panic("there are more equations than errors")
+    solved[error] = power
+    for other in 0..top {
+      factor = rows[other][error]
+      for i, term in row {
+        share = term / row[error]
+        rows[other][i] = if other == power { share } else { rows[other][i] - factor * share }
+      }
+    }
   }
 
-  top = steering.find_last_where(term => term != 0.0) else panic("the steering has no effect")
-  var left = constant(0.0), gains = Gains { hitches: [0.0; max_trailers] }
-  for power in 0..top {
-    left[power] = wanted[power] * steering[top] - steering[power]
-  }
-
-  for i in 0..count {
-    gains.hitches[i] = left[top - 1 - i] / hitches[i][top - 1 - i]
-    for power in 0..top { left[power] -= gains.hitches[i] * hitches[i][power] }
-  }
-
-  Placement { gains, low_terms: left }
+  solved.map(power => rows[power][top])
 }
 
 fn constant(value: F64) -> Polynomial {

@@ -1,3 +1,5 @@
+import random
+import ./model { draw_coupling }
 import ./rig { Pose, slope }
 import ./units { Point, degree, mm }
 
@@ -33,10 +35,29 @@ test "a rig that's beside its line comes onto it, in either gear" (trailers: Tra
   }
 }
 
+test "with any couplings, a rig backs onto its line and straightens a bend" (
+  trailers: Trailers,
+  seed: u32,
+) {
+  var rng = random.new(seed), rig = rig_with(trailers)
+  lengths = rig.lengths.map(length => F64(length))
+  for i in 0..trailers.size {
+    rig.couplings[i] = units.nearest(draw_coupling(edit rng, lengths, i + 1))
+  }
+
+  // Behind four trailers that are coupled ahead of their axles, half a degree can call for 140
+  // degrees of steering. So the longest rigs start with a tenth of the error.
+  share = if trailers.size <= 3 { 1 } else { 10 }
+  beside = Pose { at: Point { x: 0, y: 20 * mm / share }, heading: 0 }
+  errors = errors_after(rig, for_reversing(rig), -2 * mm, beside)
+  expect errors.sideways.abs() < mm and errors.heading.abs() < degree / 4 and is_straight(errors)
+  expect straightens_a_bend(rig, degree / 2 / share)
+}
+
 // With five trailers, a whole degree at the last hitch can need more steering than the lock allows.
-fn straightens_a_bend(rig: Rig) -> Bool {
+fn straightens_a_bend(rig: Rig, bend: Int = degree / 2) -> Bool {
   var bent = Pose { at: Point { x: 0, y: 0 }, heading: 0 }
-  bent.hitches[rig.trailer_count() - 1] = degree / 2
+  bent.hitches[rig.trailer_count() - 1] = bend
   is_straight(errors_after(rig, for_holding_a_bend(rig), -2 * mm, bent))
 }
 
@@ -60,4 +81,11 @@ test "one trailer's gain is the one that's worked out by hand" {
   // The hitch folds at (hitch / 200 - steering / 100), so steering = hitch makes that -hitch / 200.
   errors = Errors { hitches: [1000, 0, 0, 0, 0] }
   expect (for_holding_a_bend(rig_with([200])).correction(errors) - 1000).abs() <= 1
+}
+
+test "a coupling behind the axle gives the steering more leverage, as worked out by hand" {
+  // The hitch now folds at (hitch / 200 - steering * 250 / 200 / 100).
+  rig = Rig { ..rig_with([200]), couplings: [50 * mm, 0, 0, 0, 0] }
+  errors = Errors { hitches: [1000, 0, 0, 0, 0] }
+  expect (for_holding_a_bend(rig).correction(errors) - 800).abs() <= 1
 }

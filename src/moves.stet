@@ -36,7 +36,8 @@ pub fn Moves.new(rig: Rig, parts: Parts, length: Int) -> Moves {
   max_hitch = (parts.hitch_limit - parts.sensor_step - rig.max_swing()) * 8 / 10
 
   var curvature = 1.0 / F64(rig.lengths[rig.trailer_count()])
-  while not bend_for(rig, curvature).is_within(max_steering * 9 / 10, max_hitch * 9 / 10) {
+  while not has_circle(rig, curvature)
+      or not bend_for(rig, curvature).is_within(max_steering * 9 / 10, max_hitch * 9 / 10) {
     curvature *= 0.95
   }
 
@@ -54,13 +55,28 @@ pub fn Moves.new(rig: Rig, parts: Parts, length: Int) -> Moves {
   }
 }
 
-// The curvature is the last axle's. Each unit is one side of a right triangle with the center.
+// A long coupling can't follow a circle so tight that its hitch would be nearer the center than to
+// its own axle.
+fn has_circle(rig: Rig, last_curvature: F64) -> Bool {
+  var radius_squared = last_curvature.powi(-2)
+  for i in reverse 0..rig.trailer_count() {
+    radius_squared += F64(rig.lengths[i + 1]).powi(2) - F64(rig.couplings[i]).powi(2)
+    if radius_squared < 1.0 { return false }
+  }
+
+  true
+}
+
+// The curvature is the last axle's. Each trailer is one side of a right triangle with the center,
+// and so is each coupling's offset.
 fn bend_for(rig: Rig, last_curvature: F64) -> Bend {
   var curvature = last_curvature, hitches = [0; max_trailers]
   for i in reverse 0..rig.trailer_count() {
     angle = (F64(rig.lengths[i + 1]) * curvature).atan()
-    hitches[i] = nearest(angle * F64(radian))
     curvature *= angle.cos()
+    offset_angle = (F64(rig.couplings[i]) * curvature).asin()
+    curvature /= offset_angle.cos()
+    hitches[i] = nearest((angle + offset_angle) * F64(radian))
   }
 
   Bend { steering: nearest((F64(rig.lengths[0]) * curvature).atan() * F64(radian)), hitches }

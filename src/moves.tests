@@ -17,7 +17,10 @@ test "a straight move goes its length" {
 }
 
 test "backward moves settle into their bend, and don't fold the rig" {
-  moves = Moves(rig_with(each(1..=4)), Parts {}, 80 * mm)
+  var rig = rig_with(each(1..=4))
+  offsets = each([0, 0], [50, 80], [-25, -40], [50, -40])
+  for i in 0..rig.trailer_count() { rig.couplings[i] = offsets[min(i, 1)] * mm }
+  moves = Moves(rig, Parts {}, 80 * mm)
   turn: Turn = each(-1, 1)
   pose = after(moves, origin, Move { gear: :backward, turn }, 40) else panic("it folded")
   bend = moves.bends[turn + sharpest_turn]
@@ -42,4 +45,15 @@ test "a rig with stiff hitches can still turn" {
   moves = Moves(rig_with(2), Parts { hitch_limit: 20 * degree, sensor_step: 10 * degree }, 80 * mm)
   pose = after(moves, origin, Move { gear: :forward, turn: 1 }, 20) else panic("it was refused")
   expect pose.heading > 30 * degree
+}
+
+test "a short trailer on a long coupling still has bends that it can hold" {
+  rig = Rig { width: 60 * mm, lengths: [2000 * mm, 40 * mm], couplings: [1000 * mm, 0, 0, 0, 0] }
+  moves = Moves(rig, Parts {}, 20 * mm)
+  for bend in moves.bends {
+    circled = rig.rolled(Pose { ..origin, hitches: bend.hitches }, slope(bend.steering), mm)
+    expect (circled.hitches[0] - bend.hitches[0]).abs() < degree / 100
+  }
+
+  expect moves.bends[0].hitches[0] < -10 * degree
 }

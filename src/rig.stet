@@ -84,7 +84,7 @@ pub fn Rig.roll(self, edit pose: Pose, steering_slope: Ratio, distance: Int) {
     invariant if distance == 0 { travel == 0 and turn == 0 and pose == old pose }
     invariant every j in i..max_trailers { pose.hitches[j] == old pose.hitches[j] }
 
-    pull = Pull { ahead: travel, right: divide_rounded(turn * @couplings[i], radian) }
+    pull = Pull { ahead: travel * one, right: turn * @couplings[i] * one / radian }
 
     // Using the angle at the middle of the step lets the planner take long steps.
     (hitch, length) = (pose.hitches[i], @lengths[i + 1])
@@ -97,12 +97,12 @@ pub fn Rig.roll(self, edit pose: Pose, steering_slope: Ratio, distance: Int) {
 }
 
 // How far a hitch moves in one step, as the unit in front sees it. If the hitch is off that unit's
-// axle, a turn swings it sideways.
+// axle, a turn swings it sideways. That's often under a micrometer, so both are times `one`.
 data Pull { ahead: Int, right: Int }
 
-// These are the same move as the trailer sees it, times `one`, when the hitch is bent this way.
-inline fn Pull.along(self, bend: Direction) -> Int { @ahead * bend.x + @right * bend.y }
-inline fn Pull.across(self, bend: Direction) -> Int { @ahead * bend.y - @right * bend.x }
+// These are the same move as the trailer sees it, when the hitch is bent this way.
+inline fn Pull.along(self, bend: Direction) -> Int { (@ahead * bend.x + @right * bend.y) / one }
+inline fn Pull.across(self, bend: Direction) -> Int { (@ahead * bend.y - @right * bend.x) / one }
 
 // Returns the pose that `roll` leaves, for claims to name.
 pub fn Rig.rolled(self, pose: Pose, steering_slope: Ratio, distance: Int) -> Pose {

@@ -139,6 +139,8 @@ fn read_rig(lines: [Line]) -> Rig {
 
   for unit, line in by_unit(lines, :coupling, 1, rig.trailer_count()) {
     (ahead, shorter) = (written[unit - 1], min(written[unit - 1], written[unit]))
+
+    // allow(slow-guard): there are at most five couplings to check.
     rig.couplings[unit - 1] = line.length(1, "the offset", -shorter / 4.0, ahead / 2.0)
   }
 
