@@ -40,9 +40,9 @@ test "with any couplings, a rig backs onto its line and straightens a bend" (
   seed: u32,
 ) {
   var rng = random.new(seed), rig = rig_with(trailers)
-  lengths = rig.lengths.map(length => F64(length))
+  lengths = rig.lengths.map(length => F64(length / mm))
   for i in 0..trailers.size {
-    rig.couplings[i] = units.nearest(draw_coupling(edit rng, lengths, i + 1))
+    rig.couplings[i] = units.nearest(draw_coupling(edit rng, lengths, i + 1) * 1000.0)
   }
 
   // Behind four trailers that are coupled ahead of their axles, half a degree can call for 140

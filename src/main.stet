@@ -1,4 +1,4 @@
-// yard [FILE] [--svg FILE] [--memory SIZE]
+// yard [FILE] [--svg FILE] [--memory SIZE] [--check]
 //
 // Reads a yard, parks the rig in it, and reports how that went.
 import cli
@@ -17,6 +17,7 @@ data Options {
   file: cli.File?,       // the yard, which is otherwise read from standard input
   svg: cli.File?,        // where to save a drawing of every wheel's track
   memory: Text = "64M",  // the search's budget, such as 500K or 1G
+  check: Bool,           // print the rig's length, its tail and whether it fits, and don't search
 }
 
 Options is cli.Cli {
@@ -82,23 +83,35 @@ fn run(options: Options) -> u8 {
   result = parking.park(yard, budget)
   has_color = Terminal.is_terminal(:output) and Env.get("NO_COLOR") is none
   tracks = sketch.draw(yard, result.verdict.run(), has_color)
-  io.write_stdout(tracks + report.describe(yard, result, budget)) catch e {
-    fail Failure.write_failed("the output is incomplete: {e}")
-  }
-
-  if options.svg is some(output) {
-    picture = svg.draw(yard, result.verdict.run())
-    io.save_or_print(output.path(), add => add(picture)) catch e {
-      fail Failure.write_failed("{e}")
-    }
-  }
-
+  print(tracks + report.describe(yard, result, budget))
+  if options.svg is some(output) { save_drawing(output, svg.draw(yard, result.verdict.run())) }
   report.status_of(result.verdict).exit_code
+}
+
+fn check(options: Options) -> u8 {
+  claim if succeeds { result == 0 }
+  claim parking.park never called
+
+  _ = read_budget(options.memory)  // It isn't needed, but a wrong one is refused as usual.
+  if options.svg is some(output) { refuse_overwrite(output) }
+  yard = read_yard(options.file)
+
+  print(report.measurements(yard))
+  if options.svg is some(output) { save_drawing(output, svg.draw(yard, none)) }
+  0
+}
+
+fn print(text: Str) {
+  io.write_stdout(text) catch e { fail Failure.write_failed("the output is incomplete: {e}") }
+}
+
+fn save_drawing(output: cli.File, picture: Str) {
+  io.save_or_print(output.path(), add => add(picture)) catch e { fail Failure.write_failed("{e}") }
 }
 
 fn main() -> u8 {
   options = cli.read<Options>("yard") catch e { return cli.report(e) }
-  run(options) catch failure {
+  (if options.check { check(options) } else { run(options) }) catch failure {
     match failure {
       :bad_input(message) => io.report(2, "yard: {system.unquoted_line(message)}")
       :write_failed(message) => io.report(3, "yard: {system.unquoted_line(message)}")

@@ -156,3 +156,116 @@ test "a damaged yard doesn't hang or crash the reader" (position: u16, new_byte:
     yard_file.parse(input.utf8_lossy()).obstacles.size catch _ { 0 }
   })
 }
+
+const semi = """
+  size 6000 4000
+  tractor 270 185
+  trailers 560
+  body 0 100 70 185
+  body 1 110 250 190
+  coupling 1 -35
+  start 1200 2500 0
+  bay 3000 0 90
+  box 2730 460 920 190 90
+  box 3270 460 920 190 90
+  tolerance 15 3
+  """
+
+const drawbar = """
+  size 7000 5000
+  tractor 340 185
+  trailers 210 370
+  body 0 100 130 185
+  body 1 -160 50 175
+  body 2 90 100 185
+  coupling 1 150
+  start 1500 3000 0 20 -30
+  bay 3500 100 90
+  box 3200 400 800 185 90
+  box 3800 400 800 185 90
+  tolerance 15 3
+  """
+
+const center_axle = """
+  size 8000 6000
+  tractor 340 185
+  trailers 430
+  body 0 100 170 185
+  body 1 -90 260 185
+  coupling 1 120
+  start 1500 3500 0 28
+  bay 4000 100 90
+  tolerance 15 3
+  """
+
+fn checked(length: Int, tail: Str, room: Str) -> CommandResult {
+  CommandResult {
+    exit_code: 0,
+    stdout: "Length: {length} mm\nTail: {tail}\nRoom in the bay: {room}\n",
+  }
+}
+
+// Returns the yard's lines before the first that begins with this text.
+fn up_to(yard: Str, line: Str) -> Text { "{yard.cut_text("\n{line}").0}\n" }
+
+test "--check prints the length, the tail and whether there's room" with scenarios {
+  with_tool(() => {
+    expect run_command("--check", input: semi) == checked(1145, "425 2500", "yes")
+    expect run_command("--check", input: drawbar) == checked(1270, "690 2990", "yes")
+    expect run_command("--check", input: center_axle) == checked(1250, "771 3824", "yes")
+
+    blocked = up_to(semi, "bay") + "bay 3000 50 90\nbox 3000 1195 400 30\n"
+    expect run_command("--check", input: blocked) == checked(1145, "425 2500", "no")
+
+    plain = "size 3000 2000\ntractor 100 60\ntrailers 180 160\nstart 600 1000 0\nbay 1500 200 90\n"
+    expect run_command("--check", input: plain) == checked(470, "245 1000", "yes")
+  })
+}
+
+test "--check says that there's no room just when a normal run does" with scenarios {
+  // In the last yard the rig starts parked, 5 mm to one side of a mark that it wouldn't fit on.
+  beside = lined_up + "\nbox 268 200 10 10"
+  (input, has_room) = each(
+    (lined_up[..], true),
+    (lined_up + "\nbox 300 45 10 10", true),
+    (lined_up + "\nbox 300 56 10 10", false),
+    (beside, false),
+    (beside.replace("300 900 90", "305 245 90"), true),
+  )
+
+  with_tool(() => {
+    expect run_command("--check", input: input).stdout.ends_with(": yes\n") == has_room
+    expect run_command("-m 0", input: input).stdout.contains("doesn't fit") != has_room
+  })
+}
+
+test "--check draws the yard as a run without a plan does" with scenarios {
+  with_tool(() => {
+    expect run_command("--check --svg checked.svg", input: drawbar)
+      == checked(1270, "690 2990", "yes")
+    expect run_command("-m 0 --svg run.svg", input: drawbar).exit_code == 4
+    expect read_file("checked.svg") is some(picture) and read_file("run.svg") == picture
+    expect run_command("in --check --svg missing/out.svg").exit_code == 3
+  })
+}
+
+test "a real rig's bad input is refused, with or without --check" with scenarios {
+  flag = each("", "--check")
+  touches = "the rig starts against a box, the table's edge or itself"
+  with_tool(() => {
+    expect run_command(flag, input: center_axle.replace("0 28", "0 32"))
+      == refusal("line 7: {touches}")
+
+    on_the_bar =
+      up_to(drawbar, "start") + "start 1500 3000 0\nbay 3500 100 90\nbox 1305 3000 10 10\n"
+    expect run_command(flag, input: on_the_bar) == refusal("line 8: {touches}")
+
+    too_far = up_to(semi, "body") + "start 1200 2500 0\nbay 3000 50 90\ncoupling 1 136\n"
+    expect run_command(flag, input: too_far)
+      == refusal("line 6: the offset has to be from -67.5 to 135")
+
+    expect run_command("in {flag} -m lots") == refusal("--memory needs a size, such as 64M")
+    write_file("mine", "coupling 1 5\n" + lined_up)
+    expect run_command("in {flag} --svg mine") == refusal("--svg would overwrite a yard")
+  })
+}

@@ -200,10 +200,12 @@ pub fn Scene.miss(self, pose: Pose) -> (F64, F64) {
 // Returns a whole number, as a float.
 pub fn draw(edit rng: Rng, low: Int, high: Int) -> F64 { F64(rng.between(low, high)) }
 
-// Returns any offset that's allowed for this trailer, and often one at an end of its range.
+// Returns any offset that's allowed for this trailer, and often one at an end of its range. It's
+// in whole micrometers, as a yard's lengths are once they're read.
 pub fn draw_coupling(edit rng: Rng, lengths: [F64], trailer: Int) -> F64 {
   (low, high) = (-min(lengths[trailer - 1], lengths[trailer]) / 4.0, lengths[trailer - 1] / 2.0)
-  [low, high, low + (high - low) * draw(edit rng, 0, 64) / 64.0][min(rng.below(4), 2)]
+  between = draw(edit rng, nearest(low * 1000.0), nearest(high * 1000.0)) / 1000.0
+  [low, high, between][min(rng.below(4), 2)]
 }
 
 // One box in four is a pin, which has no size.

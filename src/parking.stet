@@ -38,6 +38,9 @@ pub fn park(yard: Yard, budget: Size) -> Result {
     not yard.is_clear(yard.rig.straight_from(yard.bay.at, yard.bay.heading), 0)
   }
 
+  // So `--check` agrees with a normal run.
+  claim (result.verdict is :no_room_in_bay) == not yard.has_room_in_bay()
+
   // It doesn't give up before it has searched all four grids.
   claim if result.verdict is :no_route_found { search_once.calls.size == 4 }
 
@@ -50,11 +53,11 @@ pub fn park(yard: Yard, budget: Size) -> Result {
   claim never uses Truck.tick except [trial.drive]
 
   var effort = Effort {}
+  if not yard.has_room_in_bay() { return Result { verdict: :no_room_in_bay, effort } }
+
   if yard.is_parked(yard.start) and try_route(yard, [], edit effort) is some(run) {
     return Result { verdict: :parked(run), effort }
   }
-
-  if not yard.is_clear(yard.target()) { return Result { verdict: :no_room_in_bay, effort } }
 
   for detail in Detail.all {
     verdict = search_once(yard, detail, budget, edit effort)

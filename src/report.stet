@@ -49,6 +49,20 @@ pub fn describe(yard: Yard, outcome: Result, budget: Size) -> Text {
   text
 }
 
+// Returns what `--check` prints.
+pub fn measurements(yard: Yard) -> Text {
+  claim if yard.has_room_in_bay() {
+    result.ends_with(": yes\n")
+  } else {
+    result.ends_with(": no\n")
+  }
+
+  tail = yard.rig.exact_tail(yard.start)
+  var text = "Length: {divide_rounded(yard.rig.length(), mm)} mm\n"
+  text.add("Tail: {divide_rounded(tail.x, mm)} {divide_rounded(tail.y, mm)}\n")
+  text + if yard.has_room_in_bay() { "Room in the bay: yes\n" } else { "Room in the bay: no\n" }
+}
+
 fn describe_run(yard: Yard, run: Run) -> Text {
   seconds = F64(run.ticks.size - 1) / F64(ticks_per_second)
   (distance, angle) = yard.miss(run.ticks[run.ticks.size - 1].pose)

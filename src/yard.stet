@@ -90,6 +90,9 @@ pub fn Yard.is_parked(self, pose: Pose) -> Bool {
   distance <= @tolerance.distance and angle <= @tolerance.angle
 }
 
+// A rig that starts parked has room, even if it wouldn't fit where a plan would end.
+pub fn Yard.has_room_in_bay(self) -> Bool { @is_parked(@start) or @is_clear(@target()) }
+
 // Returns the pose that a plan should end at. That's on the mark, or as little short of it as the
 // rig fits. If there's nowhere, it's on the mark and isn't clear.
 pub fn Yard.target(self) -> Pose {

@@ -243,6 +243,24 @@ test "it measures the same miss as the model" (seed: u32) {
   expect (in_degrees(angle) - expected.1).abs() < 0.001
 }
 
+test "it measures the same length and tail as the model, to a micrometer" (seed: u32) {
+  var rng = random.new(seed)
+  for _ in 0..20 {
+    scene = any_shaped_scene(edit rng)
+
+    // Its bodies are in each other's way.
+    yard = yard_file.parse(scene.text()) catch _ { continue }
+    pose = any_pose(edit rng, yard, 10_000 * mm)
+    (tail, expected) = (yard.rig.exact_tail(pose), scene.tail(pose))
+    expect (in_millimeters(tail.x) - expected.x).abs() < 0.001
+    expect (in_millimeters(tail.y) - expected.y).abs() < 0.001
+
+    nose = scene.start.moved(scene.lengths[0] + scene.outline(0).front)
+    expect (in_millimeters(yard.rig.length()) - nose.distance_to(scene.tail(yard.start))).abs()
+      < 0.001
+  }
+}
+
 // The model slides the straight rig along the bay's line, among boxes that are near both its ends.
 test "if the rig fits in line with the mark, a plan aims for such a place" (seed: u32) {
   var rng = random.new(seed)
