@@ -84,11 +84,11 @@ pub fn Rig.roll(self, edit pose: Pose, steering_slope: Ratio, distance: Int) {
     invariant if distance == 0 { travel == 0 and turn == 0 and pose == old pose }
     invariant every j in i..max_trailers { pose.hitches[j] == old pose.hitches[j] }
 
-    pull = Pull { ahead: travel * one, right: turn * @couplings[i] * one / radian }
+    pull = Pull { travel, sway: sway_of(turn, @couplings[i]) }
 
     // Using the angle at the middle of the step lets the planner take long steps.
     (hitch, length) = (pose.hitches[i], @lengths[i + 1])
-    halfway = Direction.of(hitch + (turn - turn_over(pull.across(Direction.of(hitch)), length)) / 2)
+    halfway = hitch + (turn - turn_over(pull.across(hitch), length)) / 2
     trailer_turn = turn_over(pull.across(halfway), length)
     pose.hitches[i] = hitch + turn - trailer_turn
     turn = trailer_turn
@@ -96,13 +96,23 @@ pub fn Rig.roll(self, edit pose: Pose, steering_slope: Ratio, distance: Int) {
   }
 }
 
-// How far a hitch moves in one step, as the unit in front sees it. If the hitch is off that unit's
-// axle, a turn swings it sideways. That's often under a micrometer, so both are times `one`.
-data Pull { ahead: Int, right: Int }
+// How far a hitch moves in one step, as the unit in front sees it. `sway` is to the right, and is
+// times `one`, since it's often under a micrometer. Its tests for 0 are only there for speed.
+data Pull { travel: Int, sway: Int }
 
-// These are the same move as the trailer sees it, when the hitch is bent this way.
-inline fn Pull.along(self, bend: Direction) -> Int { (@ahead * bend.x + @right * bend.y) / one }
-inline fn Pull.across(self, bend: Direction) -> Int { (@ahead * bend.y - @right * bend.x) / one }
+// A turn swings a hitch that's off the axle to one side.
+inline fn sway_of(turn: Int, coupling: Int) -> Int {
+  if coupling == 0 { 0 } else { turn * coupling * one / radian }
+}
+
+// These are the same move as the trailer sees it, ahead and to the left. Both are times `one`.
+inline fn Pull.along(self, hitch: Int) -> Int {
+  @travel * units.cos(hitch) + if @sway == 0 { 0 } else { @sway * units.sin(hitch) / one }
+}
+
+inline fn Pull.across(self, hitch: Int) -> Int {
+  @travel * units.sin(hitch) - if @sway == 0 { 0 } else { @sway * units.cos(hitch) / one }
+}
 
 // Returns the pose that `roll` leaves, for claims to name.
 pub fn Rig.rolled(self, pose: Pose, steering_slope: Ratio, distance: Int) -> Pose {

@@ -35,7 +35,9 @@ pub fn nearest(value: F64) -> Int {
 }
 
 pub fn sin(angle: Int) -> Ratio {
-  wrapped = angle.floor_mod(full_turn)
+  // Nearly every angle is within a turn of 0, where there's no need to divide.
+  lifted = if angle < 0 { angle + full_turn } else { angle }
+  wrapped = if 0 <= lifted < full_turn { lifted } else { angle.floor_mod(full_turn) }
   below = Int(sines[wrapped / table_step])
   above = Int(sines[wrapped / table_step + 1])
   divide_rounded(below + (above - below) * (wrapped % table_step) / table_step, table_scale)
