@@ -1,6 +1,9 @@
 import random { Rng }
 import tasks
-import ./model { Rectangle, Scene, Spot, draw, draw_box, in_degrees, in_millimeters }
+import ./model {
+  Outline, Rectangle, Scene, Spot, draw, draw_box, draw_coupling, in_degrees, in_millimeters,
+}
+import ./samples
 import ./yard_file
 
 const plenty = 8 << 20
@@ -159,6 +162,32 @@ fn scattered_scene(edit rng: Rng, trailer_count: Int) -> Scene {
   scene
 }
 
+// The same, with a body for each unit and any coupling. Each trailer either rides over the unit in
+// front, or is on a drawbar with 20 to 50 mm between the bodies.
+fn real_scene(edit rng: Rng, trailer_count: Int) -> Scene {
+  loop {
+    var scene = scattered_scene(edit rng, trailer_count)
+    for unit in 0..=trailer_count {
+      var front = draw(edit rng, 0, 30)
+      if unit > 0 {
+        scene.couplings[unit] = draw_coupling(edit rng, scene.lengths, unit)
+        touching = scene.coupling(unit) - scene.outline(unit - 1).rear
+        front += touching - if rng.chance(0.5) { 0.0 } else { 50.0 }
+      }
+
+      width = scene.width + draw(edit rng, -15, 5)
+      scene.outlines[unit] = Outline { front, rear: draw(edit rng, 0, 50), width }
+    }
+
+    // The couplings and the tail have moved the parked tractor, so the start moves as far.
+    plain = Scene { ..scene, outlines: Map(), couplings: Map() }
+    scene.start = scene.start.moved(plain.parked().offset_of(scene.parked()).0)
+    is_allowed = scene.outlines.all((unit, body) => body.front >= -scene.lengths[unit])
+    ends = [scene.start, scene.parked()].map(spot => spot.straight_pose())
+    if is_allowed and ends.all(pose => scene.clearance(pose) > 10.0) { return scene }
+  }
+}
+
 // Returns true if the rig parked. It may give up, but it mustn't be wrong.
 fn parks_by_the_rules(scene: Scene) -> Bool {
   :parked(run) = park(yard_file.parse(scene.text()), 1 << 20).verdict else return false
@@ -225,6 +254,37 @@ test "among scattered boxes, most rigs park" {
   }
 
   expect parked >= fewest
+}
+
+test "a rig with true bodies and couplings parks, and by the rules" (seed: u32) {
+  set_time_limit(120s)
+  var rng = random.new(seed)
+  trailer_count = rng.between(1, 3)
+  for _ in 0..40 {
+    if parks_by_the_rules(real_scene(edit rng, trailer_count)) { return }
+  }
+
+  panic("nothing parked")
+}
+
+// Today 11, 12, 12, 11 and 10 of the 12 park.
+test "among scattered boxes, rigs with true bodies and couplings park as often as plain ones" {
+  set_time_limit(120s)
+  var rng = random.new(1), parked = 0
+  (trailer_count, fewest) = each((1, 11), (2, 11), (3, 11), (4, 8), (5, 6))
+  for _ in 0..12 {
+    parked += Int(parks_by_the_rules(real_scene(edit rng, trailer_count)))
+  }
+
+  expect parked >= fewest
+}
+
+// The first trailer's hitch is as far ahead of its axle as the second trailer is long.
+test "a rig that no steering can hold in reverse is safe, even if it doesn't park" {
+  var scene = samples.corner_scene()
+  scene.lengths = [160.0, 160.0, 40.0]
+  scene.couplings[1] = each(-40.0, -39.999)
+  _ = parks_by_the_rules(scene)
 }
 
 // The rig's heading passes through 0 in the first yard, and through 180 in the second.

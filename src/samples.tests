@@ -24,15 +24,15 @@ pub fn corner_scene() -> Scene {
   }
 }
 
-// The same, with a shape of its own for each unit.
+// The same, with a shape of its own for each unit, and both couplings off their axles.
 pub fn shaped_corner_scene() -> Scene {
   outlines = Map.of_pairs([
     (0, Outline { front: 35.0, rear: 25.0, width: 54.0 }),
     (1, Outline { front: 10.0, rear: 20.0, width: 72.0 }),
-    (2, Outline { front: 20.0, rear: 60.0, width: 40.0 }),
+    (2, Outline { front: -30.0, rear: 60.0, width: 40.0 }),
   ])
 
-  Scene { ..corner_scene(), outlines }
+  Scene { ..corner_scene(), outlines, couplings: Map.of_pairs([(1, -15.0), (2, 40.0)]) }
 }
 
 pub fn parked_run(yard: Yard) -> Run {

@@ -24,6 +24,10 @@ for yard in "$yards"/*.yard; do
   expect_text out 'Parked: '
 done
 
+for rig in semi drawbar center-axle; do
+  expect_exit 0 timeout 10 "$PROGRAM" "$yards/$rig.yard"
+done
+
 expect_exit 4 "$PROGRAM" "$yards/dock.yard" --memory 50K
 expect_text out 'there may still be a way to park'
 
