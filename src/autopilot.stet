@@ -51,7 +51,7 @@ fn may_reverse(rig: Rig, parts: Parts, readings: Readings) -> Bool {
 pub fn Autopilot.command(edit self, readings: Readings) -> Command {
   claim if result.speed < 0 {
     every hitch in readings.hitches {
-      hitch.abs() + @parts.sensor_step + 3 * degree < @parts.hitch_limit
+      hitch.abs() + @parts.sensor_step + @rig.max_swing() < @parts.hitch_limit
     }
   }
 

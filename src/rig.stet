@@ -1,5 +1,7 @@
 // The truck's shape, and how it rolls. A rig is a chain of units: unit 0 is the tractor, and each
 // trailer hitches on to the center line of the unit before it, at or near that one's rear axle.
+part swing
+
 import ./block { Block, are_apart }
 import ./units { Direction, Point, Ratio, degree, divide_rounded, mm, one, radian }
 
@@ -54,6 +56,9 @@ fn Rig.tail_length(self) -> Int { @shape(@trailer_count()).rear }
 // Returns the most that a hitch can swing while the tractor rolls a millimeter. A coupling that's
 // off the tractor's axle can move 12% faster than that axle does.
 pub fn Rig.max_swing(self) -> Int {
+  claim 3 * degree <= result <= 13 * degree / 4
+  claim (result == 3 * degree) == every i in 0..max_trailers { @couplings[i] == 0 }
+
   if @couplings.all(coupling => coupling == 0) { 3 * degree } else { 13 * degree / 4 }
 }
 
@@ -80,7 +85,15 @@ pub fn Rig.roll(self, edit pose: Pose, steering_slope: Ratio, distance: Int) {
   var turn = turn_over(distance * steering_slope, @lengths[0]), travel = distance
   pose.at = pose.at.moved(Direction.of(pose.heading + turn / 2), distance)
   pose.heading += turn
+  spec var left = distance * steering_slope
+  proof if distance.abs() <= mm { tractor_is_slow(distance, steering_slope) }
   for i in 0..@trailer_count() {
+    invariant turn == turn_over(left, @lengths[i])
+    invariant if distance.abs() <= mm { is_slow(travel, left, i) and turn.abs() <= 13 * degree / 8 }
+    invariant if distance.abs() <= mm and @max_swing() == 3 * degree {
+      travel.abs() <= mm and turn.abs() <= 3 * degree / 2
+    }
+
     invariant if distance == 0 { travel == 0 and turn == 0 and pose == old pose }
     invariant every j in i..max_trailers { pose.hitches[j] == old pose.hitches[j] }
 
@@ -93,6 +106,18 @@ pub fn Rig.roll(self, edit pose: Pose, steering_slope: Ratio, distance: Int) {
     pose.hitches[i] = hitch + turn - trailer_turn
     turn = trailer_turn
     travel = divide_rounded(pull.along(halfway), one)
+
+    prove if @max_swing() == 3 * degree { pull.sway == 0 }
+    prove if pull.sway == 0 and pull.travel.abs() <= mm {
+      pull.along(halfway).abs() <= mm * one and pull.across(halfway).abs() <= mm * one
+    }
+
+    proof if distance.abs() <= mm {
+      sway_is_small(left, @lengths[i], @couplings[i])
+      trailer_is_slow(pull, left, halfway, i)
+    }
+
+    spec left = pull.across(halfway)
   }
 }
 
@@ -122,7 +147,12 @@ pub fn Rig.rolled(self, pose: Pose, steering_slope: Ratio, distance: Int) -> Pos
 }
 
 // Returns the angle that a unit turns through, when its front end goes `left / one` to the left.
-inline fn turn_over(left: Int, length: Length) -> Int { left * radian / one / length }
+inline fn turn_over(left: Int, length: Length) -> Int {
+  claim if left.abs() <= mm * one { result.abs() <= 3 * degree / 2 }
+  claim if left.abs() <= 1134 * one { result.abs() <= 13 * degree / 8 }
+
+  left * radian / one / length
+}
 
 // Returns each unit's axle. The entries past the last trailer repeat the tractor's.
 pub fn Rig.axles(self, pose: Pose) -> [Axle; max_units] {
@@ -191,24 +221,33 @@ pub fn Rig.straight_from(self, tail: Point, heading: Int) -> Pose {
 }
 
 // Returns a unit's rectangle, wheels included, with a margin on every side.
-pub inline fn Rig.body(self, unit: Int, axle: Axle, margin: Size) -> Block {
+// It isn't `inline`, since the prover then can't follow the claims that name it.
+pub fn Rig.body(self, unit: Int, axle: Axle, margin: Size) -> Block {
   shape = @shape(unit)
   strip(axle, -shape.rear, @lengths[unit] + shape.front, shape.width, margin + @rounding(shape))
 }
 
 pub type End = front | rear
 
-// Returns the bar that joins one end of a unit's body to a hitch that's beyond it. If a coupling
-// is ahead of the body that it's on, it's on that unit's front bar.
-pub inline fn Rig.bar(self, unit: Int, end: End, axle: Axle, margin: Size) -> Block? {
-  shape = @shape(unit)
-  (back, front) = match end {
-    :front => (@lengths[unit] + shape.front, Int(@lengths[unit]))
-    :rear => if unit < @trailer_count() { (-@couplings[unit], -shape.rear) } else { return none }
+// Returns true if a hitch is beyond this end of the unit's body. If a coupling is ahead of the body
+// that it's on, it's on that unit's front bar.
+pub inline fn Rig.has_bar(self, unit: Int, end: End) -> Bool {
+  match end {
+    :front => @shape(unit).front < 0
+    :rear => unit < @trailer_count() and @couplings[unit] > @shape(unit).rear
   }
+}
 
-  if back >= front { return none }
-  strip(axle, back, front, 0, margin + @rounding(shape))
+// Returns the bar that joins that hitch to the body, with a margin on every side.
+pub fn Rig.bar(self, unit: Int, end: End, axle: Axle, margin: Size) -> Block {
+  require @has_bar(unit, end)
+
+  (shape, length) = (@shape(unit), @lengths[unit])
+  extra = margin + @rounding(shape)
+  match end {
+    :front => strip(axle, length + shape.front, length, 0, extra)
+    :rear => strip(axle, -@couplings[unit], -shape.rear, 0, extra)
+  }
 }
 
 // Returns a rectangle on a unit's center line. Its ends are given by their distances ahead of the

@@ -49,7 +49,7 @@ fn truck(yard: Yard, pose: Pose, opacity: F64) -> Html {
   var shapes = List<Html>()
   for unit in 0..rig.unit_count() {
     for end in End.all {
-      if rig.bar(unit, end, axles[unit], 0) is some(bar) { shapes.push(line(yard, bar)) }
+      if rig.has_bar(unit, end) { shapes.push(line(yard, rig.bar(unit, end, axles[unit], 0))) }
     }
   }
 

@@ -24,8 +24,28 @@ const table_step = degree / 4
 // The table is this much finer than its answers, so that they're only rounded once.
 const table_scale = 256
 
+const table_steps = full_turn / table_step
+
+// No sine and cosine have squares that add up to more than this. It's 0.45% more than they should,
+// since it goes by the larger end of each step of the table.
+pub const max_square_sum = one * one * 10_045 / 10_000
+
+// The build checks this of the table, and the prover can then rely on it.
+type Sines = List<i32>
+  where it.size == table_steps + 1
+    and every step in 0..table_steps { square_sum(it, step) <= max_square_sum }
+
+fn square_sum(entries: [i32], step: Int) -> Int {
+  (sine, cosine) = (peak(entries, step), peak(entries, (step + table_steps / 4) % table_steps))
+  sine * sine + cosine * cosine
+}
+
+fn peak(entries: [i32], step: Int) -> Int {
+  max(Int(entries[step]).abs(), Int(entries[step + 1]).abs()) / table_scale + 1
+}
+
 // The last entry repeats the first, so that every entry has a next one to interpolate toward.
-const sines: List<i32> = List.filled_by(full_turn / table_step + 1, i => {
+const sines: Sines = List.filled_by(table_steps + 1, i => {
   i32(nearest((F64(i * table_step) / F64(degree)).to_radians().sin() * F64(one * table_scale)))
 })
 
@@ -44,6 +64,29 @@ pub fn sin(angle: Int) -> Ratio {
 }
 
 pub fn cos(angle: Int) -> Ratio { sin(angle + 90 * degree) }
+
+pub proof fn sines_stay_near_the_circle(angle: Int) {
+  require angle + 90 * degree <= Int.max_value()
+  claim sin(angle) * sin(angle) + cos(angle) * cos(angle) <= max_square_sum
+
+  spec step = angle.floor_mod(full_turn) / table_step
+  prove square_sum(sines, step) <= max_square_sum
+  stays_under_its_peak(angle)
+  stays_under_its_peak(angle + 90 * degree)
+  square_is_bounded(sin(angle), peak(sines, step))
+  prove (angle + 90 * degree).floor_mod(full_turn) / table_step
+    == (step + table_steps / 4) % table_steps
+  square_is_bounded(cos(angle), peak(sines, (step + table_steps / 4) % table_steps))
+}
+
+pub proof fn square_is_bounded(value: Int, bound: Int) {
+  require value.abs() <= bound
+  claim value * value <= bound * bound
+}
+
+proof fn stays_under_its_peak(angle: Int) {
+  claim sin(angle).abs() <= peak(sines, angle.floor_mod(full_turn) / table_step)
+}
 
 // Returns the same angle as one from -180 degrees up to 180.
 pub fn shortest(angle: Int) -> Int { (angle + full_turn / 2).floor_mod(full_turn) - full_turn / 2 }

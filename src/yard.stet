@@ -1,7 +1,7 @@
 // A parking problem, and the two questions that are asked of a pose: is it clear, and is it parked?
 import ./block { Block, are_apart }
 import ./hardware { Flaws, Parts }
-import ./rig { End, Pose, Rig, is_pair_clear }
+import ./rig { Axle, End, Pose, Rig, is_pair_clear }
 import ./units { Direction, Point, degree, mm }
 
 // `at` is where the last trailer's tail should be, and `heading` is the way that it should face,
@@ -22,21 +22,10 @@ pub data Yard {
 }
 
 // Returns true if every body and bar, grown by the margin, is on the table and apart from every
-// obstacle.
-// No two bodies may touch either, unless one rides over the other.
+// obstacle. No two bodies may touch either, unless one rides over the other.
 pub fn Yard.is_clear(self, pose: Pose, margin: Size = 0) -> Bool {
   claim if result {
-    every unit in 0..@rig.lengths.size {
-      is_free(self, @rig.body(unit, @rig.axles(pose)[unit], margin))
-    }
-  }
-
-  claim if result {
-    every unit in 0..@rig.lengths.size {
-      every end: End {
-        if @rig.bar(unit, end, @rig.axles(pose)[unit], margin) is some(bar) { is_free(self, bar) }
-      }
-    }
+    every unit in 0..@rig.lengths.size { is_unit_free(self, unit, @rig.axles(pose)[unit], margin) }
   }
 
   claim if result {
@@ -49,15 +38,15 @@ pub fn Yard.is_clear(self, pose: Pose, margin: Size = 0) -> Bool {
 
   axles = @rig.axles(pose)
   for unit in 0..@rig.unit_count() {
-    if not @has_room_for(@rig.body(unit, axles[unit], margin)) { return false }
-    for end in End.all {
-      if @rig.bar(unit, end, axles[unit], margin) is some(bar) and not @has_room_for(bar) {
-        return false
-      }
-    }
+    if not @has_room_for_unit(unit, axles[unit], margin) { return false }
   }
 
   // The prover needs telling that the claim's axles are these.
+  prove every unit in 0..@rig.lengths.size {
+    is_unit_free(self, unit, axles[unit], margin)
+      == is_unit_free(self, unit, @rig.axles(pose)[unit], margin)
+  }
+
   prove every unit in 0..@rig.lengths.size {
     every other in 0..unit {
       is_pair_clear(@rig, unit, axles[unit], other, axles[other])
@@ -66,6 +55,21 @@ pub fn Yard.is_clear(self, pose: Pose, margin: Size = 0) -> Bool {
   }
 
   not @rig.touches_itself(axles)
+}
+
+fn Yard.has_room_for_unit(self, unit: Int, axle: Axle, margin: Size) -> Bool {
+  claim if result { is_unit_free(self, unit, axle, margin) }
+
+  @has_room_for(@rig.body(unit, axle, margin))
+    and (not @rig.has_bar(unit, :front) or @has_room_for(@rig.bar(unit, :front, axle, margin)))
+    and (not @rig.has_bar(unit, :rear) or @has_room_for(@rig.bar(unit, :rear, axle, margin)))
+}
+
+spec fn is_unit_free(yard: Yard, unit: Int, axle: Axle, margin: Size) -> Bool {
+  opaque
+  is_free(yard, yard.rig.body(unit, axle, margin)) and every end: End {
+    if yard.rig.has_bar(unit, end) { is_free(yard, yard.rig.bar(unit, end, axle, margin)) }
+  }
 }
 
 fn Yard.has_room_for(self, body: Block) -> Bool {
