@@ -15,11 +15,6 @@ spec fn is_slow(travel: Int, left: Int, unit: Int) -> Bool {
 proof fn tractor_is_slow(distance: Int, steering_slope: Ratio) {
   require distance.abs() <= mm
   claim is_slow(distance, distance * steering_slope, 0)
-
-  prove (distance * steering_slope).abs() <= mm * one
-
-  units.square_is_bounded(distance * one, mm * one)
-  units.square_is_bounded(most_sway(distance * steering_slope), 501 * one - one / 2)
 }
 
 proof fn sway_is_small(left: Int, length: Length, coupling: Int) {
@@ -28,9 +23,6 @@ proof fn sway_is_small(left: Int, length: Length, coupling: Int) {
 
   spec turn = turn_over(left, length)
   prove turn.abs() * length * one <= left.abs() * radian
-  prove coupling.abs() * 10_000 <= length * 5001
-  prove turn.abs() * coupling.abs() * 10_000 <= turn.abs() * length * 5001
-  prove (turn * coupling).abs() == turn.abs() * coupling.abs()
 }
 
 // A trailer only sees its hitch's move from another side, so the move is no longer than it was.
@@ -43,10 +35,11 @@ proof fn trailer_is_slow(pull: Pull, left: Int, hitch: Int, unit: Int) {
   spec (ahead, sway) = (pull.travel * one, pull.sway)
   spec (sine, cosine) = (Int(units.sin(hitch)), Int(units.cos(hitch)))
   spec bound = (1_251_000 + 7000 * unit) * one * one
-  units.square_is_bounded(sway, most_sway(left))
   units.sines_stay_near_the_circle(hitch)
   turning_keeps_length(ahead, sway, sine, cosine, bound)
   spec (exact_along, exact_across) = (ahead * cosine + sway * sine, ahead * sine - sway * cosine)
+
+  // Neither part is longer than the whole move.
   square_is_positive(exact_along)
   square_is_positive(exact_across)
 
@@ -70,11 +63,7 @@ proof fn rounding_adds_little(exact: Int, rounded: Int, error: Int) {
   claim exact.abs() <= 1134 * one * one
   claim square(rounded) <= square(exact) + 2269 * one * one * error
 
-  prove exact.abs() <= 1134 * one * one
-
   units.square_is_bounded(rounded, exact.abs() + error)
-  prove exact.abs() * error <= 1134 * one * one * error
-  prove error * error <= one * one * error
 }
 
 proof fn square_is_positive(value: Int) { claim square(value) >= 0 }

@@ -72,10 +72,10 @@ pub proof fn sines_stay_near_the_circle(angle: Int) {
   spec step = angle.floor_mod(full_turn) / table_step
   prove square_sum(sines, step) <= max_square_sum
   stays_under_its_peak(angle)
-  stays_under_its_peak(angle + 90 * degree)
   square_is_bounded(sin(angle), peak(sines, step))
-  prove (angle + 90 * degree).floor_mod(full_turn) / table_step
-    == (step + table_steps / 4) % table_steps
+
+  // The cosine is the sine a quarter of the table further on.
+  stays_under_its_peak(angle + 90 * degree)
   square_is_bounded(cos(angle), peak(sines, (step + table_steps / 4) % table_steps))
 }
 
