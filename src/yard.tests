@@ -187,7 +187,11 @@ test "a pose is clear if the model finds a gap, and not if it finds an overlap" 
   var rng = random.new(seed), clear = 0, blocked = 0
   while clear < 20 or blocked < 20 {
     scene = any_shaped_scene(edit rng)
-    yard = yard_file.parse(scene.text()) catch _ { continue }  // It's too wide for its lengths.
+    yard = yard_file.parse(scene.text()) catch _ {
+      expect scene.clearance(scene.start.straight_pose()) < rounding_of(scene)
+      continue
+    }
+
     for _ in 0..20 {
       pose = any_pose(edit rng, yard, 5 * yard.rig.mean_length())
       gap = scene.clearance(pose)

@@ -48,3 +48,31 @@ code=0
 "$PROGRAM" exacting.yard --memory 400K > out || code=$?
 [ "$code" = 4 ]
 grep -q '^The last route was rejected because the rig stopped outside' out
+
+# The longest rig that can be described only fits on the table's diagonal.
+cat > longest.yard <<END
+size 20000 20000
+tractor 2000 500
+trailers 2000 2000 2000 2000 2000
+body 0 2000 0 500
+body 1 -2000 0 500
+body 2 -500 500 500
+body 3 -500 500 500
+body 4 -500 500 500
+body 5 -500 2000 500
+coupling 1 1000
+coupling 2 1000
+coupling 3 1000
+coupling 4 1000
+coupling 5 1000
+start 15500 15500 45
+bay 500 500 45
+tolerance 80 3
+END
+"$PROGRAM" longest.yard --check > out
+printf 'Length: 21000 mm\nTail: 3479 3479\nRoom in the bay: yes\n' | cmp - out
+"$PROGRAM" longest.yard --svg longest.svg > out
+grep -q '^Parked: ' out
+
+# It has 10 bars, and is drawn where it set off and where it ended.
+[ "$(grep -c '<line' longest.svg)" = 20 ]
