@@ -6,7 +6,8 @@ There are none.
 ## Rules that must always hold
 1. At every tick of an accepted plan, every true body and bar is clear of obstacles and the table's edge,
    and units that must stay apart do.
-2. With any coupling allowed, the autopilot stops reversing before a hitch reaches its limit, measured or real.
+2. With any coupling allowed, the autopilot stops reversing before a hitch reaches its limit,
+   measured or real.
 3. Running out of search memory is never reported as proof that parking is impossible.
 4. The search's grid and nodes never hold more memory than its budget.
 5. A rig that's reported as parked drove there from the start, and is standing in the bay.
@@ -22,12 +23,14 @@ There are none.
 - A trailer hitches on above the axle of the unit in front, unless a `coupling` line moves its hitch.
 - The default hitch sensors have 2 degree steps, even though four trailers weave on them, and five don't
   manage 15 m of straight reverse.
-- A plan doesn't use the bay's tolerance sideways, so a mark that puts the rig's side against a wall gets no plan.
+- A plan doesn't use the bay's tolerance sideways, so a mark that puts the rig's side against a wall
+  gets no plan.
 - The shortest move is about a quarter of a unit's length, and a plan ends with at least one. So a bay
   with less room than that ahead of the parked rig gets no plan.
 - The memory budget doesn't cover the record of a run, which takes about 8 KB for each second of driving.
 - A `body` line gives a unit's rectangle and its wheels' spacing. The bay's mark is for the middle of the
   last body's rear end. Where a rule here speaks of the rig's width, it's the `tractor` line's.
+- The sketch shows the true bodies and tracks, and only the SVG shows bars.
 - Where a hitch is outside a unit's body, a bar of no width joins them along that unit's center line. It
   has to stay on the table and clear of boxes, but may pass under any unit.
 - Two hitched units whose bodies are apart when the rig is straight must stay apart. If they touch or
@@ -36,8 +39,8 @@ There are none.
   that already has such a line, is bad input. So is `coupling 0`.
 - `--check` searches nothing. It says that there's no room in the bay just when a normal run would, so
   it says that there is room for a rig that starts parked. Half a millimeter is rounded up.
-- Touching counts as a collision, and so can a gap that's within the rounding: about 0.02 mm for the
-  sample rigs, and up to a millimeter for the largest rig and box.
+- Touching counts as a collision, and so can a gap that's within the rounding: some hundredths of a
+  millimeter for the sample rigs, and up to a millimeter for the largest rig and box.
 - A rig that starts touching something, or at a hitch's limit, is bad input.
 - Every plan ends by backing in, and aims to leave the whole rig straight, on the bay's mark or short
   of it within the tolerance. If the rig doesn't fit that way, no plan is found.
@@ -45,8 +48,10 @@ There are none.
   at most a quarter of the rig's width.
 - A rig that starts within the bay's tolerance is parked, and doesn't move.
 - The autopilot stops reversing once a hitch reads within one sensor step and 3 degrees of the limit.
-  That's 3.25 degrees if any coupling is off its axle, since a hitch can then swing faster. The route is then rejected.
-- The rig goes at up to 100 mm a second, stops without coasting, and waits when its servo is 10 degrees behind.
+  That's 3.25 degrees if any coupling is off its axle, since a hitch can then swing faster. The route
+  is then rejected.
+- The rig goes at up to 100 mm a second, stops without coasting, and waits when its servo is 10
+  degrees behind.
 - A slip that isn't a whole percentage is rounded to one.
 - A hitch sensor reads the middle of its step, and straight ahead is on the line between two steps.
 - The first plan that's accepted is used, and it needn't be the shortest. The same input gives the same run.

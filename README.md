@@ -46,6 +46,15 @@ Poses searched: 18,098, in 7,866 of 65,536 KiB. Routes tried: 3.
 Each unit's tracks have their own color, and in the SVG those made going forward are faint. There
 are more samples in yards/. With no file, the yard is read from standard input.
 
+`--check` searches nothing. It prints the straight rig's length from nose to tail, where the tail
+starts, and whether the rig fits in the bay, so that you can compare them with your table. It exits
+with 0 either way, and `--svg` then draws the yard without tracks.
+
+    $ tmp/main yards/semi.yard --check
+    Length: 1145 mm
+    Tail: 425 2500
+    Room in the bay: yes
+
 `--memory 256M` sets the search's budget, which is 64M by default. It covers the bit grid and the
 search's nodes, but not the yard itself or the record of a run. A search on a large table takes its
 whole budget at the outset, so don't give it more than the machine has.
@@ -57,7 +66,7 @@ five may not manage a long reverse at all. Finer sensors, such as `hitch 60 0.5`
 
 | Exit code | Meaning |
 |-|-|
-| 0 | The rig parked. |
+| 0 | The rig parked, or `--check` read the yard. |
 | 1 | No plan was found. |
 | 2 | The yard or an option is wrong. |
 | 3 | The output couldn't be written. |
@@ -72,18 +81,47 @@ counterclockwise from the x axis. `#` starts a comment. The first five lines are
 | Line | Meaning | Default |
 |-|-|-|
 | `size WIDTH DEPTH` | The table, up to 20,000 each way. | |
-| `tractor WHEELBASE WIDTH` | The wheelbase is from 40 to 2,000. The width is the whole rig's, from 20 to 500. | |
+| `tractor WHEELBASE WIDTH` | The wheelbase is from 40 to 2,000. The width is from 20 to 500. It's that of each unit with no `body` line, and sets the margin that plans keep. | |
 | `trailers LENGTH...` | Each one's length from hitch to axle, from 40 to 2,000. | |
 | `start X Y HEADING [HITCH...]` | The middle of the tractor's rear axle. A hitch angle is a unit's heading less the next one's. | straight |
-| `bay X Y HEADING` | Where the last trailer's tail should stop, and which way the parked rig faces. | |
+| `bay X Y HEADING` | Where the middle of the last body's rear end should stop, and which way the parked rig faces. | |
 | `box X Y LENGTH WIDTH [HEADING]` | An obstacle, by its center. There can be any number. | |
 | `tolerance DISTANCE ANGLE` | How far the last trailer may end from the bay's mark. | `10 3` |
 | `servo LOCK SPEED` | The steering's largest angle, and its degrees per second. | `35 40` |
 | `hitch LIMIT STEP` | The angle that no hitch may reach, and the sensors' resolution. | `60 2` |
 | `flaws TRIM SLIP` | What the autopilot isn't told: the steering's error, and the whole percentage of travel that the tires lose. | `1 3` |
+| `body UNIT FRONT REAR WIDTH` | A unit's rectangle. FRONT is its reach ahead of the tractor's front axle or a trailer's hitch, and REAR its reach behind the rear axle, each from 0 to 2,000. A trailer's FRONT may be negative, down to minus its length. WIDTH is from 20 to 500, and sets the wheels' spacing too. | the rig's width, and a quarter of that at each end |
+| `coupling UNIT OFFSET` | How far behind the rear axle of the unit in front this trailer hitches on, up to half that unit's length. It's negative for ahead, up to a quarter of the shorter unit's length. | 0 |
 
-Each trailer hitches on above the axle in front of it. Each unit is a rectangle that overhangs both
-ends of its length by a quarter of the width.
+Unit 0 is the tractor, whose length is its wheelbase, and 1 is the first trailer. Each may have one
+`body` line, and each trailer one `coupling` line. A drawbar trailer is two units, a dolly and the
+body that rides on it, as in yards/drawbar.yard.
+
+Where a hitch is outside a body, a bar of no width joins them. Bars have to stay on the table and
+clear of boxes, but may pass under any unit. Two hitched bodies that touch or overlap when the rig is
+straight ride over each other. No other bodies may ever touch.
+
+### How reliably real rigs park
+These were measured at random docks between two parked trucks, on tables of about 5.5 by 4 rig
+lengths, with the default hardware and memory. The plain rig is the same yard without its `body` and
+`coupling` lines.
+
+| Rigs | Yards | Parked | Plain rig parked |
+|-|-|-|-|
+| 1:14 semis, center-axle and drawbar trailers, B-doubles and A-doubles | 500 | 500 | 500 |
+| Random bodies and couplings, 1 to 3 trailers | 300 | 287 | 300 |
+| Random bodies and couplings, 4 trailers | 20 | 17 | 20 |
+| Random couplings, on drawbars where they're long, 4 or 5 trailers | 40 | 40 | 38 |
+
+There are two limits.
+
+- **Hitched bodies that must stay apart need a gap of about a tenth of their width,** so that the hitch
+  can bend some 12 degrees. With one trailer, 50 of 50 parked at 15%, 49 at 10%, 23 at 8% and none at
+  5%. A larger table helps little, and a plain rig with as stiff a hitch does no better. All 13 misses
+  with 1 to 3 trailers had a gap of 11% or less.
+- **A coupling shouldn't be ahead of its axle by nearly the length of a later trailer.** When the two are
+  equal, no steering can hold that trailer in reverse. With offsets of 62 to 95 mm and later trailers
+  of 80 to 160 mm, 17 of 24 parked.
 
 ## How it works
 Backing in is driving out, played backward. So src/search.stet grows one tree of short moves from
@@ -98,29 +136,33 @@ The proofs are about calls that return. Overflow and indexes are checked at run 
 - **A rig that's reported as parked drove there.** Its run begins at rest at the start, and ends
   stopped within the bay's tolerance. No tick is left out: each is the one before, rolled by the
   motor's travel less the yard's slip, so the tractor moves at most 1 mm along x or y, and no hitch
-  swings more than 3 degrees. That it rolls as a real rig would, and measuring its distance from
-  the bay, are only tested.
-- **A run is only accepted if every tick of it passed the check** that each unit is on the table,
-  apart from every obstacle, apart from every unit that it isn't hitched to, and within its hitch
-  limit. That's checked on every run, and it's proved that the search returns no other as parked.
-  Two rectangles that the check calls apart share no point, and each axle is placed behind the one
-  ahead. The sines, the rectangle around each axle, and that each outline is grown by enough to cover
-  its rounding, are only tested. Nothing is checked between two ticks.
+  swings more than 3 degrees, or 3.25 if a coupling is off its axle. That it rolls as a real rig
+  would, and measuring its distance from the bay, are only tested.
+- **A run is only accepted if every tick of it passed the check** that each body and bar is on
+  the table and apart from every obstacle, that each hitch is within its limit, and that every two
+  bodies are apart, unless they're hitched and touch or overlap when straight. That's checked on
+  every run, and it's proved that the search returns no other as parked. Two rectangles that the
+  check calls apart share no point, and each axle is placed behind its coupling. The sines, the
+  rectangle around each axle, which bars there are and where, and that each outline is grown by
+  enough to cover its rounding, are only tested. Nothing is checked between two ticks.
 - **Reversing never takes a hitch to its limit,** either as it's measured or as it really is, on
-  any route, accepted or not. The autopilot never reverses while a hitch reads within a sensor step
-  and 3 degrees of the limit, and once it has stopped, it stays stopped.
+  any route, accepted or not, and with any coupling that's allowed. The autopilot never reverses
+  while a hitch reads within a sensor step and those 3 or 3.25 degrees of the limit, and once it has
+  stopped, it stays stopped.
 - **The steering never turns faster than the servo can, or past its lock,** at any tick. It turns
   toward the autopilot's angle plus the yard's trim.
 - Every route is driven on the yard's own hardware, so those limits and sensors are the ones given.
 - **The verdict is out of memory exactly when the search says that its memory is full,** or that
   its grid doesn't fit. It never says that it has run out of moves once its memory is full. The
   report's words for that verdict begin "Out of search memory: there may still be a way to park".
-  Unless the input or the output fails, the exit code is 4 for that verdict alone, and 0 only for a
-  parked rig. The other messages' wording, and printing them, are only tested.
+  Unless the input or the output fails, a run without `--check` exits with 4 for that verdict alone,
+  and with 0 only for a parked rig. The other messages' wording, and printing them, are only tested.
 - **The grid and the nodes fit in the budget,** and growing the trees allocates nothing. The size
   that's counted for a node, and that each search is freed before the next, are only tested.
 - A rig that passes the clearance check standing straight on the bay's mark is never told that it
   doesn't fit. Finding room short of the mark is only tested.
+- The check's last word is `no` exactly when a normal run's verdict is that the rig doesn't fit, and
+  it doesn't try to park. Its two measurements, and that `--check` selects it, are only tested.
 - The first route that's accepted is used. A search tries at most 200 routes, and there are four
   searches before it gives up for want of a route.
 - The angle that's worked out for "Sharpest hitch" is the largest of the run, to either side.
@@ -130,8 +172,9 @@ The proofs are about calls that return. Overflow and indexes are checked at run 
 That plans are found at all, that they end by backing in, that the autopilot follows them, the
 reading of yards and options, the report's other numbers, the drawings, and that `--svg` leaves every
 yard alone. A tool that never parked would meet every claim above, so the tests fail unless
-the sample yards and most of 60 random ones park.
+the sample yards and most of 120 random ones park, half of them with true bodies and couplings. The
+four samples that have neither also have to give the same bytes as before those lines were added.
 
 src/model.tests is a separate model of a yard, in floats. The clearance check is compared with it
 for rigs of any size. So is every tick of the runs in random yards, which have up to five trailers,
-slanted boxes and varied hardware, and so are the tracks in both drawings.
+bodies, couplings, slanted boxes and varied hardware, and so are the tracks in both drawings.
