@@ -6,12 +6,15 @@ There are none.
 ## Rules that must always hold
 1. At every tick of an accepted plan, every true body and bar is clear of obstacles and the table's edge,
    and units that must stay apart do.
-2. With any coupling allowed, the autopilot stops reversing before a hitch reaches its limit,
+2. With any coupling and speed allowed, the autopilot stops reversing before a hitch reaches its limit,
    measured or real.
 3. Running out of search memory is never reported as proof that parking is impossible.
 4. The search's grid and nodes never hold more memory than its budget.
 5. A rig that's reported as parked drove there from the start, and is standing in the bay.
 6. The steering never turns faster than its servo can, or past its lock.
+7. The rig never goes faster than its top speed, in either direction.
+8. A yard with no `speed` line, or with `speed 100`, gives the output and drawing that test/unchanged.sh
+   pins: the line changes nothing for a yard that doesn't use it.
 
 ## Other rules
 - The autopilot gets the tractor's position and heading from an overhead camera, to the nearest
@@ -50,8 +53,11 @@ There are none.
 - The autopilot stops reversing once a hitch reads within one sensor step and 3 degrees of the limit.
   That's 3.25 degrees if any coupling is off its axle, since a hitch can then swing faster. The route
   is then rejected.
-- The rig goes at up to 100 mm a second, stops without coasting, and waits when its servo is 10
-  degrees behind.
+- The motor takes half a second to reach its top speed, whatever that is, and the tires' slip comes off
+  it. The clock's 100 ticks a second and the servo's speed don't depend on it.
+- The rig cruises at its top speed where it can, and stops without coasting. It slows for its servo and
+  at the end of a leg, and waits when its servo is 10 degrees behind.
+- A `speed` that's out of range or isn't whole is bad input, and so is a second `speed` line.
 - A slip that isn't a whole percentage is rounded to one.
 - A hitch sensor reads the middle of its step, and straight ahead is on the line between two steps.
 - The first plan that's accepted is used, and it needn't be the shortest. The same input gives the same run.
