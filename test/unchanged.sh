@@ -1,5 +1,5 @@
 #!/bin/sh
-# A yard without `body` or `coupling` lines gives exactly the output that it gave before they were
+# A yard that doesn't use a new kind of line gives exactly the output that it gave before that was
 # added. These are the checksums of what was printed and drawn then.
 set -eu
 
@@ -12,4 +12,7 @@ dock 995937446 67008
 gate 2154159209 184268
 road-train 2284843776 223681
 shuffle 3676259593 51868
+center-axle 2247105257 117644
+drawbar 321106480 155914
+semi 1010514012 113229
 END
