@@ -2,7 +2,7 @@
 import ./array
 import ./estimate { Estimate }
 import ./gains { Errors, Gains }
-import ./hardware { Command, Parts, Readings, Speed, top_speed }
+import ./hardware { Command, Parts, Readings, Speed }
 import ./rig { Rig }
 import ./route { Leg }
 import ./units { Direction, Point, degree, mm, one, scale }
@@ -12,7 +12,6 @@ const max_servo_lag = 10 * degree
 
 // Over the last stretch of a leg, the rig slows to a crawl.
 const braking_distance = 40 * mm
-const crawl = top_speed / 10
 
 pub type Status = driving | arrived | stopped_by_hitch
 
@@ -95,6 +94,7 @@ fn Autopilot.follow_route(edit self) -> Speed {
 
   lag = min((wanted - @estimate.steering).abs(), max_servo_lag)
   left = scale(fix.spacing, (leg.waypoints.size - 1 - @waypoint) * one - fix.progress)
+  (top_speed, crawl) = (@parts.top_speed, @parts.top_speed / 10)
   cruise = (top_speed * left / braking_distance).clamp(crawl, top_speed)
   leg.gear.sign * cruise * (max_servo_lag - lag) / max_servo_lag
 }

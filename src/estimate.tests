@@ -1,4 +1,4 @@
-import ./hardware { Command, Flaws, Slip, Trim, Truck, top_speed }
+import ./hardware { Command, Flaws, Slip, Trim, Truck, default_top_speed }
 import ./units { Point }
 
 const sample = Rig { width: 60 * mm, lengths: [100 * mm, 180 * mm, 150 * mm] }
@@ -11,7 +11,11 @@ test "after a meter's weaving, it knows more than the sensors say" (trim: Trim, 
   var truck = Truck { pose: Pose { at: Point { x: 400, y: -300 }, heading: degree / 9, hitches } }
   var estimate = Estimate(parts, truck.read(parts))
   for tick in 0..1300 {
-    command = Command { speed: top_speed, steering: [10, -10, 0][min(tick / 300, 2)] * degree }
+    command = Command {
+      speed: default_top_speed,
+      steering: [10, -10, 0][min(tick / 300, 2)] * degree,
+    }
+
     truck.tick(rig, parts, Flaws { trim, slip }, command)
     estimate.update(rig, parts, command.steering, truck.read(parts))
   }

@@ -6,13 +6,16 @@ import ./units { Point, degree, divide_rounded, mm }
 pub const ticks_per_second = 100
 
 // Speeds are distances per tick, and are negative in reverse.
-pub const top_speed = 100 * mm / ticks_per_second
-const acceleration = top_speed / 50
+pub const mm_per_second = mm / ticks_per_second
+pub const default_top_speed = 100 * mm_per_second
+const max_speed = 500 * mm_per_second
+const ticks_to_top_speed = ticks_per_second / 2
 
 const camera_step = mm
 const camera_angle_step = degree / 4
 
-pub type Speed = Int where -top_speed <= it <= top_speed
+pub type Speed = Int where -max_speed <= it <= max_speed
+pub type TopSpeed = Int where 20 * mm_per_second <= it <= max_speed
 pub type Lock = Int where 10 * degree <= it <= 45 * degree
 pub type ServoSpeed = Int where 5 * degree <= it <= 1000 * degree
 pub type HitchLimit = Int where 20 * degree <= it <= 90 * degree
@@ -22,6 +25,7 @@ pub type Slip = Int where 0 <= it <= 20
 
 // What the autopilot is told about the hardware.
 pub data Parts {
+  top_speed: TopSpeed = default_top_speed,
   lock: Lock = 35 * degree,
   servo_speed: ServoSpeed = 40 * degree,  // per second
   hitch_limit: HitchLimit = 60 * degree,
@@ -48,7 +52,8 @@ pub data Truck { pose: Pose, steering: Int = 0, motor: Speed = 0 }
 // Returns true if one tick can take the truck from `before` to `after`. The rig has rolled as far
 // as the motor turned, less the slip, along the curve that the steering sets.
 pub spec fn is_one_tick(rig: Rig, parts: Parts, flaws: Flaws, before: Truck, after: Truck) -> Bool {
-  after.steering.abs() <= parts.lock
+  after.motor.abs() <= parts.top_speed
+    and after.steering.abs() <= parts.lock
     and (after.steering - before.steering).abs() * ticks_per_second <= parts.servo_speed
     and after.pose
       == rig.rolled(before.pose, slope(after.steering), after.motor * (100 - flaws.slip) / 100)
@@ -69,7 +74,7 @@ pub fn Truck.tick(edit self, rig: Rig, parts: Parts, flaws: Flaws, command: Comm
   claim if @motor == 0 { @pose == old @pose }
 
   @steering = parts.turn_servo(@steering, command.steering + flaws.trim)
-  @motor = run_motor(@motor, command.speed)
+  @motor = parts.run_motor(@motor, command.speed)
   rig.roll(edit @pose, slope(@steering), @motor * (100 - flaws.slip) / 100)
 }
 
@@ -80,10 +85,19 @@ pub fn Parts.turn_servo(self, steering: Int, target: Int) -> Int {
 }
 
 // The motor takes half a second to reach its top speed. It drives a worm gear, so it doesn't coast.
-fn run_motor(speed: Speed, wanted: Speed) -> Speed {
+fn Parts.run_motor(self, speed: Speed, wanted: Speed) -> Speed {
   claim if wanted >= 0 { 0 <= result <= wanted } else { wanted <= result <= 0 }
+  claim result.abs() <= @top_speed
 
-  wanted.clamp(min(speed, 0) - acceleration, max(speed, 0) + acceleration)
+  wanted.clamp(-@sped_up(max(-speed, 0)), @sped_up(max(speed, 0)))
+}
+
+// Returns the speed after one tick at full power. A tick's share of the top speed needn't be whole,
+// so the gain is that of the tick in which a start from rest would pass this speed.
+fn Parts.sped_up(self, speed: Size) -> Int {
+  tick = (speed * ticks_to_top_speed).ceil_div(@top_speed)
+  gain = @top_speed * (tick + 1) / ticks_to_top_speed - @top_speed * tick / ticks_to_top_speed
+  min(speed + gain, @top_speed)
 }
 
 pub fn Truck.read(self, parts: Parts) -> Readings {

@@ -1,7 +1,7 @@
 // Has the autopilot drive a route on the simulated hardware, and judges every tick. A plan is only
 // accepted here, so no mistake in the search or the steering can get an unsafe one through.
 import ./autopilot { Autopilot }
-import ./hardware { Truck, ticks_per_second, top_speed }
+import ./hardware { Parts, Truck, default_top_speed, ticks_per_second }
 import ./rig
 import ./route { Leg }
 import ./yard { Yard }
@@ -47,7 +47,7 @@ pub fn drive(yard: Yard, route: [Leg]) -> Run {
 
   var truck = Truck { pose: yard.start }, ticks = List<Truck>()
   var autopilot = Autopilot(yard.rig, yard.parts, route, truck.read(yard.parts))
-  for _ in 0..tick_limit(route) {
+  for _ in 0..tick_limit(yard.parts, route) {
     invariant if ticks.size > 0 { follows(yard, ticks[ticks.size - 1], truck) }
 
     if not yard.is_clear(truck.pose) { fail Rejection.collided }
@@ -96,6 +96,8 @@ fn tick(yard: Yard, edit truck: Truck, edit autopilot: Autopilot) {
 }
 
 // Allows a twentieth of the top speed, and half a minute in each leg to swing the slowest servo.
-fn tick_limit(route: [Leg]) -> Int {
-  route.sum(leg => 20 * leg.length() / top_speed) + (route.size + 1) * 30 * ticks_per_second
+// A fast motor gets no less time than the default one, since the servo may be what sets the pace.
+fn tick_limit(parts: Parts, route: [Leg]) -> Int {
+  speed = min(parts.top_speed, default_top_speed)
+  route.sum(leg => 20 * leg.length() / speed) + (route.size + 1) * 30 * ticks_per_second
 }

@@ -26,7 +26,7 @@ test "a clear run into the bay is accepted, and never jumps" {
   ticks = drive(yard, backing(yard, 0, 500)).ticks
   expect ticks[0].pose == yard.start and yard.is_parked(ticks[ticks.size - 1].pose)
   for i in 1..ticks.size {
-    expect ticks[i].pose.at.distance_to(ticks[i - 1].pose.at) <= top_speed
+    expect ticks[i].pose.at.distance_to(ticks[i - 1].pose.at) <= default_top_speed
   }
 }
 
@@ -61,6 +61,17 @@ test "the yard's slip makes the motor turn further" {
   turned = -ticks.sum(truck => truck.motor)
   moved = yard.start.at.x - ticks[ticks.size - 1].pose.at.x
   expect units.divide_rounded(100 * moved, turned) == 100 - slip
+}
+
+test "a slow motor is given the time that it needs" {
+  yard = Yard {
+    ..open_yard(),
+    size: point(9000, 2000),
+    parts: Parts { top_speed: 20 * hardware.mm_per_second },
+    start: Pose { at: point(8000, 1000), heading: 0 },
+  }
+
+  expect drive(yard, backing(yard, 0, 7000)).ticks.size > 350 * ticks_per_second
 }
 
 test "a pin that only the middle of the run would touch rejects it" {
