@@ -52,7 +52,8 @@ There are none.
 - A rig that starts within the bay's tolerance is parked, and doesn't move.
 - The autopilot stops reversing once a hitch reads within one sensor step and 3 degrees of the limit.
   That's 3.25 degrees if any coupling is off its axle, since a hitch can then swing faster. The route
-  is then rejected.
+  is then rejected. Short of that, it never reverses so fast that a hitch could reach the limit in one
+  tick. That only slows a rig whose top speed, in mm a second, is over 2.5 times its shortest unit.
 - The motor takes half a second to reach its top speed, whatever that is, and the tires' slip comes off
   it. The clock's 100 ticks a second and the servo's speed don't depend on it.
 - The rig cruises at its top speed where it can, and stops without coasting. It slows for its servo and

@@ -39,11 +39,12 @@ pub fn Autopilot.new(rig: Rig, parts: Parts, route: [Leg], readings: Readings) -
   }
 }
 
-// Returns true if no hitch could read as its limit after one more tick. A hitch can be half a step
-// past its reading, then swing, and then be read as half a step further again.
-fn may_reverse(rig: Rig, parts: Parts, readings: Readings) -> Bool {
-  margin = parts.sensor_step + rig.max_swing()
-  readings.hitches.all(hitch => hitch.abs() + margin < parts.hitch_limit)
+// Returns how far every hitch can swing in one tick, and still not read as its limit. A hitch can
+// be half a step past its reading, then swing, and then be read as half a step further again.
+fn room_to_swing(parts: Parts, readings: Readings) -> Int {
+  var sharpest = 0
+  for hitch in readings.hitches { sharpest = max(sharpest, hitch.abs()) }
+  parts.hitch_limit - 1 - parts.sensor_step - sharpest
 }
 
 // Decides what to do for the next tick.
@@ -60,12 +61,16 @@ pub fn Autopilot.command(edit self, readings: Readings) -> Command {
 
   @estimate.update(@rig, @parts, @steering, readings)
   speed = if @status == :driving { @follow_route() } else { 0 }
-  if speed < 0 and not may_reverse(@rig, @parts, readings) {
+  if speed >= 0 { return Command { speed, steering: @steering } }
+
+  room = room_to_swing(@parts, readings)
+  if room < @rig.max_swing() {
     @status = :stopped_by_hitch
     return Command { speed: 0, steering: @steering }
   }
 
-  Command { speed, steering: @steering }
+  // That's room to go at least a millimeter, so only a fast motor is ever held back.
+  Command { speed: max(speed, -@rig.travel_within(room)), steering: @steering }
 }
 
 // Sets the steering, and returns the speed.

@@ -1,5 +1,5 @@
 import random
-import ./hardware { Flaws, Truck }
+import ./hardware { Flaws, Truck, mm_per_second }
 import ./rig { Pose }
 import ./route { Gear }
 import ./samples { leg_from, rig_with }
@@ -53,7 +53,12 @@ test "it backs onto a line that starts 30 mm to one side" {
 
 test "it won't follow a route into a jackknife" {
   rig = rig_with(1)
-  parts = Parts { hitch_limit: each(20, 45, 60) * degree, sensor_step: each(1, 10) * degree }
+  parts = Parts {
+    top_speed: each(20, 100, 500) * mm_per_second,
+    hitch_limit: each(20, 45, 60) * degree,
+    sensor_step: each(1, 10) * degree,
+  }
+
   folding = leg_from(rig, origin, :backward, [(each(-20, 20), 240)])
   (status, truck) = drive(rig, parts, Flaws {}, origin, [folding])
   expect status == :stopped_by_hitch and truck.motor == 0
@@ -89,7 +94,8 @@ test "it stops reversing once any hitch reads within a step and 3 degrees of the
   (coupling, swing) = each((0, 3 * degree), (mm, 13 * degree / 4), (-mm, 13 * degree / 4))
   rig = Rig { ..rig_with(5), couplings: [0, 0, coupling, 0, 0] }
   (limit, step) = each((60, 2), (20, 10))
-  parts = Parts { hitch_limit: limit * degree, sensor_step: step * degree }
+  top_speed = each(20, 100, 500) * mm_per_second
+  parts = Parts { top_speed, hitch_limit: limit * degree, sensor_step: step * degree }
   (hitch, side, line) = (each(0..5), each(-1, 1), (limit - step) * degree - swing)
 
   (short_of_it, status) = first_command(rig, parts, :backward, hitch, side * (line - 1))
@@ -99,6 +105,42 @@ test "it stops reversing once any hitch reads within a step and 3 degrees of the
 
   // It may still pull forward, which is how a bent rig gets straight.
   expect first_command(rig, parts, :forward, hitch, side * line).0.speed > 0
+}
+
+// At 500 mm a second, the shortest rig's hitch can swing 10 degrees in a tick.
+test "a fast, short rig's hitch never jumps to its limit" {
+  rig = Rig {
+    width: 20 * mm,
+    lengths: [40 * mm, 40 * mm],
+    couplings: [each(0, 20 * mm), 0, 0, 0, 0],
+  }
+
+  parts = Parts {
+    top_speed: 500 * mm_per_second,
+    lock: 45 * degree,
+    servo_speed: 1000 * degree,
+    hitch_limit: each(20..=90) * degree,
+    sensor_step: degree / 10,
+  }
+
+  folding = leg_from(rig, origin, :backward, [(0, 300), (each(-40, 40), 50), (0, 300)])
+  (status, truck) = drive(rig, parts, Flaws {}, origin, [folding])
+  expect truck.pose.hitches[0].abs() < parts.hitch_limit
+
+  // Near a right angle the trailer's axle turns back, so the rest of the route counts as passed.
+  if parts.hitch_limit <= 80 * degree { expect status == :stopped_by_hitch }
+}
+
+test "near a hitch's limit, only a rig that could swing that far in a tick is slowed" {
+  (length, percent) = each((40, 20), (100, 50), (200, 100), (2000, 100))
+  rig = Rig { width: 20 * mm, lengths: [2000 * mm, length * mm] }
+  parts = Parts { top_speed: 500 * mm_per_second, servo_speed: 1000 * degree }
+  pose = Pose { ..origin, hitches: [55 * degree - 1, 0, 0, 0, 0] }
+  readings = Readings { at: pose.at, heading: 0, hitches: pose.hitches, motor: 0 }
+  route = [leg_from(rig, pose, :backward, [(0, 500)])]
+  var autopilot = Autopilot(rig, parts, route, readings)
+  for _ in 0..10 { _ = autopilot.command(readings) }  // The servo catches up.
+  expect autopilot.command(readings).speed == -parts.top_speed * percent / 100
 }
 
 test "it stands still until the servo is within 10 degrees" {

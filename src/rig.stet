@@ -12,7 +12,9 @@ pub const max_units = max_trailers + 1
 // them all.
 const placing_error = 10
 
-pub type Length = Int where 40 * mm <= it <= 2000 * mm
+const min_length = 40 * mm
+
+pub type Length = Int where min_length <= it <= 2000 * mm
 pub type Width = Int where 20 * mm <= it <= 500 * mm
 
 // The tractor's wheelbase, and then each trailer's length from its hitch to its axle.
@@ -46,6 +48,7 @@ pub data Axle { at: Point, heading: Int, facing: Direction }
 pub fn Rig.unit_count(self) -> Int { @lengths.size }
 pub fn Rig.trailer_count(self) -> Int { @lengths.size - 1 }
 pub fn Rig.mean_length(self) -> Int { @lengths.sum() / @lengths.size }
+pub fn Rig.shortest_length(self) -> Length { @lengths.min() else panic("the rig has no units") }
 
 pub inline fn Rig.shape(self, unit: Int) -> Shape {
   @shapes[unit] else Shape { front: @width / 4, rear: @width / 4, width: @width }
@@ -60,6 +63,12 @@ pub fn Rig.max_swing(self) -> Int {
   claim (result == 3 * degree) == every i in 0..max_trailers { @couplings[i] == 0 }
 
   if @couplings.all(coupling => coupling == 0) { 3 * degree } else { 13 * degree / 4 }
+}
+
+// Returns how far the tractor can roll without any hitch swinging more than this. It takes the
+// shortest units that are allowed to reach `max_swing`, and longer ones swing less in proportion.
+pub fn Rig.travel_within(self, swing: Size) -> Size {
+  swing * @shortest_length() / (@max_swing() * min_length / mm)
 }
 
 // Returns the tangent of a steering angle, which is what sets the tractor's curve.

@@ -46,8 +46,7 @@ pub fn Search.new(yard: Yard, detail: Detail, budget: Size) -> Search? {
   claim if result is some(search) { search.bytes() <= budget }
 
   // A short trailer swings quickly, so it needs short steps however long the others are.
-  shortest = yard.rig.lengths.min() else panic("the rig has no units")
-  length = min(yard.rig.mean_length(), 2 * shortest)
+  length = min(yard.rig.mean_length(), 2 * yard.rig.shortest_length())
   move_length = length * detail.move / 100
   layout = Layout {
     size: yard.size,
