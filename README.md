@@ -87,6 +87,7 @@ counterclockwise from the x axis. `#` starts a comment. The first five lines are
 | `bay X Y HEADING` | Where the middle of the last body's rear end should stop, and which way the parked rig faces. | |
 | `box X Y LENGTH WIDTH [HEADING]` | An obstacle, by its center. There can be any number. | |
 | `tolerance DISTANCE ANGLE` | How far the last trailer may end from the bay's mark. | `10 3` |
+| `speed TOP` | The motor's top speed in millimeters a second, forward and backward. It's a whole number from 20 to 500, and takes half a second to reach. | `100` |
 | `servo LOCK SPEED` | The steering's largest angle, and its degrees per second. | `35 40` |
 | `hitch LIMIT STEP` | The angle that no hitch may reach, and the sensors' resolution. | `60 2` |
 | `flaws TRIM SLIP` | What the autopilot isn't told: the steering's error, and the whole percentage of travel that the tires lose. | `1 3` |

@@ -269,3 +269,90 @@ test "a real rig's bad input is refused, with or without --check" with scenarios
     expect run_command("in {flag} --svg mine") == refusal("--svg would overwrite a yard")
   })
 }
+
+const straight = "size 1600 600\ntractor 100 60\ntrailers 180\nstart 1000 300 0\nbay 50 300 0\n"
+
+test "`speed 100` is the same as no speed line" with scenarios {
+  with_tool(() => {
+    result = run_command("", input: straight + "speed 100\n")
+    expect result == run_command("", input: straight) and result.exit_code == 0
+    expect result.stdout == """
+      ┌──────────────────────────────────────────────────────────────────────────────┐
+      │                                                                              │
+      │                                                                              │
+      │                                                                              │
+      │                                                                              │
+      │                                                                              │
+      │                                                                              │
+      │  ⡤⠤⠤⠤⠤⠤⠤⠤⠤⡤⢤⠤⠤⠤⠤⢤⠤⠤⠤⠤⠤⠤⠤⠤⠤⠤⠤⠤⠤⠤⠤⠤⠤⠤⠤⠤⠤⡤⠤⠤⠤⠤⠤⠤⠤⠤⡤⡤⠤⠤⠤⠤⡄                       │
+      │  ⡇⣀⣀⣀⣀⣀⣀⣀⣀⣇⣸⣀⣀⣀⣀⣸⣀⣀⣀⣀⣀⣀⣀⣀⣀⣀⣀⣀⣀⣀⣀⣀⣀⣀⣀⣀⣀⣇⣀⣀⣀⣀⣀⣀⣀⣀⣇⣇⣀⣀⣀⣀⡇                       │
+      │  ⠉⠉⠉⠉⠉⠉⠉⠉⠉⠉⠉⠉⠉⠉⠉⠉                     ⠉⠉⠉⠉⠉⠉⠉⠉⠉⠉⠉⠉⠉⠉⠉⠁                       │
+      │                                                                              │
+      │                                                                              │
+      │                                                                              │
+      │                                                                              │
+      │                                                                              │
+      │                                                                              │
+      └──────────────────────────────────────────────────────────────────────────────┘
+      Parked: 0.2 mm and 0.1° from the mark, after 10.2 s.
+        backward   755 mm
+      Sharpest hitch: 0.3°, of 60.0° allowed.
+      Poses searched: 189, in 1,435 of 65,536 KiB. Routes tried: 1.
+
+      """
+  })
+}
+
+test "a rig that starts parked takes no time, however slow it is" with scenarios {
+  with_tool(() => {
+    result = run_command("", input: "speed 20\n" + straight.replace("1000 300", "250 300"))
+    expect result.exit_code == 0
+    expect result.stdout == """
+      ┌──────────────────────────────────────────────────────────────────────────────┐
+      │                                                                              │
+      │                                                                              │
+      │                                                                              │
+      │                                                                              │
+      │                                                                              │
+      │                                                                              │
+      │  ⢠⠤⠤⠤⠤⠤⠤⠤⠤⡤⢤⠤⠤⠤⠤⢤                                                            │
+      │  ⢸        ⡇⢸    ⢸                                                            │
+      │  ⠈⠉⠉⠉⠉⠉⠉⠉⠉⠉⠉⠉⠉⠉⠉⠉                                                            │
+      │                                                                              │
+      │                                                                              │
+      │                                                                              │
+      │                                                                              │
+      │                                                                              │
+      │                                                                              │
+      └──────────────────────────────────────────────────────────────────────────────┘
+      Parked: 5.0 mm and 0.0° from the mark, after 0.0 s.
+      Sharpest hitch: 0.0°, of 60.0° allowed.
+      Poses searched: 0, in 0 of 65,536 KiB. Routes tried: 1.
+
+      """
+  })
+}
+
+test "--check prints the same at any speed" with scenarios {
+  with_tool(() => {
+    expect run_command("--check", input: semi + "\nspeed 500\n") == checked(1145, "425 2500", "yes")
+  })
+}
+
+test "a bad speed line is refused, with or without --check" with scenarios {
+  flag = each("", "--check")
+  with_tool(() => {
+    for (input, message) in [
+      (straight + "speed 19\n", "line 6: the top speed has to be from 20 to 500"),
+      ("speed 501\n" + straight, "line 1: the top speed has to be from 20 to 500"),
+      (straight + "speed 150.5\n", "line 6: the top speed has to be a whole number"),
+      (straight + "speed 200 100\n", "line 6: expected speed TOP"),
+      ("speed 200\n" + straight + "speed 200\n", "line 7: there's already a speed line"),
+    ] {
+      expect run_command(flag, input: input) == refusal(message)
+    }
+
+    write_file("mine", "speed 200\n" + straight)
+    expect run_command("in {flag} --svg mine") == refusal("--svg would overwrite a yard")
+  })
+}

@@ -1,7 +1,7 @@
 // Reads a yard from text. Each line is a keyword and some numbers, in millimeters and degrees.
 // README.md describes them.
 import ./block { Block }
-import ./hardware { Flaws, Parts }
+import ./hardware { Flaws, Parts, mm_per_second }
 import ./rig { Pose, Rig, Shape, max_trailers }
 import ./units { Direction, Point, degree, mm, nearest }
 import ./yard { Bay, Tolerance, Yard }
@@ -24,6 +24,7 @@ table Keyword | usage: Str                   | fewest: Int | most: Int {
   flaws       | "TRIM SLIP"                  | 2           | 2
   body        | "UNIT FRONT REAR WIDTH"      | 4           | 4
   coupling    | "UNIT OFFSET"                | 2           | 2
+  speed       | "TOP"                        | 1           | 1
 }
 
 data Line { number: Int, keyword: Keyword, values: List<F64> }
@@ -37,7 +38,7 @@ pub fn parse(text: Str) -> Yard {
   }
 
   rig = read_rig(lines)
-  parts = read_parts(optional(lines, :servo), optional(lines, :hitch))
+  parts = read_parts(optional(lines, :speed), optional(lines, :servo), optional(lines, :hitch))
   start = required(lines, :start)
   bay = required(lines, :bay)
   yard = Yard {
@@ -105,9 +106,7 @@ fn required(lines: [Line], keyword: Keyword) -> Line {
 fn by_unit(lines: [Line], keyword: Keyword, first: Int, last: Int) -> Map<Int, Line> {
   var found = Map<Int, Line>()
   for line in lines.filter(each_line => each_line.keyword == keyword) {
-    value = line.value(0, "the unit", F64(first), F64(last))
-    if value != value.round() { fail line.mistake("the unit has to be a whole number") }
-    unit = nearest(value)
+    unit = line.whole(0, "the unit", first, last)
     if found.has(unit) {
       fail line.mistake("there's already a {keyword.name} line for unit {unit}")
     }
@@ -147,8 +146,12 @@ fn read_rig(lines: [Line]) -> Rig {
   rig
 }
 
-fn read_parts(servo: Line?, hitch: Line?) -> Parts {
+fn read_parts(speed: Line?, servo: Line?, hitch: Line?) -> Parts {
   var parts = Parts {}
+  if speed is some(line) {
+    parts.top_speed = line.whole(0, "the top speed", 20, 500) * mm_per_second
+  }
+
   if servo is some(line) {
     parts.lock = line.angle(0, "the lock", 10.0, 45.0)
     parts.servo_speed = line.angle(1, "the speed", 5.0, 1000.0)
@@ -211,6 +214,12 @@ fn Line.value(self, index: Int, name: Str, low: F64, high: F64) -> F64 {
   value = @values[index]
   if not (low <= value <= high) { fail @mistake("{name} has to be from {low} to {high}") }
   value
+}
+
+fn Line.whole(self, index: Int, name: Str, low: Int, high: Int) -> Int {
+  value = @value(index, name, F64(low), F64(high))
+  if value != value.round() { fail @mistake("{name} has to be a whole number") }
+  nearest(value)
 }
 
 fn Line.length(self, index: Int, name: Str, low: F64, high: F64) -> Int {

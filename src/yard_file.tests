@@ -22,6 +22,7 @@ test "every kind of line is read" {
     servo 30 20
     hitch 50 4
     flaws -0.5 7
+    speed 250
     """)
 
   // Each box is grown by a few micrometers, for rounding.
@@ -34,6 +35,7 @@ test "every kind of line is read" {
     ],
     rig: Rig { width: 60 * mm, lengths: [100 * mm, 200 * mm, 150 * mm] },
     parts: Parts {
+      top_speed: 2500,
       lock: 30 * degree,
       servo_speed: 20 * degree,
       hitch_limit: 50 * degree,
@@ -47,7 +49,8 @@ test "every kind of line is read" {
 }
 
 test "a line that's left out has README.md's default" {
-  expect parse(least) == parse(least + "tolerance 10 3\nservo 35 40\nhitch 60 2\nflaws 1 3")
+  expect parse(least)
+    == parse(least + "tolerance 10 3\nservo 35 40\nhitch 60 2\nflaws 1 3\nspeed 100")
 }
 
 test "every box is kept, however many there are" {
@@ -98,8 +101,8 @@ test "a number that isn't finite is refused" {
 
 test "both ends of each range are accepted" {
   ends = each(
-    "servo 10 5\nhitch 20 0.1\nflaws -5 0\ntolerance 0 0\nbox -20000 -20000 0 0 -360",
-    "servo 45 1000\nhitch 90 10\nflaws 5 20\ntolerance 20000 180\nbox 20000 20000 40000 9 360",
+    "speed 20\nservo 10 5\nhitch 20 0.1\nflaws -5 0\ntolerance 0 0\nbox -20000 -20000 0 0 -360",
+    "speed 500\nservo 45 1000\nhitch 90 10\nflaws 5 20\ntolerance 20000 180\nbox 20000 20000 40000 9 360",
   )
 
   expect mistake_in(least + ends) == "none"
@@ -164,4 +167,20 @@ test "a coupling that can't be is refused, with its line" {
 
   expect mistake_in(least + "coupling 2 5\nbody 2 0 0 60\ncoupling 2 5")
     == "8: there's already a coupling line for unit 2"
+}
+
+test "a top speed that can't be is refused, with its line" {
+  for (line, message) in [
+    ("speed", "expected speed TOP"),
+    ("speed 200 100", "expected speed TOP"),
+    ("speed fast", "`fast` isn't a number"),
+    ("speed 19", "the top speed has to be from 20 to 500"),
+    ("speed 501", "the top speed has to be from 20 to 500"),
+    ("speed -100", "the top speed has to be from 20 to 500"),
+    ("speed 150.5", "the top speed has to be a whole number"),
+  ] {
+    expect mistake_in(least + line) == "6: {message}"
+  }
+
+  expect mistake_in("speed 200\n" + least + "speed 200") == "7: there's already a speed line"
 }

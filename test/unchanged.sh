@@ -4,9 +4,11 @@
 set -eu
 
 while read -r name expected; do
-  "$PROGRAM" "$(dirname "$0")/../yards/$name.yard" --svg out.svg > out
-  found=$(cat out out.svg | cksum)
-  [ "$found" = "$expected" ] || { echo "$name.yard's output has changed: $(cat out)"; exit 1; }
+  for line in '' 'speed 100'; do
+    { cat "$(dirname "$0")/../yards/$name.yard"; echo "$line"; } | "$PROGRAM" --svg out.svg > out
+    found=$(cat out out.svg | cksum)
+    [ "$found" = "$expected" ] || { echo "$name.yard's output has changed: $(cat out)"; exit 1; }
+  done
 done <<END
 dock 995937446 67008
 gate 2154159209 184268
