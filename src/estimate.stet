@@ -1,7 +1,7 @@
 // The autopilot's idea of where the rig is. The sensors are too coarse to steer by, so it runs its
 // own model of the rig, and corrects the model's angles with a Kalman filter.
 import ./array
-import ./hardware { Parts, Readings }
+import ./hardware { Parts, Readings, Speed }
 import ./rig { Hitches, Pose, Rig, max_trailers, slope }
 import ./units { Direction, degree, divide_rounded, mm, nearest, one }
 
@@ -11,7 +11,9 @@ const heading_index = 1
 const first_hitch = 2
 const variable_count = first_hitch + max_trailers
 
-// Each tick, the position moves this fraction of the way toward the camera's reading.
+// Each tick, the position moves this fraction of the way toward the camera's reading. A tick of
+// more than a millimeter counts for more, or the faster the rig went, the more slip would go
+// unnoticed.
 const camera_smoothing = 16
 
 // These are standard deviations in degrees. The drifts are for each millimeter that's driven.
@@ -55,18 +57,22 @@ pub fn Estimate.update(edit self, rig: Rig, parts: Parts, commanded: Int, readin
   // What the tires lost to slip shows up as the camera's lead or lag.
   facing = Direction.of(@pose.heading)
   lead = readings.at.beyond(@pose.at, facing) - readings.motor
-  travel = readings.motor + divide_rounded(lead, camera_smoothing)
+  travel = readings.motor + smoothed(lead, readings.motor)
   rig.roll(edit @pose, slope(@steering), travel)
   @spread_doubt(rig, travel)
 
   drift = readings.at.beyond(@pose.at, facing.left())
-  @pose.at = @pose.at.moved(facing.left(), divide_rounded(drift, camera_smoothing))
+  @pose.at = @pose.at.moved(facing.left(), smoothed(drift, readings.motor))
 
   millimeters = F64(readings.motor.abs()) / F64(mm)
   @observe(rig, heading_index, readings.heading - @pose.heading, camera_doubt.powi(2) / millimeters)
   for i in 0..rig.trailer_count() {
     @observe_hitch(rig, parts, i, readings.hitches[i], millimeters)
   }
+}
+
+fn smoothed(error: Int, motor: Speed) -> Int {
+  divide_rounded(error * max(motor.abs(), mm), camera_smoothing * mm)
 }
 
 // A reading only says which step the hitch is in. But at the moment that it changes, the hitch is

@@ -1,4 +1,4 @@
-import ./hardware { Command, Flaws, Slip, Trim, Truck, default_top_speed }
+import ./hardware { Command, Flaws, Slip, Trim, Truck, default_top_speed, mm_per_second }
 import ./units { Point }
 
 const sample = Rig { width: 60 * mm, lengths: [100 * mm, 180 * mm, 150 * mm] }
@@ -24,5 +24,17 @@ test "after a meter's weaving, it knows more than the sensors say" (trim: Trim, 
   expect estimate.pose.at.distance_to(truck.pose.at) < 4 * mm
   for i in 0..2 {
     expect (estimate.pose.hitches[i] - truck.pose.hitches[i]).abs() < degree / 4
+  }
+}
+
+test "at any speed, slip doesn't leave it far ahead of the rig" {
+  parts = Parts { top_speed: each(20, 100, 250, 500) * mm_per_second }
+  command = Command { speed: each(-1, 1) * parts.top_speed, steering: 0 }
+  var truck = Truck { pose: Pose { at: Point { x: 0, y: 0 }, heading: 0 } }
+  var estimate = Estimate(parts, truck.read(parts))
+  while truck.pose.at.x.abs() < 300 * mm {
+    truck.tick(sample, parts, Flaws { trim: 0, slip: 20 }, command)
+    estimate.update(sample, parts, command.steering, truck.read(parts))
+    expect (estimate.pose.at.x - truck.pose.at.x).abs() < 4 * mm
   }
 }
