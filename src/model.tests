@@ -59,6 +59,7 @@ pub data Scene {
   bay: Spot,
   boxes: List<Rectangle> = [],
   tolerance: (F64, F64) = (10.0, 3.0),
+  top_speed: F64 = 100.0,
   lock: F64 = 35.0,
   servo_speed: F64 = 40.0,
   hitch_limit: F64 = 60.0,
@@ -82,6 +83,7 @@ pub fn Scene.text(self) -> Text {
     start {@start.text()}
     bay {@bay.text()}
     tolerance {@tolerance.0} {@tolerance.1}
+    speed {@top_speed}
     servo {@lock} {@servo_speed}
     hitch {@hitch_limit} {@sensor_step}
     flaws {@trim} {@slip}

@@ -212,16 +212,20 @@ fn check_tick(scene: Scene, before: Truck, after: Truck) {
   expect in_degrees(after.steering).abs() <= scene.lock
   expect in_degrees(after.steering - before.steering).abs() <= scene.servo_speed / 100.0
 
-  // The tractor goes as far as its tires take it, at up to 100 mm a second, and turns as it's
+  // The tractor goes as far as its tires take it, at up to its top speed, and turns as it's
   // steered.
   (from, to) = (scene.axles(before.pose), scene.axles(after.pose))
   travel = in_millimeters(after.motor) * (1.0 - scene.slip / 100.0)
   turn = travel * in_degrees(after.steering).to_radians().tan() / scene.lengths[0]
-  expect travel.abs() <= 1.0 and (from[0].offset_of(to[0]).0 - travel).abs() < 0.003
+  expect travel.abs() <= scene.top_speed / 100.0
+  expect (from[0].offset_of(to[0]).0 - travel).abs() < 0.003
   expect ((to[0].heading - from[0].heading).to_radians() - turn).abs() < 0.00002
 
-  // No wheel slides sideways.
-  for unit, axle in from { expect axle.offset_of(to[unit]).1.abs() < 0.01 }
+  // No wheel slides sideways. On a curve, an axle's step is along its heading at the step's middle.
+  for unit, axle in from {
+    halfway = Spot { ..axle, heading: (axle.heading + to[unit].heading) / 2.0 }
+    expect halfway.offset_of(to[unit]).1.abs() < 0.01
+  }
 
   if travel < 0.0 {
     for hitch in after.pose.hitches {
@@ -277,6 +281,29 @@ test "among scattered boxes, rigs with true bodies and couplings park as often a
   }
 
   expect parked >= fewest
+}
+
+test "a rig with any top speed parks, and by the rules" (seed: u32) {
+  set_time_limit(120s)
+  var rng = random.new(seed)
+  (trailer_count, top_speed) = (rng.between(1, 3), draw(edit rng, 20, 500))
+  for _ in 0..40 {
+    if parks_by_the_rules(Scene { ..real_scene(edit rng, trailer_count), top_speed }) { return }
+  }
+
+  panic("nothing parked")
+}
+
+test "among scattered boxes, the slowest and fastest rigs park as often as the others" {
+  set_time_limit(120s)
+  var rng = random.new(1), parked = 0
+  (top_speed, trailer_count) = (each(20.0, 500.0), each(1..=3))
+  for _ in 0..12 {
+    scene = Scene { ..scattered_scene(edit rng, trailer_count), top_speed }
+    parked += Int(parks_by_the_rules(scene))
+  }
+
+  expect parked >= 11
 }
 
 // The first trailer's hitch is as far ahead of its axle as the second trailer is long.

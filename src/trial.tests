@@ -1,6 +1,7 @@
 import ./block { Block }
 import ./hardware { Flaws, Parts }
 import ./rig { Pose }
+import ./route { Gear }
 import ./samples { leg_from, rig_with }
 import ./units { Direction, Point, degree, mm }
 import ./yard { Bay }
@@ -61,6 +62,28 @@ test "the yard's slip makes the motor turn further" {
   turned = -ticks.sum(truck => truck.motor)
   moved = yard.start.at.x - ticks[ticks.size - 1].pose.at.x
   expect units.divide_rounded(100 * moved, turned) == 100 - slip
+}
+
+// On coarse sensors a rig sometimes wanders off a straight, at any speed, so these are fine ones.
+test "on a straight, a rig cruises at its top speed in either gear" {
+  (top, gear) = (each(20, 133, 500), each(Gear.all))
+  yard = Yard {
+    ..open_yard(),
+    size: point(5000, 2000),
+    parts: Parts { top_speed: top * hardware.mm_per_second, sensor_step: degree / 10 },
+    flaws: Flaws { trim: 0, slip: 0 },
+    start: Pose { at: point(2500, 1000), heading: 0 },
+    bay: Bay { at: point(2145 + gear.sign * 2000, 1000), heading: 0 },
+  }
+
+  ticks = drive(yard, [leg_from(yard.rig, yard.start, gear, [(0, 2000)])]).ticks
+  expect ticks.all(truck => truck.motor.abs() <= top * 10)
+  expect ticks.any(truck => gear.sign * truck.motor * 100 >= top * 10 * 99)
+
+  // It loses a quarter of a second in setting off, and as long as 92 mm would take in slowing to a
+  // stop. Each correction of its steering slows it a little too.
+  seconds = F64(ticks.size - 1) / 100.0 - 0.25
+  expect 2000.0 < seconds * F64(top) < 2092.0 * 1.1
 }
 
 test "a slow motor is given the time that it needs" {

@@ -17,6 +17,12 @@ grep -q '^Parked: ' out
 stretches=$(grep -c '^  [fb].* mm$' out)
 [ "$(grep -c '<polyline' largest.svg)" = $((14 * stretches)) ]
 
+# It parks at both ends of the range of speeds, too.
+for speed in 20 500; do
+  { cat largest.yard; echo "speed $speed"; } | "$PROGRAM" > out
+  grep -q '^Parked: ' out
+done
+
 # The table is empty, so a plan exists, but it's 500 of this rig's units across.
 cat > smallest.yard <<END
 size 20000 20000

@@ -28,6 +28,18 @@ for rig in semi drawbar center-axle; do
   expect_exit 0 timeout 10 "$PROGRAM" "$yards/$rig.yard"
 done
 
+for rig in semi dock; do
+  for speed in 25 400; do
+    { cat "$yards/$rig.yard"; echo "speed $speed"; } > paced.yard
+    expect_exit 0 timeout 10 "$PROGRAM" paced.yard
+    sed -n 's/^Parked: .* after \([0-9]*\)\.[0-9] s\.$/\1/p' out > "$rig-$speed.seconds"
+  done
+done
+
+# The semi has over 6 m to go.
+[ "$(cat semi-400.seconds)" -lt 35 ]
+[ "$(cat semi-25.seconds)" -gt 240 ]
+
 expect_exit 4 "$PROGRAM" "$yards/dock.yard" --memory 50K
 expect_text out 'there may still be a way to park'
 
