@@ -17,11 +17,9 @@ grep -q '^Parked: ' out
 stretches=$(grep -c '^  [fb].* mm$' out)
 [ "$(grep -c '<polyline' largest.svg)" = $((14 * stretches)) ]
 
-# It parks at both ends of the range of speeds, too.
-for speed in 20 500; do
-  { cat largest.yard; echo "speed $speed"; } | "$PROGRAM" > out
-  grep -q '^Parked: ' out
-done
+# It parks at the highest speed too. slow/crawl.sh tries the lowest.
+{ cat largest.yard; echo 'speed 500'; } | "$PROGRAM" > out
+grep -q '^Parked: ' out
 
 # The table is empty, so a plan exists, but it's 500 of this rig's units across.
 cat > smallest.yard <<END
@@ -82,3 +80,6 @@ grep -q '^Parked: ' out
 
 # It has 10 bars, and is drawn where it set off and where it ended.
 [ "$(grep -c '<line' longest.svg)" = 20 ]
+
+{ cat longest.yard; echo 'speed 20'; } | "$PROGRAM" > out
+grep -q '^Parked: ' out
