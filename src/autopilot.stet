@@ -3,7 +3,7 @@ import ./array
 import ./estimate { Estimate }
 import ./gains { Errors, Gains }
 import ./hardware { Command, Parts, Readings, Speed }
-import ./rig { Rig }
+import ./rig { Rig, further_swings_more, swing_over }
 import ./route { Leg }
 import ./units { Direction, Point, degree, mm, one, scale }
 
@@ -42,6 +42,10 @@ pub fn Autopilot.new(rig: Rig, parts: Parts, route: [Leg], readings: Readings) -
 // Returns how far every hitch can swing in one tick, and still not read as its limit. A hitch can
 // be half a step past its reading, then swing, and then be read as half a step further again.
 fn room_to_swing(parts: Parts, readings: Readings) -> Int {
+  claim every hitch in readings.hitches {
+    hitch.abs() + parts.sensor_step + result < parts.hitch_limit
+  }
+
   var sharpest = 0
   for hitch in readings.hitches { sharpest = max(sharpest, hitch.abs()) }
   parts.hitch_limit - 1 - parts.sensor_step - sharpest
@@ -52,6 +56,7 @@ pub fn Autopilot.command(edit self, readings: Readings) -> Command {
   claim if result.speed < 0 {
     every hitch in readings.hitches {
       hitch.abs() + @parts.sensor_step + @rig.max_swing() < @parts.hitch_limit
+        and hitch.abs() + @parts.sensor_step + swing_over(@rig, result.speed) < @parts.hitch_limit
     }
   }
 
@@ -70,7 +75,9 @@ pub fn Autopilot.command(edit self, readings: Readings) -> Command {
   }
 
   // That's room to go at least a millimeter, so only a fast motor is ever held back.
-  Command { speed: max(speed, -@rig.travel_within(room)), steering: @steering }
+  most = @rig.travel_within(room)
+  proof further_swings_more(@rig, max(speed, -most), most)
+  Command { speed: max(speed, -most), steering: @steering }
 }
 
 // Sets the steering, and returns the speed.

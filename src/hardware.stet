@@ -1,6 +1,6 @@
 // The simulated model: its motor, its steering servo and its sensors, which all run on one clock.
 import ./array
-import ./rig { Hitches, Pose, Rig, is_small_step, max_trailers, slope }
+import ./rig { Hitches, Pose, Rig, further_swings_more, is_small_step, max_trailers, slope }
 import ./units { Point, degree, divide_rounded, mm }
 
 pub const ticks_per_second = 100
@@ -63,19 +63,21 @@ pub spec fn is_one_tick(rig: Rig, parts: Parts, flaws: Flaws, before: Truck, aft
 pub fn Truck.tick(edit self, rig: Rig, parts: Parts, flaws: Flaws, command: Command) {
   require @steering.abs() <= parts.lock
   claim is_one_tick(rig, parts, flaws, old self, self)
-  claim if @motor < 0 { command.speed < 0 }
+  claim if @motor < 0 { command.speed <= @motor }
   claim if command.speed == 0 { @motor == 0 }
 
   // The wheels turn toward the commanded angle plus the trim, and don't overshoot it.
   spec target = (command.steering + flaws.trim).clamp(-parts.lock, parts.lock)
   claim min(old @steering, target) <= @steering <= max(old @steering, target)
   claim if old @steering != target { @steering != old @steering }
-  claim is_small_step(rig, old @pose, @pose)
+  claim is_small_step(rig, old @pose, @pose, @motor)
   claim if @motor == 0 { @pose == old @pose }
 
   @steering = parts.turn_servo(@steering, command.steering + flaws.trim)
   @motor = parts.run_motor(@motor, command.speed)
-  rig.roll(edit @pose, slope(@steering), @motor * (100 - flaws.slip) / 100)
+  travel = @motor * (100 - flaws.slip) / 100
+  rig.roll(edit @pose, slope(@steering), travel)
+  proof further_swings_more(rig, travel, @motor)
 }
 
 // Returns the steering angle after one tick of turning toward the target.

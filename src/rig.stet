@@ -14,6 +14,9 @@ const placing_error = 10
 
 const min_length = 40 * mm
 
+// The claims about rolling cover steps of up to this, which is a tick of the fastest motor.
+const max_step = 5 * mm
+
 pub type Length = Int where min_length <= it <= 2000 * mm
 pub type Width = Int where 20 * mm <= it <= 500 * mm
 
@@ -48,7 +51,12 @@ pub data Axle { at: Point, heading: Int, facing: Direction }
 pub fn Rig.unit_count(self) -> Int { @lengths.size }
 pub fn Rig.trailer_count(self) -> Int { @lengths.size - 1 }
 pub fn Rig.mean_length(self) -> Int { @lengths.sum() / @lengths.size }
-pub fn Rig.shortest_length(self) -> Length { @lengths.min() else panic("the rig has no units") }
+
+pub fn Rig.shortest_length(self) -> Length {
+  claim @lengths.has(result) and every i in 0..@lengths.size { result <= @lengths[i] }
+
+  @lengths.min() else panic("the rig has no units")
+}
 
 pub inline fn Rig.shape(self, unit: Int) -> Shape {
   @shapes[unit] else Shape { front: @width / 4, rear: @width / 4, width: @width }
@@ -65,9 +73,19 @@ pub fn Rig.max_swing(self) -> Int {
   if @couplings.all(coupling => coupling == 0) { 3 * degree } else { 13 * degree / 4 }
 }
 
-// Returns how far the tractor can roll without any hitch swinging more than this. It takes the
-// shortest units that are allowed to reach `max_swing`, and longer ones swing less in proportion.
+// Returns the most that a hitch can swing while the tractor rolls this far. It takes the shortest
+// units that are allowed to reach `max_swing`, and longer ones swing less in proportion.
+pub spec fn swing_over(rig: Rig, distance: Int) -> Int {
+  claim if distance.abs() <= mm { result <= rig.max_swing() }
+
+  rig.max_swing() * min_length / mm * max(distance.abs(), mm) / rig.shortest_length()
+}
+
+// Returns how far the tractor can roll without any hitch swinging more than this.
 pub fn Rig.travel_within(self, swing: Size) -> Size {
+  require swing >= @max_swing()
+  claim result >= mm and swing_over(self, result) <= swing
+
   swing * @shortest_length() / (@max_swing() * min_length / mm)
 }
 
@@ -78,29 +96,49 @@ pub fn slope(steering: Int) -> Ratio {
   units.sin(steering) * one / units.cos(steering)
 }
 
-// Returns true if the rig hasn't jumped from one pose to the other.
-pub spec fn is_small_step(rig: Rig, from: Pose, to: Pose) -> Bool {
-  (to.at.x - from.at.x).abs() <= mm
-    and (to.at.y - from.at.y).abs() <= mm
-    and (to.heading - from.heading).abs() <= 3 * degree / 2
-    and every i in 0..max_trailers { (to.hitches[i] - from.hitches[i]).abs() <= rig.max_swing() }
+// Returns true if the rig has moved no more than rolling this far could move it.
+pub spec fn is_small_step(rig: Rig, from: Pose, to: Pose, distance: Int) -> Bool {
+  (to.at.x - from.at.x).abs() <= distance.abs()
+    and (to.at.y - from.at.y).abs() <= distance.abs()
+    and (to.heading - from.heading).abs() * mm <= 3 * degree / 2 * distance.abs()
+    and every i in 0..max_trailers {
+      (to.hitches[i] - from.hitches[i]).abs() <= swing_over(rig, distance)
+    }
+}
+
+pub proof fn further_swings_more(rig: Rig, distance: Int, further: Int) {
+  require distance.abs() <= further.abs()
+  claim swing_over(rig, distance) <= swing_over(rig, further)
 }
 
 // Rolls the tractor a short distance, which is negative in reverse. No wheel slides sideways.
 pub fn Rig.roll(self, edit pose: Pose, steering_slope: Ratio, distance: Int) {
-  claim if distance.abs() <= mm { is_small_step(self, old pose, pose) }
+  claim if distance.abs() <= max_step { is_small_step(self, old pose, pose, distance) }
   claim if distance == 0 { pose == old pose }
 
   var turn = turn_over(distance * steering_slope, @lengths[0]), travel = distance
   pose.at = pose.at.moved(Direction.of(pose.heading + turn / 2), distance)
   pose.heading += turn
   spec var left = distance * steering_slope
-  proof if distance.abs() <= mm { tractor_is_slow(distance, steering_slope) }
+  spec (is_short, reach) = (distance.abs() <= max_step, max(distance.abs(), mm))
+  proof tractor_is_slow(distance, steering_slope, reach)
+  proof turn_is_small(left, @lengths[0], min_length, distance.abs())
+  prove (pose.at.x - (old pose).at.x).abs() <= distance.abs()
+    and (pose.at.y - (old pose).at.y).abs() <= distance.abs()
   for i in 0..@trailer_count() {
     invariant turn == turn_over(left, @lengths[i])
-    invariant if distance.abs() <= mm { is_slow(travel, left, i) and turn.abs() <= 13 * degree / 8 }
-    invariant if distance.abs() <= mm and @max_swing() == 3 * degree {
-      travel.abs() <= mm and turn.abs() <= 3 * degree / 2
+    invariant if is_short {
+      is_slow(travel, left, i, reach) and 1000 * left.abs() <= 1134 * one * reach
+    }
+
+    invariant if is_short and @max_swing() == 3 * degree {
+      travel.abs() <= reach and left.abs() <= reach * one
+    }
+
+    invariant if is_short {
+      every j in 0..i {
+        (pose.hitches[j] - old pose.hitches[j]).abs() <= swing_over(self, distance)
+      }
     }
 
     invariant if distance == 0 { travel == 0 and turn == 0 and pose == old pose }
@@ -117,13 +155,14 @@ pub fn Rig.roll(self, edit pose: Pose, steering_slope: Ratio, distance: Int) {
     travel = divide_rounded(pull.along(halfway), one)
 
     prove if @max_swing() == 3 * degree { pull.sway == 0 }
-    prove if pull.sway == 0 and pull.travel.abs() <= mm {
-      pull.along(halfway).abs() <= mm * one and pull.across(halfway).abs() <= mm * one
+    proof if is_short and pull.sway == 0 and pull.travel.abs() <= reach {
+      no_sway_is_no_faster(pull, halfway, reach)
     }
 
-    proof if distance.abs() <= mm {
+    proof if is_short {
       sway_is_small(left, @lengths[i], @couplings[i])
-      trailer_is_slow(pull, left, halfway, i)
+      trailer_is_slow(pull, left, halfway, i, reach)
+      swing_is_small(self, i, left, pull.across(halfway), distance)
     }
 
     spec left = pull.across(halfway)
@@ -156,12 +195,7 @@ pub fn Rig.rolled(self, pose: Pose, steering_slope: Ratio, distance: Int) -> Pos
 }
 
 // Returns the angle that a unit turns through, when its front end goes `left / one` to the left.
-inline fn turn_over(left: Int, length: Length) -> Int {
-  claim if left.abs() <= mm * one { result.abs() <= 3 * degree / 2 }
-  claim if left.abs() <= 1134 * one { result.abs() <= 13 * degree / 8 }
-
-  left * radian / one / length
-}
+inline fn turn_over(left: Int, length: Length) -> Int { left * radian / one / length }
 
 // Returns each unit's axle. The entries past the last trailer repeat the tractor's.
 pub fn Rig.axles(self, pose: Pose) -> [Axle; max_units] {

@@ -98,3 +98,20 @@ test "the shortest rig's hitch swings more than 3 degrees in a millimeter, behin
   swing = rig.rolled(bent, -one, -mm).hitches[0] - bent.hitches[0]
   expect 3 * degree < swing <= rig.max_swing()
 }
+
+test "the fastest motor's tick ends where five short ones would" (seed: u32) {
+  var rng = random.new(seed), pose = origin
+  length = [40, 200, 2000][rng.below(3)] * mm
+  var rig = Rig { width: 20 * mm, lengths: List.filled(max_units, length) }
+  for i in 0..max_trailers {
+    rig.couplings[i] = rng.between(-length / 4, length / 2)
+    pose.hitches[i] = rng.between(-90 * degree, 90 * degree)
+  }
+
+  (steering_slope, sign) = (rng.between(-one, one), each(-1, 1))
+  at_once = rig.rolled(pose, steering_slope, sign * 5 * mm)
+  for _ in 0..5 { rig.roll(edit pose, steering_slope, sign * mm) }
+  for unit, axle in rig.axles(at_once) {
+    expect axle.at.distance_to(rig.axles(pose)[unit].at) < mm / 5
+  }
+}

@@ -6,15 +6,56 @@ spec fn most_sway(left: Int) -> Int { left.abs() * 5001 / 10_000 }
 
 spec fn square(value: Int) -> Int { value * value }
 
-// Returns true if no coupling on this unit goes more than about 1.12 mm. That's the root of 1 plus
-// a half squared, and each trailer adds a little for rounding.
-spec fn is_slow(travel: Int, left: Int, unit: Int) -> Bool {
-  square(travel * one) + square(most_sway(left)) <= (1_251_000 + 7000 * unit) * one * one
+// Returns true if no coupling on this unit goes more than about 1.12 times `reach`. That's the root
+// of 1 plus a half squared, and each trailer adds a little for rounding.
+spec fn is_slow(travel: Int, left: Int, unit: Int, reach: Int) -> Bool {
+  1000 * (square(travel * one) + square(most_sway(left))) <= (1251 + 7 * unit) * square(reach * one)
 }
 
-proof fn tractor_is_slow(distance: Int, steering_slope: Ratio) {
-  require distance.abs() <= mm
-  claim is_slow(distance, distance * steering_slope, 0)
+proof fn tractor_is_slow(distance: Int, steering_slope: Ratio, reach: Int) {
+  require distance.abs() <= reach
+  claim (distance * steering_slope).abs() <= distance.abs() * one
+  claim is_slow(distance, distance * steering_slope, 0, reach)
+
+  prove (distance * steering_slope).abs() <= distance.abs() * one
+
+  units.square_is_bounded(distance * one, reach * one)
+  units.square_is_bounded(10_000 * most_sway(distance * steering_slope), 5001 * reach * one)
+}
+
+proof fn turn_is_small(left: Int, length: Length, shortest: Length, reach: Int) {
+  require shortest <= length
+  claim if left.abs() <= reach * one {
+    turn_over(left, length).abs() * shortest <= 60 * degree * reach
+  }
+
+  claim if 1000 * left.abs() <= 1134 * one * reach {
+    turn_over(left, length).abs() * shortest <= 65 * degree * reach
+  }
+
+  spec turn = turn_over(left, length)
+  prove turn.abs() * length * one <= left.abs() * radian
+  mul_monotonic(shortest, length, turn.abs())
+}
+
+// A hitch swings by the difference between the turns of the units on each side of it.
+proof fn swing_is_small(rig: Rig, hitch: Int, left: Int, next_left: Int, distance: Int) {
+  require 0 <= hitch < rig.lengths.size - 1
+
+  spec (reach, most) = (max(distance.abs(), mm), max(left.abs(), next_left.abs()))
+
+  require 1000 * most <= 1134 * one * reach, rig.max_swing() != 3 * degree or most <= reach * one
+
+  spec swing = turn_over(left, rig.lengths[hitch]) - turn_over(next_left, rig.lengths[hitch + 1])
+  claim swing.abs() <= swing_over(rig, distance)
+
+  spec shortest = rig.shortest_length()
+  turn_is_small(left, rig.lengths[hitch], shortest, reach)
+  turn_is_small(next_left, rig.lengths[hitch + 1], shortest, reach)
+  prove rig.max_swing() == 3 * degree or rig.max_swing() == 13 * degree / 4
+  prove swing.abs() * shortest <= rig.max_swing() * min_length / mm * reach by {
+    cases rig.max_swing() == 3 * degree
+  }
 }
 
 proof fn sway_is_small(left: Int, length: Length, coupling: Int) {
@@ -26,15 +67,19 @@ proof fn sway_is_small(left: Int, length: Length, coupling: Int) {
 }
 
 // A trailer only sees its hitch's move from another side, so the move is no longer than it was.
-proof fn trailer_is_slow(pull: Pull, left: Int, hitch: Int, unit: Int) {
-  require 0 <= unit < max_trailers, is_slow(pull.travel, left, unit)
+proof fn trailer_is_slow(pull: Pull, left: Int, hitch: Int, unit: Int, reach: Int) {
+  require 0 <= unit < max_trailers, mm <= reach <= max_step, is_slow(pull.travel, left, unit, reach)
   require pull.sway.abs() <= most_sway(left), hitch + 90 * degree <= Int.max_value()
-  claim pull.across(hitch).abs() <= 1134 * one
-  claim is_slow(divide_rounded(pull.along(hitch), one), pull.across(hitch), unit + 1)
+  claim 1000 * pull.across(hitch).abs() <= 1134 * one * reach
+  claim is_slow(divide_rounded(pull.along(hitch), one), pull.across(hitch), unit + 1, reach)
 
   spec (ahead, sway) = (pull.travel * one, pull.sway)
   spec (sine, cosine) = (Int(units.sin(hitch)), Int(units.cos(hitch)))
-  spec bound = (1_251_000 + 7000 * unit) * one * one
+  spec bound = square(ahead) + square(sway)
+  units.square_is_bounded(sway, most_sway(left))
+  square_is_positive(reach)
+  prove 1000 * bound <= (1251 + 7 * unit) * square(reach * one)
+  prove 1000 * bound <= 1279 * square(reach * one) by { cases unit }
   units.sines_stay_near_the_circle(hitch)
   turning_keeps_length(ahead, sway, sine, cosine, bound)
   spec (exact_along, exact_across) = (ahead * cosine + sway * sine, ahead * sine - sway * cosine)
@@ -44,9 +89,17 @@ proof fn trailer_is_slow(pull: Pull, left: Int, hitch: Int, unit: Int) {
   square_is_positive(exact_across)
 
   spec (travel, across) = (divide_rounded(pull.along(hitch), one), pull.across(hitch))
-  rounding_adds_little(exact_along, travel * one * one, one * one / 2 + one)
-  rounding_adds_little(exact_across, across * one, one)
+  rounding_adds_little(exact_along, travel * one * one, one * one / 2 + one, reach)
+  rounding_adds_little(exact_across, across * one, one, reach)
   units.square_is_bounded(most_sway(across), across.abs())
+  prove is_slow(travel, across, unit + 1, reach) by { cases unit }
+}
+
+proof fn no_sway_is_no_faster(pull: Pull, hitch: Int, reach: Int) {
+  require pull.sway == 0,
+    pull.travel.abs() <= reach <= max_step,
+    hitch + 90 * degree <= Int.max_value()
+  claim pull.along(hitch).abs() <= reach * one and pull.across(hitch).abs() <= reach * one
 }
 
 proof fn turning_keeps_length(x: Int, y: Int, sine: Int, cosine: Int, bound: Int) {
@@ -58,12 +111,19 @@ proof fn turning_keeps_length(x: Int, y: Int, sine: Int, cosine: Int, bound: Int
     == (square(x) + square(y)) * (square(sine) + square(cosine))
 }
 
-proof fn rounding_adds_little(exact: Int, rounded: Int, error: Int) {
-  require square(exact) <= square(1134 * one * one), (rounded - exact).abs() <= error <= one * one
-  claim exact.abs() <= 1134 * one * one
-  claim square(rounded) <= square(exact) + 2269 * one * one * error
+proof fn rounding_adds_little(exact: Int, rounded: Int, error: Int, reach: Int) {
+  require reach >= mm, square(10_000 * exact) <= square(11_335 * one * one * reach)
+  require (rounded - exact).abs() <= error <= one * one
+  claim 10_000 * exact.abs() <= 11_335 * one * one * reach
+  claim 1_000_000 * square(rounded)
+    <= 1_000_000 * square(exact) + 2269 * one * one * error * square(reach)
+
+  prove 10_000 * exact.abs() <= 11_335 * one * one * reach
 
   units.square_is_bounded(rounded, exact.abs() + error)
+  mul_monotonic(mm, reach, reach)
+  prove 1_000_000 * (2 * exact.abs() + error) <= 2269 * one * one * square(reach)
+  mul_monotonic(1_000_000 * (2 * exact.abs() + error), 2269 * one * one * square(reach), error)
 }
 
 proof fn square_is_positive(value: Int) { claim square(value) >= 0 }

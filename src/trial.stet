@@ -24,7 +24,7 @@ pub spec fn is_safe(yard: Yard, truck: Truck) -> Bool {
 
 pub spec fn follows(yard: Yard, before: Truck, after: Truck) -> Bool {
   hardware.is_one_tick(yard.rig, yard.parts, yard.flaws, before, after)
-    and rig.is_small_step(yard.rig, before.pose, after.pose)
+    and rig.is_small_step(yard.rig, before.pose, after.pose, after.motor)
     and (after.motor != 0 or after.pose == before.pose)
 }
 
@@ -74,6 +74,11 @@ fn tick(yard: Yard, edit truck: Truck, edit autopilot: Autopilot) {
   claim autopilot.parts == yard.parts and autopilot.rig == yard.rig
   claim follows(yard, old truck, truck)
 
+  // The rig never goes faster than the yard's top speed, in either direction.
+  claim truck.motor.abs() <= yard.parts.top_speed
+  claim (truck.pose.at.x - (old truck).pose.at.x).abs() <= yard.parts.top_speed
+  claim (truck.pose.at.y - (old truck).pose.at.y).abs() <= yard.parts.top_speed
+
   // The autopilot is given this tick's readings, and the yard's own hardware carries out its
   // answer.
   claim Truck.tick.calls.size == 1
@@ -93,6 +98,9 @@ fn tick(yard: Yard, edit truck: Truck, edit autopilot: Autopilot) {
 
   command = autopilot.command(truck.read(yard.parts))
   truck.tick(yard.rig, yard.parts, yard.flaws, command)
+  proof if truck.motor < 0 {
+    rig.further_swings_more(yard.rig, truck.motor, command.speed)
+  }
 }
 
 // Allows a twentieth of the top speed, and half a minute in each leg to swing the slowest servo.
