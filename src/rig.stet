@@ -142,7 +142,6 @@ pub fn Rig.roll(self, edit pose: Pose, steering_slope: Ratio, distance: Int) {
     }
 
     invariant if distance == 0 { travel == 0 and turn == 0 and pose == old pose }
-    invariant every j in i..max_trailers { pose.hitches[j] == old pose.hitches[j] }
 
     pull = Pull { travel, sway: sway_of(turn, @couplings[i]) }
 
@@ -154,7 +153,6 @@ pub fn Rig.roll(self, edit pose: Pose, steering_slope: Ratio, distance: Int) {
     turn = trailer_turn
     travel = divide_rounded(pull.along(halfway), one)
 
-    prove if @max_swing() == 3 * degree { pull.sway == 0 }
     proof if is_short and pull.sway == 0 and pull.travel.abs() <= reach {
       no_sway_is_no_faster(pull, halfway, reach)
     }

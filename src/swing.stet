@@ -17,12 +17,11 @@ proof fn tractor_is_slow(distance: Int, steering_slope: Ratio, reach: Int) {
   claim (distance * steering_slope).abs() <= distance.abs() * one
   claim is_slow(distance, distance * steering_slope, 0, reach)
 
-  prove (distance * steering_slope).abs() <= distance.abs() * one
-
   units.square_is_bounded(distance * one, reach * one)
-  units.square_is_bounded(10_000 * most_sway(distance * steering_slope), 5001 * reach * one)
 }
 
+// A unit turns by 57.3 degrees times its front's move over its length. These bounds are for the
+// shortest unit, and are half of `max_swing` when that's 40 mm long and `reach` is a millimeter.
 proof fn turn_is_small(left: Int, length: Length, shortest: Length, reach: Int) {
   require shortest <= length
   claim if left.abs() <= reach * one {
@@ -32,10 +31,6 @@ proof fn turn_is_small(left: Int, length: Length, shortest: Length, reach: Int) 
   claim if 1000 * left.abs() <= 1134 * one * reach {
     turn_over(left, length).abs() * shortest <= 65 * degree * reach
   }
-
-  spec turn = turn_over(left, length)
-  prove turn.abs() * length * one <= left.abs() * radian
-  mul_monotonic(shortest, length, turn.abs())
 }
 
 // A hitch swings by the difference between the turns of the units on each side of it.
@@ -52,18 +47,12 @@ proof fn swing_is_small(rig: Rig, hitch: Int, left: Int, next_left: Int, distanc
   spec shortest = rig.shortest_length()
   turn_is_small(left, rig.lengths[hitch], shortest, reach)
   turn_is_small(next_left, rig.lengths[hitch + 1], shortest, reach)
-  prove rig.max_swing() == 3 * degree or rig.max_swing() == 13 * degree / 4
-  prove swing.abs() * shortest <= rig.max_swing() * min_length / mm * reach by {
-    cases rig.max_swing() == 3 * degree
-  }
+  prove swing.abs() * shortest <= rig.max_swing() * min_length / mm * reach
 }
 
 proof fn sway_is_small(left: Int, length: Length, coupling: Int) {
   require coupling.abs() <= length.ceil_div(2)
   claim sway_of(turn_over(left, length), coupling).abs() <= most_sway(left)
-
-  spec turn = turn_over(left, length)
-  prove turn.abs() * length * one <= left.abs() * radian
 }
 
 // A trailer only sees its hitch's move from another side, so the move is no longer than it was.
@@ -77,9 +66,7 @@ proof fn trailer_is_slow(pull: Pull, left: Int, hitch: Int, unit: Int, reach: In
   spec (sine, cosine) = (Int(units.sin(hitch)), Int(units.cos(hitch)))
   spec bound = square(ahead) + square(sway)
   units.square_is_bounded(sway, most_sway(left))
-  square_is_positive(reach)
-  prove 1000 * bound <= (1251 + 7 * unit) * square(reach * one)
-  prove 1000 * bound <= 1279 * square(reach * one) by { cases unit }
+  prove 1000 * bound <= 1279 * square(reach * one)
   units.sines_stay_near_the_circle(hitch)
   turning_keeps_length(ahead, sway, sine, cosine, bound)
   spec (exact_along, exact_across) = (ahead * cosine + sway * sine, ahead * sine - sway * cosine)
@@ -92,7 +79,7 @@ proof fn trailer_is_slow(pull: Pull, left: Int, hitch: Int, unit: Int, reach: In
   rounding_adds_little(exact_along, travel * one * one, one * one / 2 + one, reach)
   rounding_adds_little(exact_across, across * one, one, reach)
   units.square_is_bounded(most_sway(across), across.abs())
-  prove is_slow(travel, across, unit + 1, reach) by { cases unit }
+  prove is_slow(travel, across, unit + 1, reach)
 }
 
 proof fn no_sway_is_no_faster(pull: Pull, hitch: Int, reach: Int) {
@@ -118,12 +105,7 @@ proof fn rounding_adds_little(exact: Int, rounded: Int, error: Int, reach: Int) 
   claim 1_000_000 * square(rounded)
     <= 1_000_000 * square(exact) + 2269 * one * one * error * square(reach)
 
-  prove 10_000 * exact.abs() <= 11_335 * one * one * reach
-
   units.square_is_bounded(rounded, exact.abs() + error)
-  mul_monotonic(mm, reach, reach)
-  prove 1_000_000 * (2 * exact.abs() + error) <= 2269 * one * one * square(reach)
-  mul_monotonic(1_000_000 * (2 * exact.abs() + error), 2269 * one * one * square(reach), error)
 }
 
 proof fn square_is_positive(value: Int) { claim square(value) >= 0 }
