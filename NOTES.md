@@ -13,8 +13,8 @@ There are none.
 5. A rig that's reported as parked drove there from the start, and is standing in the bay.
 6. The steering never turns faster than its servo can, or past its lock.
 7. The rig never goes faster than its top speed, in either direction.
-8. A yard with no `speed` line, or with `speed 100`, gives the output and drawing that test/unchanged.sh
-   pins: the line changes nothing for a yard that doesn't use it.
+8. A yard with no `speed` line, or with `speed 100`, gives exactly the output and drawing that it gave
+   before there was such a line.
 
 ## Other rules
 - The autopilot gets the tractor's position and heading from an overhead camera, to the nearest
@@ -58,6 +58,8 @@ There are none.
   it. The clock's 100 ticks a second and the servo's speed don't depend on it.
 - The rig cruises at its top speed where it can, and stops without coasting. It slows for its servo and
   at the end of a leg, and waits when its servo is 10 degrees behind.
+- A leg's length in the report is added up tick by tick in whole micrometers, so it comes out short by
+  about 0.05% at the default speed, and 0.25% at the lowest.
 - A `speed` that's out of range or isn't whole is bad input, and so is a second `speed` line.
 - A slip that isn't a whole percentage is rounded to one.
 - A hitch sensor reads the middle of its step, and straight ahead is on the line between two steps.

@@ -102,6 +102,11 @@ Where a hitch is outside a body, a bar of no width joins them. Bars have to stay
 clear of boxes, but may pass under any unit. Two hitched bodies that touch or overlap when the rig is
 straight ride over each other. No other bodies may ever touch.
 
+The time that's reported is the run's at the yard's `speed`. The rig cruises at that speed, less the
+slip, but slows while its servo is behind and over the last 40 mm of each leg. So if a higher speed
+saves little time, the servo is what's holding it back. The semi sample takes 271 s at 25, 72 s at 100
+and 23 s at 400. A short, fast rig also slows when it's reversing with a hitch near its limit.
+
 ### How reliably real rigs park
 These were measured at random docks between two parked trucks, on tables of about 5.5 by 4 rig
 lengths, with the default hardware and memory. The plain rig is the same yard without its `body` and
@@ -124,6 +129,10 @@ There are two limits.
   equal, no steering can hold that trailer in reverse. With offsets of 62 to 95 mm and later trailers
   of 80 to 160 mm, 17 of 24 parked.
 
+Speed makes little difference. Of 280 random docks with 1 to 3 trailers, some with slow servos, heavy
+slip or a 2 mm tolerance, all parked at each of 20, 100 and 500. A fast rig has more of its routes
+rejected, and a slow one takes longer to simulate: the largest rig takes most of a minute at 20.
+
 ## How it works
 Backing in is driving out, played backward. So src/search.stet grows one tree of short moves from
 the start and another from the bay, and marks each pose that it reaches in a bit grid. Where the
@@ -136,20 +145,25 @@ The proofs are about calls that return. Overflow and indexes are checked at run 
 
 - **A rig that's reported as parked drove there.** Its run begins at rest at the start, and ends
   stopped within the bay's tolerance. No tick is left out: each is the one before, rolled by the
-  motor's travel less the yard's slip, so the tractor moves at most 1 mm along x or y, and no hitch
-  swings more than 3 degrees, or 3.25 if a coupling is off its axle. That it rolls as a real rig
-  would, and measuring its distance from the bay, are only tested.
+  motor's travel less the yard's slip. In a tick of up to 1 mm, no hitch swings more than 3 degrees,
+  or 3.25 if a coupling is off its axle. That bound grows in proportion for a longer tick, and shrinks
+  in proportion to the shortest unit's length from 40 mm up. That it rolls as a real rig would, and
+  measuring its distance from the bay, are only tested.
+- **The motor never runs faster than the yard's top speed,** forward or backward, at any tick of any
+  route, and the tractor's rear axle moves no further than that allows along x or y. Reading the
+  `speed` line, reaching that speed in half a second and cruising at it are only tested.
 - **A run is only accepted if every tick of it passed the check** that each body and bar is on
   the table and apart from every obstacle, that each hitch is within its limit, and that every two
   bodies are apart, unless they're hitched and touch or overlap when straight. That's checked on
   every run, and it's proved that the search returns no other as parked. Two rectangles that the
   check calls apart share no point, and each axle is placed behind its coupling. The sines, the
   rectangle around each axle, which bars there are and where, and that each outline is grown by
-  enough to cover its rounding, are only tested. Nothing is checked between two ticks.
+  enough to cover its rounding, are only tested. Nothing is checked between two ticks,
+  which are 1 mm apart at the default speed and 5 mm at the highest.
 - **Reversing never takes a hitch to its limit,** either as it's measured or as it really is, on
-  any route, accepted or not, and with any coupling that's allowed. The autopilot never reverses
-  while a hitch reads within a sensor step and those 3 or 3.25 degrees of the limit, and once it has
-  stopped, it stays stopped.
+  any route, accepted or not, and with any coupling and speed that's allowed. The autopilot never
+  reverses while a hitch reads within a sensor step and those 3 or 3.25 degrees of the limit, and once
+  it has stopped, it stays stopped.
 - **The steering never turns faster than the servo can, or past its lock,** at any tick. It turns
   toward the autopilot's angle plus the yard's trim.
 - Every route is driven on the yard's own hardware, so those limits and sensors are the ones given.
@@ -173,9 +187,10 @@ The proofs are about calls that return. Overflow and indexes are checked at run 
 That plans are found at all, that they end by backing in, that the autopilot follows them, the
 reading of yards and options, the report's other numbers, the drawings, and that `--svg` leaves every
 yard alone. A tool that never parked would meet every claim above, so the tests fail unless
-the sample yards and most of 120 random ones park, half of them with true bodies and couplings. The
-four samples that have neither also have to give the same bytes as before those lines were added.
+the sample yards and most of 120 random ones park, half of them with true bodies and couplings, and
+most of 72 more at the lowest and highest speeds. The samples also have to give the same bytes as before
+`speed` was added, without that line and with `speed 100`.
 
 src/model.tests is a separate model of a yard, in floats. The clearance check is compared with it
 for rigs of any size. So is every tick of the runs in random yards, which have up to five trailers,
-bodies, couplings, slanted boxes and varied hardware, and so are the tracks in both drawings.
+bodies, couplings, slanted boxes and varied hardware and speeds, and so are the tracks in both drawings.
