@@ -141,47 +141,49 @@ run touches anything, folds or misses the bay, the search goes on, and in time s
 finer grid.
 
 ## What's proved
+These hold for the yard as the tool has read it. Reading it, and printing the report, are only tested.
 The proofs are about calls that return. Overflow and indexes are checked at run time.
 
 - **A rig that's reported as parked drove there.** Its run begins at rest at the start, and ends
   stopped within the bay's tolerance. No tick is left out: each is the one before, rolled by the
-  motor's travel less the yard's slip. In a tick of up to 1 mm, no hitch swings more than 3 degrees,
-  or 3.25 if a coupling is off its axle. That bound grows in proportion for a longer tick, and shrinks
-  in proportion to the shortest unit's length from 40 mm up. That it rolls as a real rig would, and
-  measuring its distance from the bay, are only tested.
+  motor's travel less the yard's slip. That it rolls as a real rig would, and measuring its distance
+  from the bay, are only tested.
 - **The motor never runs faster than the yard's top speed,** forward or backward, at any tick of any
-  route, and the tractor's rear axle moves no further than that allows along x or y. Reading the
-  `speed` line, reaching that speed in half a second and cruising at it are only tested.
-- **A run is only accepted if every tick of it passed the check** that each body and bar is on
-  the table and apart from every obstacle, that each hitch is within its limit, and that every two
-  bodies are apart, unless they're hitched and touch or overlap when straight. That's checked on
-  every run, and it's proved that the search returns no other as parked. Two rectangles that the
-  check calls apart share no point, and each axle is placed behind its coupling. The sines, the
-  rectangle around each axle, which bars there are and where, and that each outline is grown by
-  enough to cover its rounding, are only tested. Nothing is checked between two ticks,
-  which are 1 mm apart at the default speed and 5 mm at the highest.
+  route. The middle of the tractor's rear axle moves no further than that allows along x or y, though
+  the rig's corners can go faster in a turn. Reaching the top speed in half a second, and cruising at
+  it, are only tested.
+- **A rig is only reported as parked if every tick of its run passed the clearance check,** with each
+  hitch short of its limit. The check is that each body and bar is on the table and apart from every
+  obstacle, and that no two bodies touch, unless one rides over the other. Two rectangles that it calls
+  apart share no point, and each axle is placed behind its coupling. That those rectangles cover the
+  real bodies and bars, rounding included, is only tested.
+- **Nothing is checked between two ticks.** In that time the tractor rolls up to 1 mm at the default
+  speed, and 5 mm at the highest. So in a run that's reported as parked, a corner can graze a box, or a
+  bar can pass right through a thin post. That has been seen with a 1 mm post at `speed 400`.
 - **Reversing never takes a hitch to its limit,** either as it's measured or as it really is, on
   any route, accepted or not, and with any coupling and speed that's allowed. The autopilot never
-  reverses while a hitch reads within a sensor step and those 3 or 3.25 degrees of the limit, and once
-  it has stopped, it stays stopped.
+  reverses while a hitch reads within a sensor step and 3 degrees of the limit, or 3.25 if a coupling
+  is off its axle. That it then gives up the route is only tested. Once it has given up, it stays
+  stopped.
 - **The steering never turns faster than the servo can, or past its lock,** at any tick. It turns
   toward the autopilot's angle plus the yard's trim.
 - Every route is driven on the yard's own hardware, so those limits and sensors are the ones given.
-- **The verdict is out of memory exactly when the search says that its memory is full,** or that
-  its grid doesn't fit. It never says that it has run out of moves once its memory is full. The
-  report's words for that verdict begin "Out of search memory: there may still be a way to park".
-  Unless the input or the output fails, a run without `--check` exits with 4 for that verdict alone,
-  and with 0 only for a parked rig. The other messages' wording, and printing them, are only tested.
-- **The grid and the nodes fit in the budget,** and growing the trees allocates nothing. The size
+- **Running out of search memory is always reported as just that.** The verdict is out of memory
+  exactly when the search says that its memory is full, or that its grid doesn't fit. A search whose
+  memory is full never says that it has run out of moves. The report for that verdict begins "Out of
+  search memory: there may still be a way to park". Unless the input or the output fails, a run without
+  `--check` exits with 4 for that verdict alone, and with 0 only for a parked rig. The other messages'
+  wording is only tested.
+- **The search's grid and nodes fit in the budget,** and growing the trees allocates nothing. The size
   that's counted for a node, and that each search is freed before the next, are only tested.
 - A rig that passes the clearance check standing straight on the bay's mark is never told that it
   doesn't fit. Finding room short of the mark is only tested.
-- The check's last word is `no` exactly when a normal run's verdict is that the rig doesn't fit, and
-  it doesn't try to park. Its two measurements, and that `--check` selects it, are only tested.
+- `--check` says that there's no room in the bay exactly when a normal run would say that the rig
+  doesn't fit, and it doesn't try to park. Its two measurements, and reading the option, are only tested.
 - The first route that's accepted is used. A search tries at most 200 routes, and there are four
-  searches before it gives up for want of a route.
+  searches before the tool gives up for want of a route.
 - The angle that's worked out for "Sharpest hitch" is the largest of the run, to either side.
-- Setting a bit of the grid changes no other.
+- Setting a bit of the search's grid changes no other.
 
 ## What's only tested
 That plans are found at all, that they end by backing in, that the autopilot follows them, the
