@@ -56,6 +56,7 @@ pub data Scene {
   outlines: Map<Int, Outline> = Map(),
   couplings: Map<Int, F64> = Map(),
   start: Spot,
+  hitches: List<F64> = [],  // at the start
   bay: Spot,
   boxes: List<Rectangle> = [],
   tolerance: (F64, F64) = (10.0, 3.0),
@@ -80,7 +81,7 @@ pub fn Scene.text(self) -> Text {
     size {@size.0} {@size.1}
     tractor {@lengths[0]} {@width}
     trailers {@lengths[1..].map(length => "{length}").join(" ")}
-    start {@start.text()}
+    start {@start.text()} {@hitches.map(hitch => "{hitch}").join(" ")}
     bay {@bay.text()}
     tolerance {@tolerance.0} {@tolerance.1}
     speed {@top_speed}
@@ -183,6 +184,41 @@ pub fn Scene.clearance(self, pose: Pose) -> F64 {
   }
 
   least
+}
+
+// Returns the least gap between a box and a body or a bar, on its way from one pose to the next.
+// When two rectangles meet, a corner of one is the first to enter the other.
+pub fn Scene.clearance_between(self, from: Pose, to: Pose) -> F64 {
+  parts_after = @bodies(to) + @bars(to)
+  var least = F64.infinity()
+  for i, before in @bodies(from) + @bars(from) {
+    after = parts_after[i]
+    for box in @boxes {
+      for gap in corner_gaps(box, box, before, after) + corner_gaps(before, after, box, box) {
+        least = min(least, gap)
+      }
+    }
+  }
+
+  least
+}
+
+// Returns how far each of the other's corners stays from a rectangle. As the rectangle sees it, the
+// corner moves in a straight line.
+fn corner_gaps(
+  before: Rectangle,
+  after: Rectangle,
+  other_before: Rectangle,
+  other_after: Rectangle,
+) -> List<F64> {
+  (starts, ends) = (other_before.corners(), other_after.corners())
+  List.filled_by(4, i => {
+    ((x, y), (end_x, end_y)) = (before.center.offset_of(starts[i]), after.center.offset_of(ends[i]))
+    start = Spot { x, y, heading: (end_y - y).atan2(end_x - x).to_degrees() }
+    length = (end_x - x).hypot(end_y - y)
+    path = Rectangle { center: start.moved(length / 2.0), length, width: 0.0 }
+    gap_between(Rectangle { ..before, center: Spot { x: 0.0, y: 0.0, heading: 0.0 } }, path)
+  })
 }
 
 pub fn Scene.tail(self, pose: Pose) -> Spot {

@@ -324,3 +324,37 @@ test "a yard is no harder for facing along the x axis" {
 
   expect east.ticks.size < west.ticks.size * 12 / 10
 }
+
+// The post starts just ahead of the drawbar, which sweeps over it if the rig pulls away.
+test "a drawbar doesn't pass through a thin post" {
+  (top_speed, side) = (each(100.0, 400.0, 500.0), each(0.0, 1.0))
+  post = Rectangle {
+    center: Spot { x: 2847.0, y: 3038.0, heading: 0.0 },
+    length: side,
+    width: side,
+  }
+
+  scene = Scene {
+    size: (7000.0, 5000.0),
+    width: 185.0,
+    lengths: [340.0, 430.0],
+    outlines: Map.of_pairs([
+      (0, Outline { front: 100.0, rear: 60.0, width: 185.0 }),
+      (1, Outline { front: -300.0, rear: 100.0, width: 185.0 }),
+    ]),
+    couplings: Map.of_pairs([(1, 150.0)]),
+    start: Spot { x: 3000.0, y: 3000.0, heading: 0.0 },
+    hitches: [50.0],
+    bay: Spot { x: 5500.0, y: 100.0, heading: 90.0 },
+    boxes: [post],
+    tolerance: (15.0, 3.0),
+    top_speed,
+  }
+
+  match verdict_for(scene.text()) {
+    :parked(run) => for i in 1..run.ticks.size {
+      expect scene.clearance_between(run.ticks[i - 1].pose, run.ticks[i].pose) > 0.0
+    }
+    verdict => expect verdict is :no_route_found
+  }
+}
