@@ -197,9 +197,16 @@ fn parks_by_the_rules(scene: Scene) -> Bool {
   expect start.all(axle => axle.heading == scene.start.heading)
 
   for i, truck in run.ticks {
-    expect scene.clearance(truck.pose) > 0.0
+    gap = scene.clearance(truck.pose)
+    expect gap > 0.0
     expect truck.pose.hitches.all(hitch => in_degrees(hitch).abs() < scene.hitch_limit)
-    if i > 0 { check_tick(scene, run.ticks[i - 1], truck) }
+    if i == 0 { continue }
+    check_tick(scene, run.ticks[i - 1], truck)
+
+    // No part of these rigs goes this far in a tick.
+    if gap < 15.0 {
+      expect scene.clearance_between(run.ticks[i - 1].pose, truck.pose) > 0.0
+    }
   }
 
   (distance, angle) = scene.miss(last.pose)

@@ -1,10 +1,13 @@
+import random { Rng }
 import ./block { Block }
 import ./hardware { Flaws, Parts }
+import ./model { Outline, Scene, Spot, draw, draw_coupling }
 import ./rig { Pose }
 import ./route { Gear }
 import ./samples { leg_from, rig_with }
 import ./units { Direction, Point, degree, mm }
 import ./yard { Bay }
+import ./yard_file
 
 fn point(x: Int, y: Int) -> Point { Point { x: x * mm, y: y * mm } }
 
@@ -102,6 +105,59 @@ test "a pin that only the middle of the run would touch rejects it" {
   longer = Yard { ..yard, bay: Bay { at: point(445, 1000), heading: 0 } }
   expect longer.is_clear(longer.start) and longer.is_clear(longer.target())
   expect drive(longer, backing(longer, 0, 700)) fails :collided
+}
+
+// A bent rig at any speed, with drawbars, on an empty table where it's parked wherever it stops.
+fn roomy_scene(edit rng: Rng) -> Scene {
+  var scene = Scene {
+    size: (8000.0, 8000.0),
+    width: draw(edit rng, 20, 60),
+    lengths: List.filled_by(rng.between(2, 4), _ => draw(edit rng, 150, 500)),
+    start: Spot { x: 4000.0, y: 4000.0, heading: draw(edit rng, -180, 180) },
+    bay: Spot { x: 4000.0, y: 4000.0, heading: 0.0 },
+    tolerance: (20_000.0, 180.0),
+    top_speed: draw(edit rng, 20, 500),
+    hitch_limit: 90.0,
+  }
+
+  for unit in 1..scene.lengths.size {
+    scene.hitches.push(draw(edit rng, -30, 30))
+    scene.couplings[unit] = draw_coupling(edit rng, scene.lengths, unit)
+    scene.outlines[unit] = Outline { front: draw(edit rng, -140, -100), rear: 10.0, width: 20.0 }
+  }
+
+  scene
+}
+
+// Returns a point on a bar, or a tenth of a millimeter inside a body's corner.
+fn covered_point(edit rng: Rng, scene: Scene, pose: Pose) -> Point {
+  parts = scene.bodies(pose) + scene.bars(pose)
+  part = parts[rng.below(parts.size)]
+  (end, side) = ([-1.0, 1.0][rng.below(2)], [-1.0, 1.0][rng.below(2)])
+  spot = if part.width == 0.0 {
+    part.center.moved(end * rng.float() * max(part.length / 2.0 - 0.1, 0.0))
+  } else {
+    part.center.moved(end * (part.length / 2.0 - 0.1), side * (part.width / 2.0 - 0.1))
+  }
+
+  spot.straight_pose().at
+}
+
+// The autopilot can't see boxes, so it drives just the same with the pin there.
+test "a pin anywhere that the rig covers, at any moment of a tick, rejects the run" (seed: u32) {
+  var rng = random.new(seed)
+  scene = roomy_scene(edit rng)
+  yard = yard_file.parse(scene.text())
+  (gear, steering) = (Gear.all[rng.below(2)], rng.between(-20, 20))
+  route = [leg_from(yard.rig, yard.start, gear, [(steering, 40)])]
+  ticks = drive(yard, route).ticks
+  for _ in 0..5 {
+    i = rng.between(1, ticks.size - 1)
+    travel = ticks[i].motor * rng.below(100 - yard.flaws.slip) / 100
+    pose = yard.rig.rolled(ticks[i - 1].pose, rig.slope(ticks[i].steering), travel)
+    pin = Block(covered_point(edit rng, scene, pose), Direction.of(rng.below(360) * degree), 0, 0)
+    expect drive(Yard { ..yard, obstacles: [pin] }, route) fails :collided
+  }
 }
 
 test "a run that ends short of the bay is rejected" {
