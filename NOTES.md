@@ -5,7 +5,8 @@ There are none.
 
 ## Rules that must always hold
 1. At every tick of an accepted plan, every true body and bar is clear of obstacles and the table's edge,
-   and units that must stay apart do.
+   and units that must stay apart do. Between two ticks, no body or bar passes through a box, however
+   thin, at any speed.
 2. With any coupling and speed allowed, the autopilot stops reversing before a hitch reaches its limit,
    measured or real.
 3. Running out of search memory is never reported as proof that parking is impossible.
@@ -44,6 +45,8 @@ There are none.
   it says that there is room for a rig that starts parked. Half a millimeter is rounded up.
 - Touching counts as a collision, and so can a gap that's within the rounding: some hundredths of a
   millimeter for the sample rigs, and up to a millimeter for the largest rig and box.
+- From one tick to the next, a box and a body or bar have to keep a gap along the same edge, of either
+  one. So a run is also rejected if two corners pass within about a tick's travel of each other.
 - A rig that starts touching something, or at a hitch's limit, is bad input.
 - Every plan ends by backing in, and aims to leave the whole rig straight, on the bay's mark or short
   of it within the tolerance. If the rig doesn't fit that way, no plan is found.

@@ -20,6 +20,19 @@ test "slanted blocks can lie side by side" {
   expect not are_apart(block(0, 0, 45, 100, 5), block(-7, 7, 45, 100, 5))
 }
 
+test "a thin block that has changed sides hasn't stayed apart from a pin" {
+  (heading, pin) = (each(0, 30, 90), block(0, 0, each(0, 30, 45), 0, 0))
+  expect are_apart(block(2, -2, heading, 100, 0), pin)
+    and are_apart(block(-2, 2, heading, 100, 0), pin)
+  expect not stays_apart(block(2, -2, heading, 100, 0), block(-2, 2, heading, 100, 0), pin)
+  expect stays_apart(block(2, -2, heading, 100, 0), block(1, -1, heading, 100, 0), pin)
+}
+
+test "a block can slide along a wall or turn past a pin, by much more than the gap" {
+  expect stays_apart(block(0, 0, 45, 100, 5), block(20, 20, 45, 100, 5), block(-8, 8, 45, 500, 5))
+  expect stays_apart(block(0, 0, 40, 100, 5), block(0, 0, 50, 100, 5), block(-4, 4, 0, 0, 0))
+}
+
 // Returns how far the nearest of b's corners is outside the best of a's edges.
 fn gap_outside(a: Block, b: Block) -> F64 {
   corners = a.corners()

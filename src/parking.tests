@@ -332,14 +332,12 @@ test "a yard is no harder for facing along the x axis" {
   expect east.ticks.size < west.ticks.size * 12 / 10
 }
 
-// The post starts just ahead of the drawbar, which sweeps over it if the rig pulls away.
+// At x = 2847 the post is just ahead of the drawbar, which sweeps over it if the rig pulls away. At
+// 2810 it's just behind.
 test "a drawbar doesn't pass through a thin post" {
   (top_speed, side) = (each(100.0, 400.0, 500.0), each(0.0, 1.0))
-  post = Rectangle {
-    center: Spot { x: 2847.0, y: 3038.0, heading: 0.0 },
-    length: side,
-    width: side,
-  }
+  x = each(2847.0, 2810.0)
+  post = Rectangle { center: Spot { x, y: 3038.0, heading: 0.0 }, length: side, width: side }
 
   scene = Scene {
     size: (7000.0, 5000.0),
@@ -362,6 +360,6 @@ test "a drawbar doesn't pass through a thin post" {
     :parked(run) => for i in 1..run.ticks.size {
       expect scene.clearance_between(run.ticks[i - 1].pose, run.ticks[i].pose) > 0.0
     }
-    verdict => expect verdict is :no_route_found
+    verdict => expect verdict is :no_route_found and x == 2847.0
   }
 }

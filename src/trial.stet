@@ -28,11 +28,12 @@ pub spec fn follows(yard: Yard, before: Truck, after: Truck) -> Bool {
     and (after.motor != 0 or after.pose == before.pose)
 }
 
-// No tick is left out, so the rig can't get past an obstacle, or into the bay, between two of them.
+// No tick is left out, and the rig doesn't get through an obstacle between two of them.
 pub spec fn is_accepted(yard: Yard, ticks: [Truck]) -> Bool {
   ticks.size > 0
     and ticks[0] == Truck { pose: yard.start, steering: 0, motor: 0 }
     and every i in 1..ticks.size { follows(yard, ticks[i - 1], ticks[i]) }
+    and every i in 1..ticks.size { yard.is_clear_between(ticks[i - 1].pose, ticks[i].pose) }
     and ticks[ticks.size - 1].motor == 0
     and yard.is_parked(ticks[ticks.size - 1].pose)
     and every truck in ticks { is_safe(yard, truck) }
@@ -51,6 +52,10 @@ pub fn drive(yard: Yard, route: [Leg]) -> Run {
     invariant if ticks.size > 0 { follows(yard, ticks[ticks.size - 1], truck) }
 
     if not yard.is_clear(truck.pose) { fail Rejection.collided }
+    if ticks.last() is some(before) and not yard.is_clear_between(before.pose, truck.pose) {
+      fail Rejection.collided
+    }
+
     if truck.pose.hitches.any(hitch => hitch.abs() >= yard.parts.hitch_limit) {
       fail Rejection.folded
     }

@@ -1,5 +1,6 @@
-// A parking problem, and the two questions that are asked of a pose: is it clear, and is it parked?
-import ./block { Block, are_apart }
+// A parking problem, and the questions that are asked of a pose: is it clear, is the way to it
+// clear, and is it parked?
+import ./block { Block, are_apart, stays_apart }
 import ./hardware { Flaws, Parts }
 import ./rig { Axle, End, Pose, Rig, is_pair_clear }
 import ./units { Direction, Point, degree, mm }
@@ -81,6 +82,47 @@ fn Yard.has_room_for(self, body: Block) -> Bool {
 spec fn is_free(yard: Yard, body: Block) -> Bool {
   opaque
   body.is_within(yard.size) and every obstacle in yard.obstacles { are_apart(body, obstacle) }
+}
+
+// Returns true if no body or bar passes through an obstacle, on a short step between two poses.
+pub fn Yard.is_clear_between(self, from: Pose, to: Pose) -> Bool {
+  claim if result {
+    every unit in 0..@rig.lengths.size {
+      @has_way_for_unit(unit, @rig.axles(from)[unit], @rig.axles(to)[unit])
+    }
+  }
+
+  (before, after) = (@rig.axles(from), @rig.axles(to))
+  for unit in 0..@rig.unit_count() {
+    if not @has_way_for_unit(unit, before[unit], after[unit]) { return false }
+  }
+
+  true
+}
+
+fn Yard.has_way_for_unit(self, unit: Int, from: Axle, to: Axle) -> Bool {
+  claim if result {
+    every obstacle in @obstacles {
+      stays_apart(@rig.body(unit, from, 0), @rig.body(unit, to, 0), obstacle) and every end: End {
+        if @rig.has_bar(unit, end) {
+          stays_apart(@rig.bar(unit, end, from, 0), @rig.bar(unit, end, to, 0), obstacle)
+        }
+      }
+    }
+  }
+
+  @has_way_for(@rig.body(unit, from, 0), @rig.body(unit, to, 0))
+    and @has_way_for_bar(unit, :front, from, to)
+    and @has_way_for_bar(unit, :rear, from, to)
+}
+
+fn Yard.has_way_for_bar(self, unit: Int, end: End, from: Axle, to: Axle) -> Bool {
+  not @rig.has_bar(unit, end)
+    or @has_way_for(@rig.bar(unit, end, from, 0), @rig.bar(unit, end, to, 0))
+}
+
+fn Yard.has_way_for(self, from: Block, to: Block) -> Bool {
+  @obstacles.all(obstacle => stays_apart(from, to, obstacle))
 }
 
 // Returns how far the last trailer is from where it should be parked, and by what angle.
