@@ -149,6 +149,93 @@ pub proof fn apart_blocks_share_no_point(a: Block, b: Block, on_a: Spot, on_b: S
   }
 }
 
+// A block that's said to stay apart from an obstacle hasn't gone through it. Take any spot on the
+// block and any on the obstacle. Along some line that's fixed to the table or to the block, the one
+// is on the same side of the other before and after.
+pub proof fn no_spot_changes_sides(
+  from: Block,
+  to: Block,
+  obstacle: Block,
+  on_block: Spot,
+  on_obstacle: Spot,
+  parts: Int,
+) {
+  require parts > 0, is_on(from, on_block, parts), is_on(to, on_block, parts)
+  require is_on(obstacle, on_obstacle, parts)
+
+  spec before = Sighting { a: from, b: obstacle, on_a: on_block, on_b: on_obstacle, parts }
+  spec after = Sighting { ..before, a: to }
+  spec (x, y) = (Direction { x: 1, y: 0 }, Direction { x: 0, y: 1 })
+  claim if stays_apart(from, to, obstacle) {
+    is_same_side(before, x, after, x)
+      or is_same_side(before, y, after, y)
+      or is_same_side(before, obstacle.axis, after, obstacle.axis)
+      or is_same_side(before, obstacle.axis.left(), after, obstacle.axis.left())
+      or is_same_side(before, from.axis, after, to.axis)
+      or is_same_side(before, from.axis.left(), after, to.axis.left())
+  }
+
+  kept_gap_keeps_side(before, x, after, x)
+  kept_gap_keeps_side(before, y, after, y)
+  kept_gap_keeps_side(before, obstacle.axis, after, obstacle.axis)
+  kept_gap_keeps_side(before, obstacle.axis.left(), after, obstacle.axis.left())
+  kept_gap_keeps_side(before, from.axis, after, to.axis)
+  kept_gap_keeps_side(before, from.axis.left(), after, to.axis.left())
+}
+
+// A spot on each of two blocks.
+data Sighting { a: Block, b: Block, on_a: Spot, on_b: Spot, parts: Int }
+
+spec fn is_real(seen: Sighting) -> Bool {
+  seen.parts > 0 and is_on(seen.a, seen.on_a, seen.parts) and is_on(seen.b, seen.on_b, seen.parts)
+}
+
+// How far the first spot is beyond the second.
+spec fn lead(seen: Sighting, line: Direction) -> Int {
+  along(x_of(seen.a, seen.on_a, seen.parts), y_of(seen.a, seen.on_a, seen.parts), line)
+    - along(x_of(seen.b, seen.on_b, seen.parts), y_of(seen.b, seen.on_b, seen.parts), line)
+}
+
+spec fn is_same_side(
+  before: Sighting,
+  line: Direction,
+  after: Sighting,
+  new_line: Direction,
+) -> Bool {
+  opaque
+  (lead(before, line) > 0 and lead(after, new_line) > 0)
+    or (lead(before, line) < 0 and lead(after, new_line) < 0)
+}
+
+proof fn kept_gap_keeps_side(
+  before: Sighting,
+  line: Direction,
+  after: Sighting,
+  new_line: Direction,
+) {
+  require is_real(before), is_real(after), before.b == after.b
+  claim if keeps_gap(before.a, line, after.a, new_line, before.b) {
+    is_same_side(before, line, after, new_line)
+  }
+
+  gap_parts_every_spot(before, line)
+  gap_parts_every_spot(after, new_line)
+}
+
+proof fn gap_parts_every_spot(seen: Sighting, line: Direction) {
+  require is_real(seen)
+  claim if has_gap_along(seen.a, seen.b, line) {
+    if offset_along(seen.a, seen.b, line) > 0 { lead(seen, line) > 0 } else { lead(seen, line) < 0 }
+  }
+
+  stays_in_reach(seen.a, seen.on_a, seen.parts, line)
+  stays_in_reach(seen.b, seen.on_b, seen.parts, line)
+  spec reach = reach_of(seen.a, line) + reach_of(seen.b, line)
+  prove if has_gap_along(seen.a, seen.b, line) {
+    offset_along(seen.a, seen.b, line).abs() * one * seen.parts > reach * seen.parts
+  }
+}
+
 // Every point of a block that's called within a rectangle is strictly inside it.
 pub proof fn no_point_sticks_out(block: Block, corner: Point, spot: Spot, parts: Int) {
   require parts > 0, is_on(block, spot, parts)
