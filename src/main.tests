@@ -1,7 +1,7 @@
 // These tests run the real main on a simulated machine.
 import random
 import tasks
-import server/scenarios { CommandResult, read_file, run_command, write_file }
+import server/scenarios { CommandResult, read_file, read_file_bytes, run_command, write_file }
 
 const lined_up = """
   size 600 1200
@@ -79,6 +79,25 @@ test "the drawing doesn't replace a yard that came through a pipe" with scenario
   with_tool(() => {
     expect run_command("-m 0 --svg in", input: lined_up).exit_code == 2
     expect read_file("in") == lined_up
+  })
+}
+
+test "the drawing doesn't replace a yard that the tool can't read" with scenarios {
+  utf16 = concat([[u8(0xff), 0xfe], lined_up.bytes.flat_map(byte => [byte, 0].map(half => half))])
+  precious = each(
+    concat([lined_up.replace("size", "Size")]),
+    concat(["My loading dock\n", lined_up]),
+    concat(["Start the drawing with <svg>.\n"]),
+    utf16,
+  )
+
+  flag = each("", "--check")
+  with_tool(() => {
+    write_file("old.yard", precious)
+    result = run_command("{flag} --svg old.yard", input: lined_up)
+    expect result.exit_code == 2 and result.stdout == ""
+    expect result.stderr.contains("old.yard") and result.stderr.contains("overwrite")
+    expect read_file_bytes("old.yard") == precious
   })
 }
 
