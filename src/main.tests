@@ -1,7 +1,9 @@
 // These tests run the real main on a simulated machine.
 import random
 import tasks
-import server/scenarios { CommandResult, read_file, read_file_bytes, run_command, write_file }
+import server/scenarios {
+  CommandResult, read_file, read_file_bytes, run_command, start_command, write_file,
+}
 
 const lined_up = """
   size 600 1200
@@ -98,6 +100,56 @@ test "the drawing doesn't replace a yard that the tool can't read" with scenario
     expect result.exit_code == 2 and result.stdout == ""
     expect result.stderr.contains("old.yard") and result.stderr.contains("overwrite")
     expect read_file_bytes("old.yard") == precious
+  })
+}
+
+// Each file is some padding, then a first word, and then anything at all.
+test "--svg replaces a drawing or an empty file, and no other" (seed: u32, rest: List<u8>)
+    with scenarios {
+  var rng = random.new(seed)
+  blank = ["", " ", "\r\n\t", "\n".repeat(rng.between(4080, 4100))][rng.below(4)]
+  padding = ["", "\u{feff}"][rng.below(2)] + blank
+  others = [
+    "<sv g",
+    "<SVG",
+    "<html>",
+    "<?XML",
+    "<!-- -->",
+    "# <svg",
+    "x\n<svg",
+    "\u{0}<svg",
+    "size",
+  ]
+  (contents, may_replace) = match rng.below(8) {
+    0 => (List<u8>(), true)
+    1 => (concat([padding, ["", "<", "<sv", "<?xm"][rng.below(4)], " "]), false)
+    2 => (concat([padding, [u8(rng.between(61, 238))], rest]), false)
+    3 | 4 => (concat([padding, others[rng.below(others.size)], rest]), false)
+    else => (concat([padding, ["<svg", "<?xml"][rng.below(2)], rest]), true)
+  }
+
+  flags = ["-m 0", "--check"][rng.below(2)]
+  with_tool(() => {
+    fresh = run_command("in {flags} --svg new")
+    write_file("mine", contents)
+    result = run_command("in {flags} --svg mine")
+    if may_replace {
+      expect result == fresh and read_file("mine") == read_file("new")
+    } else {
+      expect result.exit_code == 2 and result.stdout == "" and read_file_bytes("mine") == contents
+      expect result.stderr.contains("mine") and result.stderr.contains("overwrite")
+    }
+  })
+}
+
+test "--svg doesn't replace a file that was saved after the tool started" with scenarios {
+  flags = each("-m 0", "--check")
+  with_tool(() => {
+    tool = start_command("{flags} --svg mine", piped_input: lined_up)
+    _ = tasks.sleep(1s)
+    write_file("mine", lined_up)
+    tool.close_input()
+    expect tool.wait_for_exit(1s) == 2 and read_file("mine") == lined_up
   })
 }
 
