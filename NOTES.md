@@ -1,7 +1,8 @@
 # Notes
 
 ## Open questions
-There are none.
+- Does a file that holds only blank space or a byte order mark count as empty for `--svg`? It's taken
+  not to, so it's left alone.
 
 ## Rules that must always hold
 1. At every tick of an accepted plan, every true body and bar is clear of obstacles and the table's edge,
@@ -16,6 +17,7 @@ There are none.
 7. The rig never goes faster than its top speed, in either direction.
 8. A yard with no `speed` line, or with `speed 100`, gives exactly the output and drawing that it gave
    before there was such a line.
+9. `--svg` never replaces a file that's neither empty nor a drawing.
 
 ## Other rules
 - The autopilot gets the tractor's position and heading from an overhead camera, to the nearest
@@ -70,6 +72,7 @@ There are none.
 - The search keeps a margin from obstacles, from 25% of the rig's width on its first grid to 4% on its
   last. It only goes closer while it's leaving a start or a bay that's closer.
 - The search tries at most 200 routes on each of its four grids.
-- `--svg` is written even if there's no plan, and never replaces a yard, which is any file whose first
-  word, comments aside, is one of a yard's keywords. A file that can't be read isn't replaced either.
+- `--svg` is written even if there's no plan. Its file is looked at before the yard is read, and again
+  before anything is printed. One that can't be read isn't replaced. /dev/stdout, /dev/fd/1 and
+  /dev/stderr count as devices, and are added to even if they lead to a file.
 - The sketch has color only on a terminal, and not if NO_COLOR is set.

@@ -55,6 +55,9 @@ with 0 either way, and `--svg` then draws the yard without tracks.
     Tail: 425 2500
     Room in the bay: yes
 
+`--svg` only replaces a file that's empty, or that begins with `<svg` or `<?xml`, blank space and a UTF-8
+byte order mark aside. Any other is left alone, and the tool prints an error and exits with 2.
+
 `--memory 256M` sets the search's budget, which is 64M by default. It covers the bit grid and the
 search's nodes, but not the yard itself or the record of a run. A search on a large table takes its
 whole budget at the outset, so don't give it more than the machine has.

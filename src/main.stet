@@ -9,8 +9,11 @@ import ./parking { Result }
 import ./report
 import ./sketch
 import ./svg
+import ./trial { Run }
 import ./yard { Yard }
 import ./yard_file
+
+const byte_order_mark = "\u{feff}"
 
 // Backs a model truck and its trailers into a loading bay.
 data Options {
@@ -43,20 +46,32 @@ fn read_budget(text: Str) -> Size {
   fail Failure.bad_input("--memory needs a size, such as 64M")
 }
 
-// This goes by what's in the file, since the yard may have reached us through a pipe.
-fn holds_a_yard(path: Path) -> Bool {
-  if io.stat(path)?.kind != :file { return false }
-  var reader = io.reader(path)
-  while reader.read_line() is some(line) {
-    if yard_file.has_keyword(line.utf8_lossy()) is some(answer) { return answer }
-  }
+// Returns true if saving a drawing here would lose nothing, unless it's another drawing.
+fn may_overwrite(output: cli.File) -> Bool {
+  // These are only added to, even when they lead to a file.
+  if output.text() is "/dev/stdout" | "/dev/fd/1" | "/dev/stderr" { return true }
+  if io.stat(output.path())?.kind != :file { return true }
 
-  false
+  var reader = io.reader(output.path())
+  if reader.fill(byte_order_mark.size) == 0 { return true }
+  if reader.buffered().starts_with(byte_order_mark) { reader.skip(byte_order_mark.size) }
+  while reader.fill(1) > 0 and reader.buffered()[0].is_space() { reader.skip(1) }
+  _ = reader.fill("<?xml".size)
+  reader.buffered().starts_with("<svg") or reader.buffered().starts_with("<?xml")
 }
 
 fn refuse_overwrite(output: cli.File) {
-  is_yard = holds_a_yard(output.path()) catch e { fail Failure.bad_input("{e}") }
-  if is_yard { fail Failure.bad_input("--svg would overwrite a yard") }
+  claim if succeeds { may_overwrite(output) returned true }
+
+  is_allowed = may_overwrite(output) catch e {
+    fail Failure.bad_input("--svg won't overwrite a file that it can't read: {e}")
+  }
+
+  if not is_allowed {
+    fail Failure.bad_input(
+      "--svg won't overwrite {output.text()}, which is neither empty nor a drawing"
+    )
+  }
 }
 
 fn run(options: Options) -> u8 {
@@ -83,8 +98,7 @@ fn run(options: Options) -> u8 {
   result = parking.park(yard, budget)
   has_color = Terminal.is_terminal(:output) and Env.get("NO_COLOR") is none
   tracks = sketch.draw(yard, result.verdict.run(), has_color)
-  print(tracks + report.describe(yard, result, budget))
-  if options.svg is some(output) { save_drawing(output, svg.draw(yard, result.verdict.run())) }
+  write_out(tracks + report.describe(yard, result, budget), options.svg, yard, result.verdict.run())
   report.status_of(result.verdict).exit_code
 }
 
@@ -96,9 +110,18 @@ fn check(options: Options) -> u8 {
   if options.svg is some(output) { refuse_overwrite(output) }
   yard = read_yard(options.file)
 
-  print(report.measurements(yard))
-  if options.svg is some(output) { save_drawing(output, svg.draw(yard, none)) }
+  write_out(report.measurements(yard), options.svg, yard, none)
   0
+}
+
+// The drawing's file is looked at again, since it may have been saved while we read or searched.
+fn write_out(text: Str, drawing: cli.File?, yard: Yard, driven: Run?) {
+  claim before save_drawing(output, _) { refuse_overwrite(output) returned _ }
+
+  output = drawing else return print(text)
+  refuse_overwrite(output)
+  print(text)
+  save_drawing(output, svg.draw(yard, driven))
 }
 
 fn print(text: Str) {
@@ -110,6 +133,9 @@ fn save_drawing(output: cli.File, picture: Str) {
 }
 
 fn main() -> u8 {
+  // So the drawing is all that's ever saved, and never without a look at what it replaces.
+  claim never uses files except [files.read, write_out]
+
   options = cli.read<Options>("yard") catch e { return cli.report(e) }
   (if options.check { check(options) } else { run(options) }) catch failure {
     match failure {

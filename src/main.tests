@@ -22,6 +22,10 @@ fn refusal(message: Str) -> CommandResult {
   CommandResult { exit_code: 2, stderr: "yard: {message}\n" }
 }
 
+fn kept(name: Str) -> CommandResult {
+  refusal("--svg won't overwrite {name}, which is neither empty nor a drawing")
+}
+
 test "it parks a rig from a file, or from standard input" with scenarios {
   with_tool(() => {
     result = run_command("in -m 1M")
@@ -71,7 +75,7 @@ test "without a plan, the drawing has the yard and no tracks" with scenarios {
 test "the drawing never replaces the yard, and one that can't be saved exits with 3"
     with scenarios {
   with_tool(() => {
-    expect run_command("in --svg ./in") == refusal("--svg would overwrite a yard")
+    expect run_command("in --svg ./in") == kept("./in")
     expect read_file("in") == lined_up
     expect run_command("in -m 0 --svg missing/out.svg").exit_code == 3
   })
@@ -142,14 +146,24 @@ test "--svg replaces a drawing or an empty file, and no other" (seed: u32, rest:
   })
 }
 
+test "--check draws over an empty file, its own drawing and an edited one" with scenarios {
+  with_tool(() => {
+    write_file("out.svg", each("", "\u{feff}\n <?xml version=\"1.0\"?>\n<svg/>\n"))
+    expect run_command("--check --svg out.svg", input: semi) == checked(1145, "425 2500", "yes")
+    expect run_command("--check --svg out.svg", input: drawbar) == checked(1270, "690 2990", "yes")
+    expect read_file("out.svg") is some(picture) and picture.contains("0 0 7000.0 5000.0")
+  })
+}
+
 test "--svg doesn't replace a file that was saved after the tool started" with scenarios {
   flags = each("-m 0", "--check")
   with_tool(() => {
-    tool = start_command("{flags} --svg mine", piped_input: lined_up)
+    tool = start_command("{flags} --svg mine")
     _ = tasks.sleep(1s)
     write_file("mine", lined_up)
+    tool.type_text(lined_up)
     tool.close_input()
-    expect tool.wait_for_exit(1s) == 2 and read_file("mine") == lined_up
+    expect tool.wait_for_exit(1s) == 2 and tool.stdout() == "" and read_file("mine") == lined_up
   })
 }
 
@@ -337,7 +351,7 @@ test "a real rig's bad input is refused, with or without --check" with scenarios
 
     expect run_command("in {flag} -m lots") == refusal("--memory needs a size, such as 64M")
     write_file("mine", "coupling 1 5\n" + lined_up)
-    expect run_command("in {flag} --svg mine") == refusal("--svg would overwrite a yard")
+    expect run_command("in {flag} --svg mine") == kept("mine")
   })
 }
 
@@ -424,6 +438,6 @@ test "a bad speed line is refused, with or without --check" with scenarios {
     }
 
     write_file("mine", "speed 200\n" + straight)
-    expect run_command("in {flag} --svg mine") == refusal("--svg would overwrite a yard")
+    expect run_command("in {flag} --svg mine") == kept("mine")
   })
 }

@@ -59,15 +59,10 @@ pub fn parse(text: Str) -> Yard {
   yard
 }
 
-// Says whether the line begins as a yard's lines do. Returns none for a blank line or a comment.
-pub fn has_keyword(line: Str) -> Bool? { Keyword.from_name(try words_in(line).first()) is not none }
-
-fn words_in(line: Str) -> List<Str> { line.cut('#').0.words().list() }
-
 fn read_lines(text: Str) -> List<Line> {
   var lines = List<Line>()
   for index, whole in text.trim_prefix("\u{feff}").lines() {
-    words = words_in(whole)
+    words = whole.cut('#').0.words().list()
     first = words.first() else continue
     line_number = index + 1
     keyword = Keyword.from_name(first) else {

@@ -60,16 +60,26 @@ for output in mine.yard hard.yard soft.yard; do
   expect_exit 2 "$PROGRAM" mine.yard --svg "$output"
   expect_exit 2 "$PROGRAM" --svg "$output" < mine.yard
   cat mine.yard | expect_exit 2 "$PROGRAM" --svg "$output"
-  expect_text err '--svg would overwrite a yard'
+  expect_text err "--svg won't overwrite $output"
   cmp mine.yard "$yards/shuffle.yard"
 done
 
 # It does replace an earlier drawing.
-echo old > out.svg
+echo '<svg/>' > out.svg
 expect_exit 0 "$PROGRAM" --svg out.svg < mine.yard
 expect_text out.svg '<polyline'
 expect_exit 0 "$PROGRAM" mine.yard --svg out.svg
 
-# The drawing can go down a pipe, which mustn't be read to see whether it's a yard.
+# The drawing can go down a pipe, which mustn't be read to see what it holds.
 "$PROGRAM" mine.yard --svg /dev/stdout | cat > out
 expect_text out '<polyline'
+
+# Standard output and error are only added to, even if they go to a file that isn't empty.
+for stream in /dev/stdout /dev/fd/1 /dev/stderr; do
+  echo earlier > log
+  "$PROGRAM" mine.yard --svg "$stream" >> log 2>> log
+  expect_text log earlier
+  expect_text log '<polyline'
+done
+
+expect_exit 0 "$PROGRAM" mine.yard --svg /dev/null
