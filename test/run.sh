@@ -28,6 +28,20 @@ for rig in semi drawbar center-axle; do
   expect_exit 0 timeout 10 "$PROGRAM" "$yards/$rig.yard"
 done
 
+# Parks a yard within ten seconds. A semicolon separates its lines.
+expect_parks() {
+  echo "$1" | tr ';' '\n' > given.yard
+  expect_exit 0 timeout 10 "$PROGRAM" given.yard
+}
+
+# These start bent, and need only pull ahead.
+for hitches in '45 40' '40 45' '45 45' '-45 -40'; do
+  expect_parks "$(grep -v '^start' "$yards/drawbar.yard"); start 1500 3000 0 $hitches"
+done
+
+expect_parks 'size 4000 3000; tractor 100 60; trailers 180 160 160; start 1000 1500 0 45 45 0
+  bay 2000 100 90'
+
 for rig in semi dock; do
   for speed in 25 400; do
     { cat "$yards/$rig.yard"; echo "speed $speed"; } > paced.yard
