@@ -189,12 +189,15 @@ fn real_scene(edit rng: Rng, trailer_count: Int) -> Scene {
 }
 
 // Returns true if the rig parked. It may give up, but it mustn't be wrong.
-fn parks_by_the_rules(scene: Scene) -> Bool {
-  :parked(run) = park(yard_file.parse(scene.text()), 1 << 20).verdict else return false
+fn parks_by_the_rules(scene: Scene, budget: Size = 1 << 20) -> Bool {
+  :parked(run) = park(yard_file.parse(scene.text()), budget).verdict else return false
   (first, last) = (run.ticks[0], run.ticks[run.ticks.size - 1])
   start = scene.axles(first.pose)
   expect start[0].distance_to(scene.start) < 0.001 and first.steering == 0
-  expect start.all(axle => axle.heading == scene.start.heading)
+  expect start[0].heading == scene.start.heading
+  for i in 1..start.size {
+    expect start[i - 1].heading - start[i].heading == (scene.hitches.get(i - 1) else 0.0)
+  }
 
   for i, truck in run.ticks {
     gap = scene.clearance(truck.pose)
@@ -311,6 +314,53 @@ test "among scattered boxes, the slowest and fastest rigs park as often as the o
   }
 
   expect parked >= 11
+}
+
+// Returns true if a meter straight ahead touches nothing, and keeps every hitch a tenth short of
+// its limit.
+fn can_pull_ahead(scene: Scene) -> Bool {
+  yard = yard_file.parse(scene.text()) catch _ { return false }
+  samples.leg_from(yard.rig, yard.start, :forward, [(0, 1000)]).waypoints.all(waypoint => {
+    scene.clearance(waypoint.pose) > 20.0
+      and waypoint.pose.hitches.all(hitch => in_degrees(hitch).abs() < scene.hitch_limit * 0.9)
+  })
+}
+
+// Every hitch is well bent, and mostly the same way, which is what makes a bend grow.
+fn bent_scene(edit rng: Rng, trailer_count: Int) -> Scene {
+  loop {
+    (limit, side) = (rng.between(40, 70), [-1.0, 1.0][rng.below(2)])
+    var scene = Scene {
+      size: (3000.0, 2400.0),
+      width: 60.0,
+      lengths: List.filled_by(trailer_count + 1, _ => draw(edit rng, 100, 200)),
+      start: Spot { x: draw(edit rng, 700, 1500), y: 1400.0, heading: draw(edit rng, -30, 30) },
+      bay: Spot { x: 1500.0, y: 100.0, heading: 90.0 },
+      hitch_limit: F64(limit),
+    }
+
+    for unit in 1..=trailer_count {
+      bend = draw(edit rng, limit * 2 / 3, limit * 9 / 10)
+      scene.hitches.push(if rng.chance(0.8) { side * bend } else { -side * bend })
+      if rng.chance(0.3) {
+        scene.couplings[unit] = 45.0
+        scene.outlines[unit] = Outline { front: -70.0, rear: 15.0, width: 60.0 }
+      }
+    }
+
+    if can_pull_ahead(scene) { return scene }
+  }
+}
+
+test "nearly every rig that starts bent parks, if it can pull ahead" {
+  set_time_limit(120s)
+  var rng = random.new(1), parked = 0
+  (trailer_count, count) = each((1, 10), (2, 30), (3, 20))
+  for _ in 0..count {
+    parked += Int(parks_by_the_rules(bent_scene(edit rng, trailer_count), plenty))
+  }
+
+  expect parked >= count - 1
 }
 
 // The first trailer's hitch is as far ahead of its axle as the second trailer is long.
