@@ -71,6 +71,8 @@
 - The first plan that's accepted is used, and it needn't be the shortest. The same input gives the same run.
 - The search keeps a margin from obstacles, from 25% of the rig's width on its first grid to 4% on its
   last. It only goes closer while it's leaving a start or a bay that's closer.
+- A plan bends no hitch past 80% of the angle at which the autopilot stops reversing, unless it's already
+  bent further and gets no worse. But a rig may pull straight ahead from its start right up to the limit.
 - The search tries at most 200 routes on each of its four grids.
 - `--svg` is written even if there's no plan. Its file is looked at before the yard is read, and again
   before anything is printed. One that can't be read isn't replaced. /dev/stdout, /dev/fd/1 and

@@ -26,6 +26,7 @@ pub type Moves {
   max_steering: Int,
   forward_steering: Int,  // for the sharpest turn
   max_hitch: Int,
+  hitch_limit: Int,
   bends: [Bend; 2 * sharpest_turn + 1],
   gains: Gains,
 }
@@ -48,6 +49,7 @@ pub fn Moves.new(rig: Rig, parts: Parts, length: Int) -> Moves {
     // If the hitches allow little, even one move at the full angle would be too much.
     forward_steering: min(max_steering, 2 * bend_for(rig, curvature).steering),
     max_hitch,
+    hitch_limit: parts.hitch_limit,
     bends: array.filled_by(
       i => bend_for(rig, curvature * F64(i - sharpest_turn) / F64(sharpest_turn))
     ),
@@ -94,8 +96,11 @@ fn sharpest(hitches: Hitches) -> Int {
 
 // Returns none if the move would bend a hitch too far. A rig that starts out past that may still
 // move, as long as it gets no worse.
-pub fn Moves.track(self, from: Pose, move: Move) -> Track? {
-  max_hitch = max(@max_hitch, sharpest(from.hitches))
+//
+// As a bent rig pulls ahead, each bend passes back down the trailers, and can grow before it fades.
+// That takes no correcting, so a rig that's pulling away from its start needs no angle in hand.
+pub fn Moves.track(self, from: Pose, move: Move, is_pulling_away: Bool = false) -> Track? {
+  max_hitch = if is_pulling_away { @hitch_limit } else { max(@max_hitch, sharpest(from.hitches)) }
   var track = [Waypoint { pose: from, steering: 0 }; steps_per_move + 1], pose = copy from
   for step in 0..steps_per_move {
     steering = @steering(pose, move)

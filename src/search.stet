@@ -128,7 +128,6 @@ fn Search.take_next_tight(edit self, side: Side) -> (Id, Bool)? {
 // once, the costly moves would claim cells that cheaper ones were about to reach.
 fn Search.expand(edit self, id: Id, changes_gear: Bool) {
   node = @store.node(id)
-  from = node.pose.unpacked()
   gear = if changes_gear { node.move.gear.opposite() } else { node.move.gear }
 
   // The bay's root only drives out, so that every route ends by backing in.
@@ -138,7 +137,7 @@ fn Search.expand(edit self, id: Id, changes_gear: Bool) {
   for turn in [0, -1, 1, -sharpest_turn, sharpest_turn] {
     if @store.is_full() { return }
     move = Move { gear, turn: i8(turn) }
-    track = @moves.track(from, move) else continue
+    track = @track(node, move) else continue
     to = track[steps_per_move].pose
     bit = @layout.bit_of(to, 2 * Int(node.side) + Int(gear)) else continue
     if @visited.has(bit) or not @has_room(track, node.is_tight) { continue }
@@ -148,6 +147,19 @@ fn Search.expand(edit self, id: Id, changes_gear: Bool) {
     child = Node { pose: PackedPose.of(to), parent: id, side: node.side, move, is_tight }
     @store.add(child, @meetings.neighborhood(node.side, to), @delay(node, child))
   }
+}
+
+fn Search.track(self, from: Node, move: Move) -> Track? {
+  @moves.track(from.pose.unpacked(), move, @is_pulling_away(from, move))
+}
+
+// Returns true if this move, and every one before it, is straight ahead from the start.
+fn Search.is_pulling_away(self, from: Node, move: Move) -> Bool {
+  straight_ahead = Move { gear: :forward, turn: 0 }
+  if from.side != :start or move != straight_ahead { return false }
+  var node = from
+  while node.parent != no_node and node.move == straight_ahead { node = @store.node(node.parent) }
+  node.parent == no_node
 }
 
 // A rig that starts or ends in a tight spot may go without its margin, until it's in the open.
@@ -186,8 +198,7 @@ fn Search.legs_to(self, end: Id) -> List<Leg> {
   for stretch in path.chunks_by(step => step.move.gear) {
     var waypoints = List<Waypoint>()
     for step in stretch {
-      from = @store.node(step.parent).pose.unpacked()
-      track = @moves.track(from, step.move) else panic("a move couldn't be repeated")
+      track = @track(@store.node(step.parent), step.move) else panic("a move couldn't be repeated")
       _ = waypoints.pop()  // The last move's end is this one's start.
       waypoints.extend(track)
     }
