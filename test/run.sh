@@ -42,6 +42,14 @@ done
 expect_parks 'size 4000 3000; tractor 100 60; trailers 180 160 160; start 1000 1500 0 45 45 0
   bay 2000 100 90'
 
+# These turn widely, on an empty table.
+for lock in 10 12 15; do
+  expect_parks "size 4000 3000; tractor 100 60; trailers 100; start 600 1000 0; bay 2000 100 90
+    servo $lock 40"
+done
+
+expect_parks 'size 8000 6000; tractor 500 185; trailers 100; start 1500 2000 0; bay 4000 100 90'
+
 for rig in semi dock; do
   for speed in 25 400; do
     { cat "$yards/$rig.yard"; echo "speed $speed"; } > paced.yard
