@@ -5,6 +5,7 @@ import ./model {
 }
 import ./samples
 import ./yard_file
+import ./units
 
 const plenty = 8 << 20
 const corner = "size 1600 1200\ntractor 100 60\ntrailers 180\nstart 300 700 0\nbay 700 50 90\n"
@@ -361,6 +362,44 @@ test "nearly every rig that starts bent parks, if it can pull ahead" {
   }
 
   expect parked >= count - 1
+}
+
+// The rig starts facing any way, in the middle of an empty table.
+fn open_scene(edit rng: Rng, side: Int, lengths: List<F64>, lock: F64) -> Scene {
+  (x, y) = (draw(edit rng, side / 3, side * 2 / 3), draw(edit rng, side / 3, side * 2 / 3))
+  Scene {
+    size: (F64(side), F64(side)),
+    width: 60.0,
+    lengths,
+    start: Spot { x, y, heading: draw(edit rng, -180, 180) },
+    bay: Spot { x: F64(side / 2), y: 100.0, heading: 90.0 },
+    lock,
+  }
+}
+
+test "with little lock, a short rig parks from nearly anywhere on an empty table" {
+  set_time_limit(120s)
+  var rng = random.new(1), parked = 0
+  lock = each(10.0, 15.0)
+  for _ in 0..20 {
+    parked += Int(parks_by_the_rules(open_scene(edit rng, 4000, [100.0, 100.0], lock), plenty))
+  }
+
+  expect parked >= 19
+}
+
+// The table is sized to the rig's turning circle.
+test "nearly every rig parks on an empty table, however widely it turns" {
+  set_time_limit(120s)
+  var rng = random.new(1), parked = 0
+  for _ in 0..30 {
+    lengths: List<F64> = [draw(edit rng, 60, 300), draw(edit rng, 60, 150)]
+    lock = draw(edit rng, 10, 30)
+    side = units.nearest(8.0 * lengths[0] / lock.to_radians().tan()) + 1000
+    parked += Int(parks_by_the_rules(open_scene(edit rng, side, lengths, lock), plenty))
+  }
+
+  expect parked >= 29
 }
 
 // The first trailer's hitch is as far ahead of its axle as the second trailer is long.
