@@ -4,7 +4,7 @@ import ./gains { Errors, Gains }
 import ./hardware { Parts }
 import ./rig { Hitches, Pose, Rig, max_trailers, slope }
 import ./route { Gear, Waypoint }
-import ./units { nearest, radian }
+import ./units { Point, full_turn, nearest, radian }
 
 pub const steps_per_move = 8
 
@@ -55,6 +55,13 @@ pub fn Moves.new(rig: Rig, parts: Parts, length: Int) -> Moves {
     ),
     gains: gains.for_holding_a_bend(rig),
   }
+}
+
+// Returns how many of the sharpest forward moves it would take to turn the tractor right round.
+pub fn Moves.per_circle(self) -> Int {
+  origin = Pose { at: Point { x: 0, y: 0 }, heading: 0 }
+  turn_per_step = @rig.rolled(origin, slope(@forward_steering), @step).heading
+  full_turn.ceil_div(turn_per_step * steps_per_move)
 }
 
 // A long coupling can't follow a circle so tight that its hitch would be nearer the center than to

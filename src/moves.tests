@@ -57,3 +57,18 @@ test "a short trailer on a long coupling still has bends that it can hold" {
 
   expect moves.bends[0].hitches[0] < -10 * degree
 }
+
+test "the moves that are counted for a circle just complete one, for the most lopsided rigs" {
+  rig = Rig { width: 60 * mm, lengths: [each(40, 2000) * mm, each(40, 2000) * mm] }
+  (limit, step) = each((20, 10), (90, 1))
+  parts = Parts {
+    lock: each(10, 45) * degree,
+    hitch_limit: limit * degree,
+    sensor_step: step * degree,
+  }
+
+  moves = Moves(rig, parts, 10 * mm)
+  sharpest_left = Move { gear: :forward, turn: sharpest_turn }
+  turn = after(moves, origin, sharpest_left, 1)?.heading else panic("it was refused")
+  expect (moves.per_circle() - 1) * turn < 360 * degree <= moves.per_circle() * turn
+}

@@ -9,7 +9,8 @@ import ./store { Id, Node, PackedPose, Side, Store, bytes_per_node, no_node }
 import ./yard { Yard }
 
 // How closely a search looks. The grid's squares and the moves are percentages of a unit's length,
-// and the margin that's kept from obstacles is a percentage of the rig's width.
+// and the margin that's kept from obstacles is a percentage of the rig's width. A rig that turns
+// widely gets more headings than these.
 pub table Detail | square: Int | headings: Int | hitches: Int | move: Int | margin: Int {
   rough          | 45          | 32            | 0            | 70        | 25
   medium         | 33          | 48            | 1            | 52        | 16
@@ -48,10 +49,13 @@ pub fn Search.new(yard: Yard, detail: Detail, budget: Size) -> Search? {
   // A short trailer swings quickly, so it needs short steps however long the others are.
   length = min(yard.rig.mean_length(), 2 * yard.rig.shortest_length())
   move_length = length * detail.move / 100
+  moves = Moves(yard.rig, yard.parts, move_length)
   layout = Layout {
     size: yard.size,
     square: length * detail.square / 100,
-    headings: detail.headings,
+    // A turning move has to reach another sector. Otherwise it can lose its cell to a straight
+    // move every time, and a rig that turns widely never gets round.
+    headings: max(detail.headings, moves.per_circle()),
     hitches: min(detail.hitches, yard.rig.trailer_count()),
     layers: 4,
   }
@@ -62,7 +66,7 @@ pub fn Search.new(yard: Yard, detail: Detail, budget: Size) -> Search? {
 
   var search = Search {
     yard,
-    moves: Moves(yard.rig, yard.parts, move_length),
+    moves,
     move_length,
     margin: yard.rig.width * detail.margin / 100,
     layout,
