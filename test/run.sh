@@ -18,6 +18,10 @@ expect_text() {
   grep -qF -- "$2" "$1" || { echo "expected '$2' in $1, but got: $(cat "$1")"; exit 1; }
 }
 
+seconds_taken() {
+  sed -n 's/^Parked: .* after \([0-9]*\)\.[0-9] s\.$/\1/p' out
+}
+
 yards=$(dirname "$0")/../yards
 for yard in "$yards"/*.yard; do
   expect_exit 0 "$PROGRAM" "$yard"
@@ -50,11 +54,17 @@ done
 
 expect_parks 'size 8000 6000; tractor 500 185; trailers 100; start 1500 2000 0; bay 4000 100 90'
 
+# These are fast, and slip a lot, and have to stop within a millimeter or two.
+expect_parks 'size 1600 600; tractor 100 60; trailers 180; start 1000 300 0; bay 0 300 0
+  tolerance 2 3; flaws 1 15; speed 500'
+expect_parks "$(grep -v '^tolerance' "$yards/semi.yard"); tolerance 1 3; flaws 1 10; speed 400"
+[ "$(seconds_taken)" -lt 35 ]
+
 for rig in semi dock; do
   for speed in 25 400; do
     { cat "$yards/$rig.yard"; echo "speed $speed"; } > paced.yard
     expect_exit 0 timeout 10 "$PROGRAM" paced.yard
-    sed -n 's/^Parked: .* after \([0-9]*\)\.[0-9] s\.$/\1/p' out > "$rig-$speed.seconds"
+    seconds_taken > "$rig-$speed.seconds"
   done
 done
 
