@@ -36,6 +36,20 @@ test "it does the same with couplings behind the axles, or ahead of them" {
   expect status == :arrived and rig.tail(truck.pose).distance_to(rig.tail(origin)) < 10 * mm
 }
 
+test "at any speed and slip, it stops within half a millimeter of the end of its route" (
+  seed: u32,
+) {
+  var rng = random.new(seed)
+  rig = rig_with(1)
+  parts = Parts { top_speed: rng.between(20, 500) * mm_per_second }
+  flaws = Flaws { trim: rng.between(-2, 2) * degree, slip: rng.between(0, 20) }
+  start = Pose { at: Point { x: rng.below(mm), y: 0 }, heading: 0 }
+  line = leg_from(rig, start, :backward, [(0, rng.between(10, 400))])
+  (status, truck) = drive(rig, parts, flaws, start, [line])
+  end = line.waypoints[line.waypoints.size - 1].pose
+  expect status == :arrived and (rig.tail(truck.pose).x - rig.tail(end).x).abs() < mm / 2
+}
+
 test "it waits for a very slow servo" {
   rig = rig_with(2)
   parts = Parts { servo_speed: 5 * degree }
