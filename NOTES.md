@@ -62,7 +62,8 @@
 - The motor takes half a second to reach its top speed, whatever that is, and the tires' slip comes off
   it. The clock's 100 ticks a second and the servo's speed don't depend on it.
 - The rig cruises at its top speed where it can, and stops without coasting. It slows for its servo and
-  at the end of a leg, and waits when its servo is 10 degrees behind.
+  at the end of a leg, and waits when its servo is 10 degrees behind. It takes the last 4 mm into the
+  bay at no more than 10 mm a second.
 - A leg's length in the report is added up tick by tick in whole micrometers, so it comes out short by
   about 0.05% at the default speed, and 0.25% at the lowest.
 - A `speed` that's out of range or isn't whole is bad input, and so is a second `speed` line.

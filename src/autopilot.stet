@@ -2,7 +2,7 @@
 import ./array
 import ./estimate { Estimate }
 import ./gains { Errors, Gains }
-import ./hardware { Command, Parts, Readings, Speed }
+import ./hardware { Command, Parts, Readings, Speed, mm_per_second }
 import ./rig { Rig, further_swings_more, swing_over }
 import ./route { Leg }
 import ./units { Direction, Point, degree, mm, one, scale }
@@ -12,6 +12,11 @@ const max_servo_lag = 10 * degree
 
 // Over the last stretch of a leg, the rig slows to a crawl.
 const braking_distance = 40 * mm
+
+// Slip leaves the estimate ahead of the rig, and the camera only pulls it back a little each tick.
+// So however fast the motor is, the very end of a route is taken at no more than this.
+const creeping_distance = 4 * mm
+const creeping_speed = 10 * mm_per_second
 
 pub type Status = driving | arrived | stopped_by_hitch
 
@@ -107,7 +112,8 @@ fn Autopilot.follow_route(edit self) -> Speed {
   lag = min((wanted - @estimate.steering).abs(), max_servo_lag)
   left = scale(fix.spacing, (leg.waypoints.size - 1 - @waypoint) * one - fix.progress)
   (top_speed, crawl) = (@parts.top_speed, @parts.top_speed / 10)
-  cruise = (top_speed * left / braking_distance).clamp(crawl, top_speed)
+  var cruise = (top_speed * left / braking_distance).clamp(crawl, top_speed)
+  if @leg == @route.size - 1 and left < creeping_distance { cruise = min(cruise, creeping_speed) }
   leg.gear.sign * cruise * (max_servo_lag - lag) / max_servo_lag
 }
 
