@@ -15,8 +15,7 @@
 5. A rig that's reported as parked drove there from the start, and is standing in the bay.
 6. The steering never turns faster than its servo can, or past its lock.
 7. The rig never goes faster than its top speed, in either direction.
-8. A yard with no `speed` line, or with `speed 100`, gives exactly the output and drawing that it gave
-   before there was such a line.
+8. A yard with no `speed` line gives exactly the same output and drawing as with `speed 100`.
 9. `--svg` never replaces a file that's neither empty nor a drawing.
 
 ## Other rules
@@ -74,6 +73,7 @@
   last. It only goes closer while it's leaving a start or a bay that's closer.
 - A plan bends no hitch past 80% of the angle at which the autopilot stops reversing, unless it's already
   bent further and gets no worse. But a rig may pull straight ahead from its start right up to the limit.
+- A rig that turns widely for its length gets a grid with more headings, and so needs more memory.
 - The search tries at most 200 routes on each of its four grids.
 - `--svg` is written even if there's no plan. Its file is looked at before the yard is read, and again
   before anything is printed. One that can't be read isn't replaced. /dev/stdout, /dev/fd/1 and

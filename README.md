@@ -108,7 +108,8 @@ straight ride over each other. No other bodies may ever touch.
 The time that's reported is the run's at the yard's `speed`. The rig cruises at that speed, less the
 slip, but slows while its servo is behind and over the last 40 mm of each leg. So if a higher speed
 saves little time, the servo is what's holding it back. The semi sample takes 271 s at 25, 72 s at 100
-and 23 s at 400. A short, fast rig also slows when it's reversing with a hitch near its limit.
+and 23 s at 400. A short, fast rig also slows when it's reversing with a hitch near its limit. Every rig
+creeps the last 4 mm into the bay, so a fast one stops as exactly as a slow one.
 
 ### How reliably real rigs park
 These were measured at random docks between two parked trucks, on tables of about 5.5 by 4 rig
@@ -122,7 +123,11 @@ lengths, with the default hardware and memory. The plain rig is the same yard wi
 | Random bodies and couplings, 4 trailers | 20 | 17 | 20 |
 | Random couplings, on drawbars where they're long, 4 or 5 trailers | 40 | 40 | 38 |
 
-There are two limits.
+A rig may start bent, or turn widely. Of 300 bent starts that could pull ahead with every hitch under 54
+degrees, all parked. So did all of 100 starts on an empty 4 m table, for a 100 mm tractor and trailer at
+each of 10, 11 and 15 degrees of lock. The wider a rig turns for its length, the more memory it needs.
+
+There are three limits.
 
 - **Hitched bodies that must stay apart need a gap of about a tenth of their width,** so that the hitch
   can bend some 12 degrees. With one trailer, 50 of 50 parked at 15%, 49 at 10%, 23 at 8% and none at
@@ -131,6 +136,9 @@ There are two limits.
 - **A coupling shouldn't be ahead of its axle by nearly the length of a later trailer.** When the two are
   equal, no steering can hold that trailer in reverse. With offsets of 62 to 95 mm and later trailers
   of 80 to 160 mm, 17 of 24 parked.
+- **The steering has to be able to straighten the trailer in reverse.** With a 500 mm tractor and a 100 mm
+  trailer, 100 of 100 parked with 20 degrees of lock. With 10, which can't recover from more than 2
+  degrees at the hitch, 1 of 20 did.
 
 Speed makes little difference. Of 280 random docks with 1 to 3 trailers, some with slow servos, heavy
 slip or a 2 mm tolerance, all parked at each of 20, 100 and 500. A fast rig has more of its routes
@@ -160,9 +168,14 @@ The proofs are about calls that return. Overflow and indexes are checked at run 
   obstacle, and that no two bodies touch, unless one rides over the other. Two rectangles that it calls
   apart share no point, and each axle is placed behind its coupling. That those rectangles cover the
   real bodies and bars, rounding included, is only tested.
-- **Nothing is checked between two ticks.** In that time the tractor rolls up to 1 mm at the default
-  speed, and 5 mm at the highest. So in a run that's reported as parked, a corner can graze a box, or a
-  bar can pass right through a thin post. That has been seen with a 1 mm post at `speed 400`.
+- **No body or bar gets to the other side of a box between two ticks,** however thin the box and at any
+  speed, in a run that's reported as parked. Every point of the one is on the same side of every point of
+  the other at both ticks, along a line that's fixed to the table or to that unit.
+- **A corner or an edge can still graze a box between two ticks.** The check takes each point to move in a
+  straight line for that hundredth of a second, and in a turn it really follows an arc. For the sample
+  rigs that's under 0.1 mm, even at `speed 500`. For a 2 m overhang on a 40 mm unit, it can be several
+  millimeters. Those figures are estimates. The table's edge, and the gaps between units, are only
+  checked at each tick.
 - **Reversing never takes a hitch to its limit,** either as it's measured or as it really is, on
   any route, accepted or not, and with any coupling and speed that's allowed. The autopilot never
   reverses while a hitch reads within a sensor step and 3 degrees of the limit, or 3.25 if a coupling
@@ -183,6 +196,9 @@ The proofs are about calls that return. Overflow and indexes are checked at run 
   doesn't fit. Finding room short of the mark is only tested.
 - `--check` says that there's no room in the bay exactly when a normal run would say that the rig
   doesn't fit, and it doesn't try to park. Its two measurements, and reading the option, are only tested.
+- The only file that the tool writes is the drawing, and only after that file has passed the check for
+  overwriting. Which files pass is only tested. A file that's saved in the moment between the last check
+  and the write isn't noticed.
 - The first route that's accepted is used. A search tries at most 200 routes, and there are four
   searches before the tool gives up for want of a route.
 - The angle that's worked out for "Sharpest hitch" is the largest of the run, to either side.
@@ -190,12 +206,14 @@ The proofs are about calls that return. Overflow and indexes are checked at run 
 
 ## What's only tested
 That plans are found at all, that they end by backing in, that the autopilot follows them, the
-reading of yards and options, the report's other numbers, the drawings, and that `--svg` leaves every
-yard alone. A tool that never parked would meet every claim above, so the tests fail unless
+reading of yards and options, the report's other numbers, the drawings, and which files `--svg` will
+replace. A tool that never parked would meet every claim above, so the tests fail unless
 the sample yards and most of 120 random ones park, half of them with true bodies and couplings, and
-most of 72 more at the lowest and highest speeds. The samples also have to give the same bytes as before
-`speed` was added, without that line and with `speed 100`.
+most of 72 more at the lowest and highest speeds. So must nearly all of 60 that start bent, and of 70 on
+empty tables with rigs that turn widely. The samples also have to give the same bytes as before `speed`
+was added, without that line and with `speed 100`.
 
 src/model.tests is a separate model of a yard, in floats. The clearance check is compared with it
 for rigs of any size. So is every tick of the runs in random yards, which have up to five trailers,
 bodies, couplings, slanted boxes and varied hardware and speeds, and so are the tracks in both drawings.
+Near a box, so is the way from each tick to the next.

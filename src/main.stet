@@ -117,6 +117,7 @@ fn check(options: Options) -> u8 {
 // The drawing's file is looked at again, since it may have been saved while we read or searched.
 fn write_out(text: Str, drawing: cli.File?, yard: Yard, driven: Run?) {
   claim before save_drawing(output, _) { refuse_overwrite(output) returned _ }
+  claim never uses files except [files.read, save_drawing]
 
   output = drawing else return print(text)
   refuse_overwrite(output)

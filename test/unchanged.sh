@@ -1,6 +1,6 @@
 #!/bin/sh
-# A yard that doesn't use a new kind of line gives exactly the output that it gave before that was
-# added. These are the checksums of what was printed and drawn then.
+# The samples give exactly the output that they always have, with `speed 100` or without it. These
+# are the checksums of what was printed and drawn.
 set -eu
 
 while read -r name expected; do
