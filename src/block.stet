@@ -175,6 +175,7 @@ pub proof fn no_spot_changes_sides(
       or is_same_side(before, from.axis.left(), after, to.axis.left())
   }
 
+  // There's one step for each line along which `stays_apart` looks for a gap.
   kept_gap_keeps_side(before, x, after, x)
   kept_gap_keeps_side(before, y, after, y)
   kept_gap_keeps_side(before, obstacle.axis, after, obstacle.axis)
