@@ -59,8 +59,9 @@ with 0 either way, and `--svg` then draws the yard without tracks.
 byte order mark aside. Any other is left alone, and the tool prints an error and exits with 2.
 
 `--memory 256M` sets the search's budget, which is 64M by default. It covers the bit grid and the
-search's nodes, but not the yard itself or the record of a run. A search on a large table takes its
-whole budget at the outset, so don't give it more than the machine has.
+search's nodes, but not the yard itself or the record of a run, which takes about 8 KB for each second
+of driving. A search on a large table takes its whole budget at the outset, so don't give it more than
+the machine has.
 
 Up to three trailers usually take under a second, and four a few seconds. Five can take a minute, and
 each thousand boxes adds to that: about a second for dock.yard. With the default hitch sensors, four
@@ -101,9 +102,13 @@ Unit 0 is the tractor, whose length is its wheelbase, and 1 is the first trailer
 `body` line, and each trailer one `coupling` line. A drawbar trailer is two units, a dolly and the
 body that rides on it, as in yards/drawbar.yard.
 
-Where a hitch is outside a body, a bar of no width joins them. Bars have to stay on the table and
-clear of boxes, but may pass under any unit. Two hitched bodies that touch or overlap when the rig is
-straight ride over each other. No other bodies may ever touch.
+Where a hitch is outside a body, a bar of no width joins them along that unit's center line. Bars have
+to stay on the table and clear of boxes, but may pass under any unit. Two hitched bodies that touch or
+overlap when the rig is straight ride over each other. No other bodies may ever touch.
+
+A plan may aim short of the bay's mark, within the tolerance, but it doesn't use the tolerance sideways.
+So a mark that puts the rig's side against a wall has no room, however large the tolerance is. Move such
+a mark a little away from the wall.
 
 The time that's reported is the run's at the yard's `speed`. The rig cruises at that speed, less the
 slip, but slows while its servo is behind and over the last 40 mm of each leg. So if a higher speed
