@@ -14,6 +14,8 @@ const lined_up = """
   box 200 150 300 40 90
   """
 
+const straight = "size 1600 600\ntractor 100 60\ntrailers 180\nstart 1000 300 0\nbay 50 300 0\n"
+
 fn with_tool(scene: fn()) {
   scenarios.run(main, autostart: false, files: [("in", lined_up)], scene)
 }
@@ -94,6 +96,7 @@ test "the drawing doesn't replace a yard that the tool can't read" with scenario
     concat([lined_up.replace("size", "Size")]),
     concat(["My loading dock\n", lined_up]),
     concat(["Start the drawing with <svg>.\n"]),
+    concat(["\u{feff} \n"]),
     utf16,
   )
 
@@ -193,6 +196,35 @@ test "running out of memory has its own words and exit code" with scenarios {
   })
 }
 
+test "without a plan, the sketch shows the rig at its start and in the bay" with scenarios {
+  with_tool(() => {
+    result = run_command("--memory 1K", input: straight)
+    expect result.exit_code == 4
+    expect result.stdout == """
+      ┌──────────────────────────────────────────────────────────────────────────────┐
+      │                                                                              │
+      │                                                                              │
+      │                                                                              │
+      │                                                                              │
+      │                                                                              │
+      │                                                                              │
+      │  ⡤⠤⠤⠤⠤⠤⠤⠤⠤⡤⢤⠤⠤⠤⠤⢤                     ⡤⠤⠤⠤⠤⠤⠤⠤⠤⡤⡤⠤⠤⠤⠤⡄                       │
+      │  ⡇        ⡇⢸    ⢸                     ⡇        ⡇⡇    ⡇                       │
+      │  ⠉⠉⠉⠉⠉⠉⠉⠉⠉⠉⠉⠉⠉⠉⠉⠉                     ⠉⠉⠉⠉⠉⠉⠉⠉⠉⠉⠉⠉⠉⠉⠉⠁                       │
+      │                                                                              │
+      │                                                                              │
+      │                                                                              │
+      │                                                                              │
+      │                                                                              │
+      │                                                                              │
+      └──────────────────────────────────────────────────────────────────────────────┘
+      Out of search memory: there may still be a way to park, so try a larger --memory.
+      Poses searched: 0, in 0 of 1 KiB. Routes tried: 0.
+
+      """
+  })
+}
+
 test "the budget is 64M unless it's given" with scenarios {
   with_tool(() => { expect run_command("in").stdout.contains(" of 65,536 KiB. ") })
 }
@@ -201,6 +233,35 @@ test "finding no plan exits with 1" with scenarios {
   with_tool(() => {
     result = run_command("", input: lined_up + "\nbox 300 300 5 5")
     expect result.exit_code == 1 and result.stdout.contains("No plan found: plans end with")
+  })
+}
+
+test "a bay with a box in it isn't searched for, and the sketch shows why" with scenarios {
+  with_tool(() => {
+    result = run_command("", input: straight + "box 200 300 10 10\n")
+    expect result.exit_code == 1
+    expect result.stdout == """
+      ┌──────────────────────────────────────────────────────────────────────────────┐
+      │                                                                              │
+      │                                                                              │
+      │                                                                              │
+      │                                                                              │
+      │                                                                              │
+      │                                                                              │
+      │  ⡤⠤⠤⠤⠤⠤⠤⠤⠤⡤⢤⠤⠤⠤⠤⢤                     ⡤⠤⠤⠤⠤⠤⠤⠤⠤⡤⡤⠤⠤⠤⠤⡄                       │
+      │  ⡇      ⠘ ⡇⢸    ⢸                     ⡇        ⡇⡇    ⡇                       │
+      │  ⠉⠉⠉⠉⠉⠉⠉⠉⠉⠉⠉⠉⠉⠉⠉⠉                     ⠉⠉⠉⠉⠉⠉⠉⠉⠉⠉⠉⠉⠉⠉⠉⠁                       │
+      │                                                                              │
+      │                                                                              │
+      │                                                                              │
+      │                                                                              │
+      │                                                                              │
+      │                                                                              │
+      └──────────────────────────────────────────────────────────────────────────────┘
+      No plan found: plans end with the rig straight and in line with the mark, where it doesn't fit.
+      Poses searched: 0, in 0 of 65,536 KiB. Routes tried: 0.
+
+      """
   })
 }
 
@@ -228,6 +289,8 @@ test "bad input exits with 2" with scenarios {
     expect run_command("in -m lots") == refusal("--memory needs a size, such as 64M")
     expect run_command("", input: "size 1") == refusal("line 1: expected size WIDTH DEPTH")
     expect run_command("", input: "") == refusal("a line is missing: size WIDTH DEPTH")
+    expect run_command("", input: straight.replace("1000 300 0", "1000 300 0 -45") + "hitch 45 2\n")
+      == refusal("line 4: a hitch starts at its limit, or past it")
     expect run_command("--help").stdout.contains("usage")
   })
 }
@@ -324,6 +387,38 @@ test "--check says that there's no room just when a normal run does" with scenar
   })
 }
 
+test "the tolerance makes room ahead of the mark, but not beside it" with scenarios {
+  with_tool(() => {
+    expect run_command("--check", input: straight.replace("bay 50", "bay -6"))
+      == checked(310, "805 300", "yes")
+
+    roomy = "size 3000 2000\ntractor 100 60\ntrailers 180\nstart 900 1000 0\n"
+    expect run_command("--check", input: roomy + "bay 10 30 0\ntolerance 50 3\n")
+      == checked(310, "705 1000", "no")
+  })
+}
+
+test "a yard may have a byte order mark, CR LF and comments, and lines in any order"
+    with scenarios {
+  with_tool(() => {
+    write_file(
+      "my.yard",
+      "\u{feff}# My yard\r\nbay 50 300 0   # by the wall\r\n\r\nstart 1000 300 0 30\r\n"
+        + "trailers 180\r\ntractor 100 60\r\nsize 1600 600\r\n",
+    )
+
+    expect run_command("my.yard --check") == checked(310, "831 398", "yes")
+  })
+}
+
+test "--check still prints if its drawing can't be saved" with scenarios {
+  with_tool(() => {
+    result = run_command("--check --svg missing/out.svg", input: straight)
+    expect result.exit_code == 3 and result.stderr.contains("missing")
+    expect result.stdout == checked(310, "805 300", "yes").stdout
+  })
+}
+
 test "--check draws the yard as a run without a plan does" with scenarios {
   with_tool(() => {
     expect run_command("--check --svg checked.svg", input: drawbar)
@@ -354,8 +449,6 @@ test "a real rig's bad input is refused, with or without --check" with scenarios
     expect run_command("in {flag} --svg mine") == kept("mine")
   })
 }
-
-const straight = "size 1600 600\ntractor 100 60\ntrailers 180\nstart 1000 300 0\nbay 50 300 0\n"
 
 test "`speed 100` is the same as no speed line" with scenarios {
   with_tool(() => {
