@@ -35,7 +35,7 @@ pub fn park(yard: Yard, budget: Size) -> Result {
 
   // A rig that fits on the mark is never told that it doesn't.
   claim if result.verdict is :no_room_in_bay {
-    not yard.is_clear(yard.rig.straight_from(yard.bay.at, yard.bay.heading), 0)
+    not yard.is_clear_at(yard.rig.straight_from(yard.bay.at, yard.bay.heading), 0)
   }
 
   // So `--check` agrees with a normal run.

@@ -261,14 +261,42 @@ pub fn Rig.straight_from(self, tail: Point, heading: Int) -> Pose {
   Pose { at: tail.moved(Direction.of(heading), @length_behind()), heading }
 }
 
+pub type End = front | rear
+
+// A unit is made of a body, and a bar at each end that needs one.
+pub type Piece = body | bar(End)
+
+// Returns true if each of a unit's pieces passes. A loop here would make a whole run 2% slower.
+pub inline fn Rig.all_pieces(self, unit: Int, passes: fn(Piece) -> Bool) -> Bool {
+  passes(:body)
+    and (not @has_bar(unit, :front) or passes(:bar(:front)))
+    and (not @has_bar(unit, :rear) or passes(:bar(:rear)))
+}
+
+pub fn Rig.pieces(self, unit: Int) -> List<Piece> {
+  var pieces = List<Piece>()
+  _ = @all_pieces(unit, piece => {
+    pieces.push(piece)
+    true
+  })
+
+  pieces
+}
+
+// Returns the rectangle that one of a unit's pieces covers, with a margin on every side.
+pub inline fn Rig.outline(self, unit: Int, piece: Piece, axle: Axle, margin: Size = 0) -> Block {
+  match piece {
+    :body => @body(unit, axle, margin)
+    :bar(end) => @bar(unit, end, axle, margin)
+  }
+}
+
 // Returns a unit's rectangle, wheels included, with a margin on every side.
 // It isn't `inline`, since the prover then can't follow the claims that name it.
 pub fn Rig.body(self, unit: Int, axle: Axle, margin: Size) -> Block {
   shape = @shape(unit)
   strip(axle, -shape.rear, @lengths[unit] + shape.front, shape.width, margin + @rounding(shape))
 }
-
-pub type End = front | rear
 
 // Returns true if a hitch is beyond this end of the unit's body. If a coupling is ahead of the body
 // that it's on, it's on that unit's front bar.

@@ -85,7 +85,7 @@ pub fn Search.pose_count(self) -> Int { @store.count }
 
 // A root's id is its side's number.
 fn Search.plant(edit self, side: Side, pose: Pose) {
-  node = Node { pose: PackedPose.of(pose), side, is_tight: not @yard.is_clear(pose, @margin) }
+  node = Node { pose: PackedPose.of(pose), side, is_tight: not @yard.is_clear_at(pose, @margin) }
   @store.add(node, @meetings.neighborhood(side, pose), 0)
 }
 
@@ -147,7 +147,7 @@ fn Search.expand(edit self, id: Id, changes_gear: Bool) {
     if @visited.has(bit) or not @has_room(track, node.is_tight) { continue }
 
     @visited.set(bit)
-    is_tight = node.is_tight and not @yard.is_clear(to, @margin)
+    is_tight = node.is_tight and not @yard.is_clear_at(to, @margin)
     child = Node { pose: PackedPose.of(to), parent: id, side: node.side, move, is_tight }
     @store.add(child, @meetings.neighborhood(node.side, to), @delay(node, child))
   }
@@ -170,7 +170,7 @@ fn Search.is_pulling_away(self, from: Node, move: Move) -> Bool {
 fn Search.has_room(self, track: Track, is_tight: Bool) -> Bool {
   margin = if is_tight { 0 } else { @margin }
   for step in reverse 1..=steps_per_move {
-    if not @yard.is_clear(track[step].pose, margin) { return false }
+    if not @yard.is_clear_at(track[step].pose, margin) { return false }
   }
 
   true

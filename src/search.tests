@@ -33,7 +33,7 @@ test "a route leads from the start, through clear poses, and backs into the bay"
     expect last.gear == :backward and yard.is_parked(last.waypoints[last.waypoints.size - 1].pose)
 
     waypoints = route.flat_map(leg => leg.waypoints)
-    expect waypoints.all(waypoint => yard.is_clear(waypoint.pose, 14 * mm))
+    expect waypoints.all(waypoint => yard.is_clear_at(waypoint.pose, 14 * mm))
     for i in 1..waypoints.size {
       expect waypoints[i].pose.at.distance_to(waypoints[i - 1].pose.at) < search.move_length
     }

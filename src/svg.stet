@@ -1,7 +1,7 @@
 // Draws a yard and every wheel's track as an SVG, at one unit to the millimeter.
 import markup
 import ./block { Block }
-import ./rig { Axle, End, Pose, Rig, max_units }
+import ./rig { Axle, Pose, Rig, max_units }
 import ./tracks { Track }
 import ./trial { Run }
 import ./units { Direction, Point, mm }
@@ -46,19 +46,19 @@ fn bay(yard: Yard) -> Html {
 fn truck(yard: Yard, pose: Pose, opacity: F64) -> Html {
   rig = yard.rig
   axles = rig.axles(pose)
-  var shapes = List<Html>()
+  var bars = List<Html>(), bodies = List<Html>()
   for unit in 0..rig.unit_count() {
-    for end in End.all {
-      if rig.has_bar(unit, end) { shapes.push(line(yard, rig.bar(unit, end, axles[unit], 0))) }
+    for piece in rig.pieces(unit) {
+      outline = rig.outline(unit, piece, axles[unit])
+      match piece {
+        :body => bodies.push(polygon(yard, outline, colors[unit], "#22262a"))
+        :bar(_) => bars.push(line(yard, outline))
+      }
     }
   }
 
-  for unit in 0..rig.unit_count() {
-    shapes.push(polygon(yard, rig.body(unit, axles[unit], 0), colors[unit], "#22262a"))
-  }
-
-  shapes.push(polygon(yard, windshield(rig, axles[0]), "#cfeaff", "#22262a"))
-  "<g opacity=\"{opacity}\">\n{shapes}</g>\n"
+  glass = polygon(yard, windshield(rig, axles[0]), "#cfeaff", "#22262a")
+  "<g opacity=\"{opacity}\">\n{bars}{bodies}{glass}</g>\n"
 }
 
 // It stays inside the tractor's body, however short and wide that is.

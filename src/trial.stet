@@ -18,7 +18,7 @@ pub table Rejection | reason: Str {
 }
 
 pub spec fn is_safe(yard: Yard, truck: Truck) -> Bool {
-  yard.is_clear(truck.pose, 0)
+  yard.is_clear_at(truck.pose, 0)
     and every hitch in truck.pose.hitches { hitch.abs() < yard.parts.hitch_limit }
 }
 
@@ -51,7 +51,7 @@ pub fn drive(yard: Yard, route: [Leg]) -> Run {
   for _ in 0..tick_limit(yard.parts, route) {
     invariant if ticks.size > 0 { follows(yard, ticks[ticks.size - 1], truck) }
 
-    if not yard.is_clear(truck.pose) { fail Rejection.collided }
+    if not yard.is_clear_at(truck.pose) { fail Rejection.collided }
     if ticks.last() is some(before) and not yard.is_clear_between(before.pose, truck.pose) {
       fail Rejection.collided
     }

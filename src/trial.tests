@@ -103,7 +103,7 @@ test "a slow motor is given the time that it needs" {
 test "a pin that only the middle of the run would touch rejects it" {
   yard = Yard { ..open_yard(), obstacles: [Block(point(1130, 1020), Direction.of(0), 0, 0)] }
   longer = Yard { ..yard, bay: Bay { at: point(445, 1000), heading: 0 } }
-  expect longer.is_clear(longer.start) and longer.is_clear(longer.target())
+  expect longer.is_clear_at(longer.start) and longer.is_clear_at(longer.target())
   expect drive(longer, backing(longer, 0, 700)) fails :collided
 }
 

@@ -1,5 +1,5 @@
-// A parking problem, and the questions that are asked of a pose: is it clear, is the way to it
-// clear, and is it parked?
+// A parking problem, and the questions that are asked of a rig: is it clear at a pose, is it clear
+// between two poses, and is it parked?
 import ./block { Block, are_apart, stays_apart }
 import ./hardware { Flaws, Parts }
 import ./rig { Axle, End, Pose, Rig, is_pair_clear }
@@ -24,9 +24,11 @@ pub data Yard {
 
 // Returns true if every body and bar, grown by the margin, is on the table and apart from every
 // obstacle. No two bodies may touch either, unless one rides over the other.
-pub fn Yard.is_clear(self, pose: Pose, margin: Size = 0) -> Bool {
+pub fn Yard.is_clear_at(self, pose: Pose, margin: Size = 0) -> Bool {
   claim if result {
-    every unit in 0..@rig.lengths.size { is_unit_free(self, unit, @rig.axles(pose)[unit], margin) }
+    every unit in 0..@rig.lengths.size {
+      is_unit_free_at(self, unit, @rig.axles(pose)[unit], margin)
+    }
   }
 
   claim if result {
@@ -39,13 +41,13 @@ pub fn Yard.is_clear(self, pose: Pose, margin: Size = 0) -> Bool {
 
   axles = @rig.axles(pose)
   for unit in 0..@rig.unit_count() {
-    if not @has_room_for_unit(unit, axles[unit], margin) { return false }
+    if not @is_unit_clear_at(unit, axles[unit], margin) { return false }
   }
 
   // The prover needs telling that the claim's axles are these.
   prove every unit in 0..@rig.lengths.size {
-    is_unit_free(self, unit, axles[unit], margin)
-      == is_unit_free(self, unit, @rig.axles(pose)[unit], margin)
+    is_unit_free_at(self, unit, axles[unit], margin)
+      == is_unit_free_at(self, unit, @rig.axles(pose)[unit], margin)
   }
 
   prove every unit in 0..@rig.lengths.size {
@@ -58,71 +60,74 @@ pub fn Yard.is_clear(self, pose: Pose, margin: Size = 0) -> Bool {
   not @rig.touches_itself(axles)
 }
 
-fn Yard.has_room_for_unit(self, unit: Int, axle: Axle, margin: Size) -> Bool {
-  claim if result { is_unit_free(self, unit, axle, margin) }
+fn Yard.is_unit_clear_at(self, unit: Int, axle: Axle, margin: Size) -> Bool {
+  claim if result { is_unit_free_at(self, unit, axle, margin) }
 
-  @has_room_for(@rig.body(unit, axle, margin))
-    and (not @rig.has_bar(unit, :front) or @has_room_for(@rig.bar(unit, :front, axle, margin)))
-    and (not @rig.has_bar(unit, :rear) or @has_room_for(@rig.bar(unit, :rear, axle, margin)))
+  @rig.all_pieces(unit, piece => @is_block_clear_at(@rig.outline(unit, piece, axle, margin)))
 }
 
-spec fn is_unit_free(yard: Yard, unit: Int, axle: Axle, margin: Size) -> Bool {
+// The claims name the body and bars for themselves, so that `all_pieces` can't leave one out.
+spec fn is_unit_free_at(yard: Yard, unit: Int, axle: Axle, margin: Size) -> Bool {
   opaque
-  is_free(yard, yard.rig.body(unit, axle, margin)) and every end: End {
-    if yard.rig.has_bar(unit, end) { is_free(yard, yard.rig.bar(unit, end, axle, margin)) }
+  is_free_at(yard, yard.rig.body(unit, axle, margin)) and every end: End {
+    if yard.rig.has_bar(unit, end) { is_free_at(yard, yard.rig.bar(unit, end, axle, margin)) }
   }
 }
 
-fn Yard.has_room_for(self, body: Block) -> Bool {
-  claim result == is_free(self, body)
+fn Yard.is_block_clear_at(self, block: Block) -> Bool {
+  claim result == is_free_at(self, block)
 
-  body.is_within(@size) and @obstacles.all(obstacle => are_apart(body, obstacle))
+  block.is_within(@size) and @obstacles.all(obstacle => are_apart(block, obstacle))
 }
 
-spec fn is_free(yard: Yard, body: Block) -> Bool {
+spec fn is_free_at(yard: Yard, block: Block) -> Bool {
   opaque
-  body.is_within(yard.size) and every obstacle in yard.obstacles { are_apart(body, obstacle) }
+  block.is_within(yard.size) and every obstacle in yard.obstacles { are_apart(block, obstacle) }
 }
 
 // Returns true if no body or bar passes through an obstacle, on a short step between two poses.
 pub fn Yard.is_clear_between(self, from: Pose, to: Pose) -> Bool {
   claim if result {
     every unit in 0..@rig.lengths.size {
-      @has_way_for_unit(unit, @rig.axles(from)[unit], @rig.axles(to)[unit])
+      @is_unit_clear_between(unit, @rig.axles(from)[unit], @rig.axles(to)[unit])
     }
   }
 
   (before, after) = (@rig.axles(from), @rig.axles(to))
   for unit in 0..@rig.unit_count() {
-    if not @has_way_for_unit(unit, before[unit], after[unit]) { return false }
+    if not @is_unit_clear_between(unit, before[unit], after[unit]) { return false }
   }
 
   true
 }
 
-fn Yard.has_way_for_unit(self, unit: Int, from: Axle, to: Axle) -> Bool {
-  claim if result {
-    every obstacle in @obstacles {
-      stays_apart(@rig.body(unit, from, 0), @rig.body(unit, to, 0), obstacle) and every end: End {
-        if @rig.has_bar(unit, end) {
-          stays_apart(@rig.bar(unit, end, from, 0), @rig.bar(unit, end, to, 0), obstacle)
-        }
+fn Yard.is_unit_clear_between(self, unit: Int, from: Axle, to: Axle) -> Bool {
+  claim if result { is_unit_free_between(self, unit, from, to) }
+
+  @rig.all_pieces(unit, piece => {
+    @is_block_clear_between(@rig.outline(unit, piece, from), @rig.outline(unit, piece, to))
+  })
+}
+
+spec fn is_unit_free_between(yard: Yard, unit: Int, from: Axle, to: Axle) -> Bool {
+  opaque
+  is_free_between(yard, yard.rig.body(unit, from, 0), yard.rig.body(unit, to, 0))
+    and every end: End {
+      if yard.rig.has_bar(unit, end) {
+        is_free_between(yard, yard.rig.bar(unit, end, from, 0), yard.rig.bar(unit, end, to, 0))
       }
     }
-  }
-
-  @has_way_for(@rig.body(unit, from, 0), @rig.body(unit, to, 0))
-    and @has_way_for_bar(unit, :front, from, to)
-    and @has_way_for_bar(unit, :rear, from, to)
 }
 
-fn Yard.has_way_for_bar(self, unit: Int, end: End, from: Axle, to: Axle) -> Bool {
-  not @rig.has_bar(unit, end)
-    or @has_way_for(@rig.bar(unit, end, from, 0), @rig.bar(unit, end, to, 0))
-}
+fn Yard.is_block_clear_between(self, from: Block, to: Block) -> Bool {
+  claim result == is_free_between(self, from, to)
 
-fn Yard.has_way_for(self, from: Block, to: Block) -> Bool {
   @obstacles.all(obstacle => stays_apart(from, to, obstacle))
+}
+
+spec fn is_free_between(yard: Yard, from: Block, to: Block) -> Bool {
+  opaque
+  every obstacle in yard.obstacles { stays_apart(from, to, obstacle) }
 }
 
 // Returns how far the last trailer is from where it should be parked, and by what angle.
@@ -137,12 +142,12 @@ pub fn Yard.is_parked(self, pose: Pose) -> Bool {
 }
 
 // A rig that starts parked has room, even if it wouldn't fit where a plan would end.
-pub fn Yard.has_room_in_bay(self) -> Bool { @is_parked(@start) or @is_clear(@target()) }
+pub fn Yard.has_room_in_bay(self) -> Bool { @is_parked(@start) or @is_clear_at(@target()) }
 
 // Returns the pose that a plan should end at. That's on the mark, or as little short of it as the
 // rig fits. If there's nowhere, it's on the mark and isn't clear.
 pub fn Yard.target(self) -> Pose {
-  claim if @is_clear(@rig.straight_from(@bay.at, @bay.heading), 0) { @is_clear(result, 0) }
+  claim if @is_clear_at(@rig.straight_from(@bay.at, @bay.heading), 0) { @is_clear_at(result, 0) }
 
   for percent in 0..=100 {
     short_by = @tolerance.distance * percent / 100
@@ -157,7 +162,7 @@ pub fn Yard.target(self) -> Pose {
   @straight_in_bay(0)
 }
 
-fn Yard.fits(self, short_by: Int) -> Bool { @is_clear(@straight_in_bay(short_by)) }
+fn Yard.fits(self, short_by: Int) -> Bool { @is_clear_at(@straight_in_bay(short_by)) }
 
 fn Yard.straight_in_bay(self, short_by: Int) -> Pose {
   @rig.straight_from(@bay.at.moved(Direction.of(@bay.heading), short_by), @bay.heading)

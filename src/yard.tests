@@ -20,18 +20,18 @@ fn sample(obstacles: List<Block> = []) -> Yard {
 
 test "a post against any unit's side is in the way" {
   x = each(640, 900, 1110)
-  expect not sample([post(9, 9), post(x, 531)]).is_clear(sample().start)
-  expect sample([post(9, 9), post(x, 532)]).is_clear(sample().start)
-  expect not sample([post(x, 532)]).is_clear(sample().start, margin: mm)
+  expect not sample([post(9, 9), post(x, 531)]).is_clear_at(sample().start)
+  expect sample([post(9, 9), post(x, 532)]).is_clear_at(sample().start)
+  expect not sample([post(x, 532)]).is_clear_at(sample().start, margin: mm)
 }
 
 test "the table's edges are in the way" {
   for (x, y) in [(365, 500), (1885, 500), (1000, 30), (1000, 970)] {
-    expect not sample().is_clear(Pose { at: point(x, y), heading: 0 })
+    expect not sample().is_clear_at(Pose { at: point(x, y), heading: 0 })
   }
 
   for (x, y) in [(366, 31), (1884, 969)] {
-    expect sample().is_clear(Pose { at: point(x, y), heading: 0 })
+    expect sample().is_clear_at(Pose { at: point(x, y), heading: 0 })
   }
 }
 
@@ -45,9 +45,9 @@ fn drawbar_yard(obstacles: List<Block> = []) -> Yard {
 
 test "a post is in the way of either unit's bar, but not if it's beside one" {
   (x, start) = (each(860, 940, 960, 980), sample().start)
-  expect not drawbar_yard([post(x, 501)]).is_clear(start)
-  expect drawbar_yard([post(x, 502)]).is_clear(start)
-  expect not drawbar_yard([post(x, 502)]).is_clear(start, margin: mm)
+  expect not drawbar_yard([post(x, 501)]).is_clear_at(start)
+  expect drawbar_yard([post(x, 502)]).is_clear_at(start)
+  expect not drawbar_yard([post(x, 502)]).is_clear_at(start, margin: mm)
 }
 
 test "a bar has to stay on the table, even if both its bodies are on it" {
@@ -55,50 +55,53 @@ test "a bar has to stay on the table, even if both its bodies are on it" {
   expect drawbar_yard().rig
     .body(0, drawbar_yard().rig.axles(pose)[0], 0)
     .is_within(point(2000, 1000))
-  expect not drawbar_yard().is_clear(pose)
-  expect drawbar_yard().is_clear(Pose { ..pose, at: point(1000, 36) })
+  expect not drawbar_yard().is_clear_at(pose)
+  expect drawbar_yard().is_clear_at(Pose { ..pose, at: point(1000, 36) })
 }
 
 test "a bar may pass under any unit" {
   var yard = drawbar_yard()
   yard.rig.shapes[0] = rig.Shape { front: 0, rear: 140 * mm, width: 60 * mm }
   yard.rig.shapes[2] = rig.Shape { front: 105 * mm, rear: 0, width: 60 * mm }
-  expect yard.is_clear(yard.start)
+  expect yard.is_clear_at(yard.start)
 }
 
 test "hitched bodies that are apart when straight stay apart, and others ride over each other" {
   var yard = sample()
   yard.rig.couplings[1] = 40 * mm
   bent = Pose { ..yard.start, hitches: [50 * degree, each(-25, 25) * degree, 0, 0, 0] }
-  expect yard.is_clear(yard.start) and not yard.is_clear(bent)
+  expect yard.is_clear_at(yard.start) and not yard.is_clear_at(bent)
 
   // Each body overhangs by 15 mm, so this is where they come to touch.
   yard.rig.couplings[1] = 30 * mm + 1
-  expect not yard.is_clear(bent)
+  expect not yard.is_clear_at(bent)
   yard.rig.couplings[1] = 30 * mm
-  expect yard.is_clear(yard.start) and yard.is_clear(bent)
+  expect yard.is_clear_at(yard.start) and yard.is_clear_at(bent)
 }
 
 test "units that aren't hitched never ride over each other" {
   var yard = sample()
   yard.rig.shapes[2] = rig.Shape { front: 184 * mm, rear: 0, width: 60 * mm }
-  expect yard.is_clear(yard.start)
+  expect yard.is_clear_at(yard.start)
   yard.rig.shapes[2] = rig.Shape { front: 185 * mm, rear: 0, width: 60 * mm }
-  expect not yard.is_clear(yard.start)
+  expect not yard.is_clear_at(yard.start)
 }
 
 test "a rig can't curl into itself" {
   yard = Yard { ..sample(), rig: Rig { width: 60 * mm, lengths: List.filled(6, 100 * mm) } }
-  expect yard.is_clear(Pose { ..yard.start, hitches: [40 * degree; 5] })
-  expect not yard.is_clear(Pose { ..yard.start, hitches: [60 * degree; 5] })
+  expect yard.is_clear_at(Pose { ..yard.start, hitches: [40 * degree; 5] })
+  expect not yard.is_clear_at(Pose { ..yard.start, hitches: [60 * degree; 5] })
 }
 
 test "a rig's trailers can't touch each other, far from the tractor" {
   lengths: rig.Lengths = [100 * mm, 500 * mm, 100 * mm, 100 * mm, 100 * mm, 100 * mm]
   yard = Yard { ..sample(), rig: Rig { width: 60 * mm, lengths } }
   side = each(-1, 1) * degree
-  expect yard.is_clear(Pose { ..yard.start, hitches: [0, 0, 60 * side, 60 * side, 60 * side] })
-  expect not yard.is_clear(Pose { ..yard.start, hitches: [0, 0, 85 * side, 85 * side, 85 * side] })
+  expect yard.is_clear_at(Pose { ..yard.start, hitches: [0, 0, 60 * side, 60 * side, 60 * side] })
+  expect not yard.is_clear_at(Pose {
+    ..yard.start,
+    hitches: [0, 0, 85 * side, 85 * side, 85 * side],
+  })
 }
 
 test "a rig is parked if its tail is near enough and straight enough" {
@@ -196,7 +199,7 @@ test "a pose is clear if the model finds a gap, and not if it finds an overlap" 
       pose = any_pose(edit rng, yard, 5 * yard.rig.mean_length())
       gap = scene.clearance(pose)
       if gap.abs() < rounding_of(scene) { continue }
-      expect yard.is_clear(pose) == (gap > 0.0)
+      expect yard.is_clear_at(pose) == (gap > 0.0)
       if gap > 0.0 { clear += 1 } else { blocked += 1 }
     }
   }
@@ -231,7 +234,7 @@ test "however slightly the model finds an overlap, the pose isn't clear" (seed: 
 
     // The wall may be out of range, or in the way of the start.
     yard = yard_file.parse(scene.text()) catch _ { continue }
-    expect scene.clearance(pose) < 0.0 and not yard.is_clear(pose)
+    expect scene.clearance(pose) < 0.0 and not yard.is_clear_at(pose)
   }
 }
 
@@ -284,7 +287,7 @@ test "if the rig fits in line with the mark, a plan aims for such a place" (seed
     })
 
     if gaps.any(gap => gap > 2.0 * rounding_of(scene)) {
-      expect yard.is_clear(yard.target())
+      expect yard.is_clear_at(yard.target())
       expect scene.miss(yard.target()).0 < tolerance + rounding_of(scene)
     }
 

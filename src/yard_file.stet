@@ -52,7 +52,7 @@ pub fn parse(text: Str) -> Yard {
     tolerance: read_tolerance(optional(lines, :tolerance)),
   }
 
-  if not yard.is_clear(yard.start) {
+  if not yard.is_clear_at(yard.start) {
     fail start.mistake("the rig starts against a box, the table's edge or itself")
   }
 
