@@ -7,8 +7,6 @@ const origin = Pose { at: Point { x: 0, y: 0 }, heading: 0 }
 test "a straight rig's parts are where its lengths put them" {
   expect sample.tail(origin) == Point { x: -365 * mm, y: 0 }
   expect sample.straight_from(sample.tail(origin), 0) == origin
-  expect sample.wheels(origin).map(wheel => (wheel.x / mm, wheel.y / mm))
-    == [(100, 25), (100, -25), (0, 25), (0, -25), (-200, 25), (-200, -25), (-350, 25), (-350, -25)]
 
   corners = sample.body(1, sample.axles(origin)[1], 0).corners()
   expect corners.map(corner => (corner.x / mm, corner.y / mm))

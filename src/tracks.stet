@@ -1,5 +1,5 @@
 // What a run leaves on the table, for the report and the pictures.
-import ./rig { Pose, Rig }
+import ./rig { Axle, Pose, Rig }
 import ./route { Gear }
 import ./trial { Run }
 import ./units { Point, mm }
@@ -38,9 +38,24 @@ pub data Track { unit: Int, points: List<Point> }
 
 // Returns a track for every wheel.
 pub fn Stretch.tracks(self, rig: Rig) -> List<Track> {
-  wheels = @poses.map(pose => rig.wheels(pose))
+  wheels = @poses.map(pose => wheels_at(rig, pose))
   List.filled_by(wheels[0].size, wheel => {
     // The tractor has the first four wheels, and each trailer has two.
     Track { unit: max(wheel / 2 - 1, 0), points: wheels.map(points => points[wheel]) }
   })
+}
+
+// Returns where the wheels touch the table, left and then right, from the front axle to the last.
+fn wheels_at(rig: Rig, pose: Pose) -> List<Point> {
+  axles = rig.axles(pose)
+  front = Axle { ..axles[0], at: pose.at.moved(axles[0].facing, rig.lengths[0]) }
+  var wheels = List<Point>()
+  for row in 0..=rig.unit_count() {
+    axle = if row == 0 { front } else { axles[row - 1] }
+    half_track = rig.shape(max(row - 1, 0)).width * 5 / 12
+    wheels.push(axle.at.moved(axle.facing.left(), half_track))
+    wheels.push(axle.at.moved(axle.facing.left(), -half_track))
+  }
+
+  wheels
 }

@@ -28,3 +28,10 @@ test "every wheel has a track, which belongs to its unit" {
   expect tracks[7].points
     == [Point { x: -340 * mm, y: -25 * mm }, Point { x: -339 * mm, y: -25 * mm }]
 }
+
+test "a straight rig's wheels are where its lengths put them" {
+  rig = Rig { width: 60 * mm, lengths: [100 * mm, 200 * mm, 150 * mm] }
+  expect wheels_at(rig, Pose { at: Point { x: 0, y: 0 }, heading: 0 })
+      .map(wheel => (wheel.x / mm, wheel.y / mm))
+    == [(100, 25), (100, -25), (0, 25), (0, -25), (-200, 25), (-200, -25), (-350, 25), (-350, -25)]
+}
