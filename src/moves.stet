@@ -4,7 +4,7 @@ import ./gains { Errors, Gains }
 import ./hardware { Parts }
 import ./rig { Hitches, Pose, Rig, max_trailers, slope }
 import ./route { Gear, Waypoint }
-import ./units { Point, full_turn, nearest, radian }
+import ./units { full_turn, nearest, radian }
 
 pub const steps_per_move = 8
 
@@ -59,8 +59,7 @@ pub fn Moves.new(rig: Rig, parts: Parts, length: Int) -> Moves {
 
 // Returns how many of the sharpest forward moves it would take to turn the tractor right round.
 pub fn Moves.per_circle(self) -> Int {
-  origin = Pose { at: Point { x: 0, y: 0 }, heading: 0 }
-  turn_per_step = @rig.rolled(origin, slope(@forward_steering), @step).heading
+  turn_per_step = @rig.tractor_motion(slope(@forward_steering), @step).turn
   full_turn.ceil_div(turn_per_step * steps_per_move)
 }
 

@@ -1,6 +1,46 @@
 // The proof that no coupling moves much faster than the tractor, which limits a hitch's swing.
 part of rig
 
+// Returns true if this unit moves not much faster than the tractor, which rolls `distance`. If
+// every coupling is on its axle, it moves no faster at all.
+spec fn is_gentle(rig: Rig, unit: Int, motion: Motion, distance: Int) -> Bool {
+  reach = max(distance.abs(), mm)
+  motion.turn == turn_over(motion.left, rig.lengths[unit])
+    and is_slow(motion.travel, motion.left, unit, reach)
+    and 1000 * motion.left.abs() <= 1134 * one * reach
+    and if is_coupled_on_axles(rig) {
+      motion.travel.abs() <= reach and motion.left.abs() <= reach * one
+    }
+}
+
+proof fn tractor_is_gentle(rig: Rig, steering_slope: Ratio, distance: Int) {
+  require distance.abs() <= max_step
+
+  spec motion = rig.tractor_motion(steering_slope, distance)
+  claim is_gentle(rig, 0, motion, distance)
+  claim motion.turn.abs() * mm <= 3 * degree / 2 * distance.abs()
+
+  tractor_is_slow(distance, steering_slope, max(distance.abs(), mm))
+  turn_is_small(motion.left, rig.lengths[0], min_length, distance.abs())
+}
+
+// A gentle unit's trailer is gentle too, so the hitch between them swings little.
+proof fn trailer_is_gentle(rig: Rig, unit: Int, ahead: Motion, hitch: Int, distance: Int) {
+  require 0 <= unit < rig.lengths.size - 1, hitch + 90 * degree <= Int.max_value()
+  require distance.abs() <= max_step, is_gentle(rig, unit, ahead, distance)
+
+  spec pull = rig.pull_of(unit, ahead)
+  spec trailer = pull.trailer_motion(hitch, rig.lengths[unit + 1])
+  claim is_gentle(rig, unit + 1, trailer, distance)
+  claim (ahead.turn - trailer.turn).abs() <= swing_over(rig, distance)
+
+  spec reach = max(distance.abs(), mm)
+  if is_coupled_on_axles(rig) { no_sway_is_no_faster(pull, hitch, reach) }
+  sway_is_small(ahead.left, rig.lengths[unit], rig.couplings[unit])
+  trailer_is_slow(pull, ahead.left, hitch, unit, reach)
+  swing_is_small(rig, unit, ahead.left, trailer.left, distance)
+}
+
 // The most that a coupling can sway, when its unit's front end goes this far to the left.
 spec fn most_sway(left: Int) -> Int { left.abs() * 5001 / 10_000 }
 
@@ -39,7 +79,7 @@ proof fn swing_is_small(rig: Rig, hitch: Int, left: Int, next_left: Int, distanc
 
   spec (reach, most) = (max(distance.abs(), mm), max(left.abs(), next_left.abs()))
 
-  require 1000 * most <= 1134 * one * reach, rig.max_swing() != 3 * degree or most <= reach * one
+  require 1000 * most <= 1134 * one * reach, not is_coupled_on_axles(rig) or most <= reach * one
 
   spec swing = turn_over(left, rig.lengths[hitch]) - turn_over(next_left, rig.lengths[hitch + 1])
   claim swing.abs() <= swing_over(rig, distance)

@@ -8,9 +8,13 @@ const max_step = 5 * mm
 // off the tractor's axle can move 12% faster than that axle does.
 pub fn Rig.max_swing(self) -> Int {
   claim 3 * degree <= result <= 13 * degree / 4
-  claim (result == 3 * degree) == every i in 0..max_trailers { @couplings[i] == 0 }
+  claim (result == 3 * degree) == is_coupled_on_axles(self)
 
   if @couplings.all(coupling => coupling == 0) { 3 * degree } else { 13 * degree / 4 }
+}
+
+spec fn is_coupled_on_axles(rig: Rig) -> Bool {
+  every i in 0..max_trailers { rig.couplings[i] == 0 }
 }
 
 // Returns the most that a hitch can swing while the tractor rolls this far. It takes the shortest
