@@ -2,10 +2,10 @@
 import ./array
 import ./estimate { Estimate }
 import ./gains { Errors, Gains }
-import ./hardware { Command, Parts, Readings, Speed, mm_per_second }
+import ./hardware { Command, Parts, Readings, Speed }
 import ./rig { Rig, further_swings_more, swing_over }
 import ./route { Leg }
-import ./units { Direction, Point, degree, mm, one, scale }
+import ./units { Direction, Point, degree, mm, mm_per_second, one, scale }
 
 // The rig slows down while the servo is behind, and waits for it if it's this far behind.
 const max_servo_lag = 10 * degree

@@ -1,5 +1,5 @@
 import random
-import ./hardware { Flaws, Truck, mm_per_second }
+import ./hardware { Flaws, Truck }
 import ./rig { Pose }
 import ./route { Gear }
 import ./samples { leg_from, rig_with }

@@ -1,5 +1,5 @@
-import ./hardware { Command, Flaws, Slip, Trim, Truck, default_top_speed, mm_per_second }
-import ./units { Point }
+import ./hardware { Command, Flaws, Slip, Trim, Truck, default_top_speed }
+import ./units { Point, mm_per_second }
 
 const sample = Rig { width: 60 * mm, lengths: [100 * mm, 180 * mm, 150 * mm] }
 

@@ -1,14 +1,9 @@
 // The simulated model: its motor, its steering servo and its sensors, which all run on one clock.
 import ./array
 import ./rig { Hitches, Pose, Rig, further_swings_more, is_small_step, max_trailers, slope }
-import ./units { Point, degree, divide_rounded, mm }
+import ./units { Point, degree, divide_rounded, max_speed, mm, mm_per_second, ticks_per_second }
 
-pub const ticks_per_second = 100
-
-// Speeds are distances per tick, and are negative in reverse.
-pub const mm_per_second = mm / ticks_per_second
 pub const default_top_speed = 100 * mm_per_second
-const max_speed = 500 * mm_per_second
 const ticks_to_top_speed = ticks_per_second / 2
 
 const camera_step = mm

@@ -1,9 +1,8 @@
 // Puts a result into words.
-import ./hardware { ticks_per_second }
 import ./parking { Result, Verdict }
 import ./tracks
 import ./trial { Run }
-import ./units { degree, divide_rounded, mm }
+import ./units { degree, divide_rounded, mm, ticks_per_second }
 import ./yard { Yard }
 
 pub table Status | exit_code: u8 | headline: Str {

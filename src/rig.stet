@@ -4,7 +4,7 @@
 part rig/measuring, rig/outlines, rig/rolling, rig/self_collision, rig/swing, proofs/swing
 
 import ./block { Block, are_apart }
-import ./units { Direction, Point, Ratio, degree, divide_rounded, mm, one, radian }
+import ./units { Direction, Point, Ratio, degree, divide_rounded, max_speed, mm, one, radian }
 
 pub const max_trailers = 5
 pub const max_units = max_trailers + 1

@@ -1,9 +1,10 @@
 // Has the autopilot drive a route on the simulated hardware, and judges every tick. A plan is only
 // accepted here, so no mistake in the search or the steering can get an unsafe one through.
 import ./autopilot { Autopilot }
-import ./hardware { Parts, Truck, default_top_speed, ticks_per_second }
+import ./hardware { Parts, Truck, default_top_speed }
 import ./rig
 import ./route { Leg }
+import ./units { ticks_per_second }
 import ./yard { Yard }
 
 // A run that passed. It has the truck's state at every tick, from the start.

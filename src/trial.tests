@@ -5,7 +5,7 @@ import ./model { Outline, Scene, Spot, draw, draw_coupling }
 import ./rig { Pose }
 import ./route { Gear }
 import ./samples { leg_from, rig_with }
-import ./units { Direction, Point, degree, mm }
+import ./units { Direction, Point, degree, mm, mm_per_second }
 import ./yard { Bay }
 import ./yard_file
 
@@ -73,7 +73,7 @@ test "on a straight, a rig cruises at its top speed in either gear" {
   yard = Yard {
     ..open_yard(),
     size: point(5000, 2000),
-    parts: Parts { top_speed: top * hardware.mm_per_second, sensor_step: degree / 10 },
+    parts: Parts { top_speed: top * mm_per_second, sensor_step: degree / 10 },
     flaws: Flaws { trim: 0, slip: 0 },
     start: Pose { at: point(2500, 1000), heading: 0 },
     bay: Bay { at: point(2145 + gear.sign * 2000, 1000), heading: 0 },
@@ -93,7 +93,7 @@ test "a slow motor is given the time that it needs" {
   yard = Yard {
     ..open_yard(),
     size: point(9000, 2000),
-    parts: Parts { top_speed: 20 * hardware.mm_per_second },
+    parts: Parts { top_speed: 20 * mm_per_second },
     start: Pose { at: point(8000, 1000), heading: 0 },
   }
 

@@ -4,6 +4,13 @@
 // Lengths are in micrometers.
 pub const mm = 1000
 
+// Everything runs on one clock. Speeds are distances per tick, and are negative in reverse.
+pub const ticks_per_second = 100
+pub const mm_per_second = mm / ticks_per_second
+
+// No motor is faster, so the claims about rolling cover steps of up to this.
+pub const max_speed = 500 * mm_per_second
+
 // Angles are in 1,048,576ths of a degree, counterclockwise, and a heading of 0 points along x.
 pub const degree = 1 << 20
 pub const full_turn = 360 * degree

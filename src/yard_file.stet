@@ -1,9 +1,9 @@
 // Reads a yard from text. Each line is a keyword and some numbers, in millimeters and degrees.
 // README.md describes them.
 import ./block { Block }
-import ./hardware { Flaws, Parts, mm_per_second }
+import ./hardware { Flaws, Parts }
 import ./rig { Pose, Rig, Shape, max_trailers }
-import ./units { Direction, Point, degree, mm, nearest }
+import ./units { Direction, Point, degree, mm, mm_per_second, nearest }
 import ./yard { Bay, Tolerance, Yard }
 
 // The largest table, in millimeters. It keeps the fixed-point products well inside 64 bits.

@@ -14,7 +14,7 @@ spec fn is_gentle(rig: Rig, unit: Int, motion: Motion, distance: Int) -> Bool {
 }
 
 proof fn tractor_is_gentle(rig: Rig, steering_slope: Ratio, distance: Int) {
-  require distance.abs() <= max_step
+  require distance.abs() <= max_speed
 
   spec motion = rig.tractor_motion(steering_slope, distance)
   claim is_gentle(rig, 0, motion, distance)
@@ -27,7 +27,7 @@ proof fn tractor_is_gentle(rig: Rig, steering_slope: Ratio, distance: Int) {
 // A gentle unit's trailer is gentle too, so the hitch between them swings little.
 proof fn trailer_is_gentle(rig: Rig, unit: Int, ahead: Motion, hitch: Int, distance: Int) {
   require 0 <= unit < rig.lengths.size - 1, hitch + 90 * degree <= Int.max_value()
-  require distance.abs() <= max_step, is_gentle(rig, unit, ahead, distance)
+  require distance.abs() <= max_speed, is_gentle(rig, unit, ahead, distance)
 
   spec pull = rig.pull_of(unit, ahead)
   spec trailer = pull.trailer_motion(hitch, rig.lengths[unit + 1])
@@ -97,7 +97,9 @@ proof fn sway_is_small(left: Int, length: Length, coupling: Int) {
 
 // A trailer only sees its hitch's move from another side, so the move is no longer than it was.
 proof fn trailer_is_slow(pull: Pull, left: Int, hitch: Int, unit: Int, reach: Int) {
-  require 0 <= unit < max_trailers, mm <= reach <= max_step, is_slow(pull.travel, left, unit, reach)
+  require 0 <= unit < max_trailers,
+    mm <= reach <= max_speed,
+    is_slow(pull.travel, left, unit, reach)
   require pull.sway.abs() <= most_sway(left), hitch + 90 * degree <= Int.max_value()
   claim 1000 * pull.across(hitch).abs() <= 1134 * one * reach
   claim is_slow(divide_rounded(pull.along(hitch), one), pull.across(hitch), unit + 1, reach)
@@ -124,7 +126,7 @@ proof fn trailer_is_slow(pull: Pull, left: Int, hitch: Int, unit: Int, reach: In
 
 proof fn no_sway_is_no_faster(pull: Pull, hitch: Int, reach: Int) {
   require pull.sway == 0,
-    pull.travel.abs() <= reach <= max_step,
+    pull.travel.abs() <= reach <= max_speed,
     hitch + 90 * degree <= Int.max_value()
   claim pull.along(hitch).abs() <= reach * one and pull.across(hitch).abs() <= reach * one
 }

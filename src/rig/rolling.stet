@@ -10,10 +10,10 @@ pub fn slope(steering: Int) -> Ratio {
 
 // Rolls the tractor a short distance, which is negative in reverse. No wheel slides sideways.
 pub fn Rig.roll(self, edit pose: Pose, steering_slope: Ratio, distance: Int) {
-  claim if distance.abs() <= max_step { is_small_step(self, old pose, pose, distance) }
+  claim if distance.abs() <= max_speed { is_small_step(self, old pose, pose, distance) }
   claim if distance == 0 { pose == old pose }
 
-  spec (is_short, most_swing) = (distance.abs() <= max_step, swing_over(self, distance))
+  spec (is_short, most_swing) = (distance.abs() <= max_speed, swing_over(self, distance))
   proof if is_short { tractor_is_gentle(self, steering_slope, distance) }
 
   var ahead = @tractor_motion(steering_slope, distance)

@@ -1,9 +1,6 @@
 // How far a hitch can swing as the rig rolls, which limits how fast it may reverse.
 part of rig
 
-// The claims about rolling cover steps of up to this, which is a tick of the fastest motor.
-const max_step = 5 * mm
-
 // Returns the most that a hitch can swing while the tractor rolls a millimeter. A coupling that's
 // off the tractor's axle can move 12% faster than that axle does.
 pub fn Rig.max_swing(self) -> Int {
