@@ -9,14 +9,27 @@ const ticks_to_top_speed = ticks_per_second / 2
 const camera_step = mm
 const camera_angle_step = degree / 4
 
+// The types and the reader of yards share these limits.
+pub const min_top_speed = 20 * mm_per_second
+pub const min_lock = 10 * degree
+pub const max_lock = 45 * degree
+pub const min_servo_speed = 5 * degree
+pub const max_servo_speed = 1000 * degree
+pub const min_hitch_limit = 20 * degree
+pub const max_hitch_limit = 90 * degree
+pub const min_sensor_step = degree / 10
+pub const max_sensor_step = 10 * degree
+pub const max_trim = 5 * degree
+pub const max_slip = 20
+
 pub type Speed = Int where -max_speed <= it <= max_speed
-pub type TopSpeed = Int where 20 * mm_per_second <= it <= max_speed
-pub type Lock = Int where 10 * degree <= it <= 45 * degree
-pub type ServoSpeed = Int where 5 * degree <= it <= 1000 * degree
-pub type HitchLimit = Int where 20 * degree <= it <= 90 * degree
-pub type SensorStep = Int where degree / 10 <= it <= 10 * degree
-pub type Trim = Int where -5 * degree <= it <= 5 * degree
-pub type Slip = Int where 0 <= it <= 20
+pub type TopSpeed = Int where min_top_speed <= it <= max_speed
+pub type Lock = Int where min_lock <= it <= max_lock
+pub type ServoSpeed = Int where min_servo_speed <= it <= max_servo_speed
+pub type HitchLimit = Int where min_hitch_limit <= it <= max_hitch_limit
+pub type SensorStep = Int where min_sensor_step <= it <= max_sensor_step
+pub type Trim = Int where -max_trim <= it <= max_trim
+pub type Slip = Int where 0 <= it <= max_slip
 
 // What the autopilot is told about the hardware.
 pub data Parts {

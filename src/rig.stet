@@ -9,16 +9,21 @@ import ./units { Direction, Point, Ratio, degree, divide_rounded, max_speed, mm,
 pub const max_trailers = 5
 pub const max_units = max_trailers + 1
 
-const min_length = 40 * mm
+// The types and the reader of yards share these limits.
+pub const min_length = 40 * mm
+pub const max_length = 2000 * mm
+pub const min_width = 20 * mm
+pub const max_width = 500 * mm
+pub const max_overhang = 2000 * mm
 
-pub type Length = Int where min_length <= it <= 2000 * mm
-pub type Width = Int where 20 * mm <= it <= 500 * mm
+pub type Length = Int where min_length <= it <= max_length
+pub type Width = Int where min_width <= it <= max_width
 
 // The tractor's wheelbase, and then each trailer's length from its hitch to its axle.
 pub type Lengths = List<Length> where 2 <= it.size <= max_units
 
-pub type Front = Int where -2000 * mm <= it <= 2000 * mm
-pub type Rear = Int where 0 <= it <= 2000 * mm
+pub type Front = Int where -max_length <= it <= max_overhang
+pub type Rear = Int where 0 <= it <= max_overhang
 
 // A unit's rectangle. `front` is its reach ahead of the tractor's front axle or of a trailer's
 // hitch, and `rear` is its reach behind the rear axle.

@@ -1,13 +1,18 @@
 // Reads a yard from text. Each line is a keyword and some numbers, in millimeters and degrees.
 // README.md describes them.
 import ./block { Block }
-import ./hardware { Flaws, Parts }
-import ./rig { Pose, Rig, Shape, max_trailers }
-import ./units { Direction, Point, degree, mm, mm_per_second, nearest }
+import ./hardware {
+  Flaws, Parts, max_hitch_limit, max_lock, max_sensor_step, max_servo_speed, max_slip, max_trim,
+  min_hitch_limit, min_lock, min_sensor_step, min_servo_speed, min_top_speed,
+}
+import ./rig {
+  Pose, Rig, Shape, max_length, max_overhang, max_trailers, max_width, min_length, min_width,
+}
+import ./units { Direction, Point, degree, full_turn, max_speed, mm, mm_per_second, nearest }
 import ./yard { Bay, Tolerance, Yard }
 
-// The largest table, in millimeters. It keeps the fixed-point products well inside 64 bits.
-const max_side = 20_000.0
+// The largest table. It keeps the fixed-point products well inside 64 bits.
+const max_side = 20_000 * mm
 
 pub data Mistake { line_number: Int?, message: Text }
 
@@ -33,8 +38,8 @@ pub fn parse(text: Str) -> Yard {
   lines = read_lines(text)
   size_line = required(lines, :size)
   size = Point {
-    x: size_line.length(0, "the width", 1.0, max_side),
-    y: size_line.length(1, "the depth", 1.0, max_side),
+    x: size_line.length(0, "the width", mm, max_side),
+    y: size_line.length(1, "the depth", mm, max_side),
   }
 
   rig = read_rig(lines)
@@ -114,20 +119,21 @@ fn by_unit(lines: [Line], keyword: Keyword, first: Int, last: Int) -> Map<Int, L
 
 fn read_rig(lines: [Line]) -> Rig {
   (tractor, trailers) = (required(lines, :tractor), required(lines, :trailers))
-  var lengths: List<rig.Length> = [tractor.length(0, "the wheelbase", 40.0, 2000.0)]
+  var lengths: List<rig.Length> = [tractor.length(0, "the wheelbase", min_length, max_length)]
   for i in 0..trailers.values.size {
-    lengths.push(trailers.length(i, "a trailer's length", 40.0, 2000.0))
+    lengths.push(trailers.length(i, "a trailer's length", min_length, max_length))
   }
 
-  var rig = Rig { width: tractor.length(1, "the width", 20.0, 500.0), lengths }
+  var rig = Rig { width: tractor.length(1, "the width", min_width, max_width), lengths }
 
   // The limits come from the lengths as they were written, so that rounding can't move them.
   written = [tractor.values[0]] + trailers.values
   for unit, line in by_unit(lines, :body, 0, rig.trailer_count()) {
+    least_front = if unit == 0 { 0.0 } else { -written[unit] }
     rig.shapes[unit] = Shape {
-      front: line.length(1, "the front", if unit == 0 { 0.0 } else { -written[unit] }, 2000.0),
-      rear: line.length(2, "the rear", 0.0, 2000.0),
-      width: line.length(3, "the width", 20.0, 500.0),
+      front: line.scaled(1, "the front", least_front, as_written(max_overhang, mm), mm),
+      rear: line.length(2, "the rear", 0, max_overhang),
+      width: line.length(3, "the width", min_width, max_width),
     }
   }
 
@@ -135,7 +141,7 @@ fn read_rig(lines: [Line]) -> Rig {
     (ahead, shorter) = (written[unit - 1], min(written[unit - 1], written[unit]))
 
     // allow(slow-guard): there are at most five couplings to check.
-    rig.couplings[unit - 1] = line.length(1, "the offset", -shorter / 4.0, ahead / 2.0)
+    rig.couplings[unit - 1] = line.scaled(1, "the offset", -shorter / 4.0, ahead / 2.0, mm)
   }
 
   rig
@@ -144,17 +150,18 @@ fn read_rig(lines: [Line]) -> Rig {
 fn read_parts(speed: Line?, servo: Line?, hitch: Line?) -> Parts {
   var parts = Parts {}
   if speed is some(line) {
-    parts.top_speed = line.whole(0, "the top speed", 20, 500) * mm_per_second
+    (slowest, fastest) = (min_top_speed / mm_per_second, max_speed / mm_per_second)
+    parts.top_speed = line.whole(0, "the top speed", slowest, fastest) * mm_per_second
   }
 
   if servo is some(line) {
-    parts.lock = line.angle(0, "the lock", 10.0, 45.0)
-    parts.servo_speed = line.angle(1, "the speed", 5.0, 1000.0)
+    parts.lock = line.angle(0, "the lock", min_lock, max_lock)
+    parts.servo_speed = line.angle(1, "the speed", min_servo_speed, max_servo_speed)
   }
 
   if hitch is some(line) {
-    parts.hitch_limit = line.angle(0, "the limit", 20.0, 90.0)
-    parts.sensor_step = line.angle(1, "the step", 0.1, 10.0)
+    parts.hitch_limit = line.angle(0, "the limit", min_hitch_limit, max_hitch_limit)
+    parts.sensor_step = line.angle(1, "the step", min_sensor_step, max_sensor_step)
   }
 
   parts
@@ -163,16 +170,16 @@ fn read_parts(speed: Line?, servo: Line?, hitch: Line?) -> Parts {
 fn read_flaws(given: Line?) -> Flaws {
   line = given else return Flaws {}
   Flaws {
-    trim: line.angle(0, "the trim", -5.0, 5.0),
-    slip: nearest(line.value(1, "the slip", 0.0, 20.0)),
+    trim: line.angle(0, "the trim", -max_trim, max_trim),
+    slip: nearest(line.value(1, "the slip", 0.0, F64(max_slip))),
   }
 }
 
 fn read_tolerance(given: Line?) -> Tolerance {
   line = given else return Tolerance {}
   Tolerance {
-    distance: line.length(0, "the distance", 0.0, max_side),
-    angle: line.angle(1, "the angle", 0.0, 180.0),
+    distance: line.length(0, "the distance", 0, max_side),
+    angle: line.angle(1, "the angle", 0, 180 * degree),
   }
 }
 
@@ -195,8 +202,8 @@ fn read_start(line: Line, rig: Rig, parts: Parts) -> Pose {
 
 fn read_box(line: Line) -> Block {
   heading = if line.values.size == 5 { line.heading(4) } else { 0 }
-  length = line.length(2, "the length", 0.0, 2.0 * max_side)
-  width = line.length(3, "the width", 0.0, 2.0 * max_side)
+  length = line.length(2, "the length", 0, 2 * max_side)
+  width = line.length(3, "the width", 0, 2 * max_side)
 
   // Its direction is rounded, so it's grown by as much as that could move a corner.
   extra = units.rounding_over((length + width) / 2)
@@ -217,15 +224,23 @@ fn Line.whole(self, index: Int, name: Str, low: Int, high: Int) -> Int {
   nearest(value)
 }
 
-fn Line.length(self, index: Int, name: Str, low: F64, high: F64) -> Int {
-  nearest(@value(index, name, low, high) * F64(mm))
+// Checks a number against limits as they'd be written in a yard, and multiplies it by its unit.
+fn Line.scaled(self, index: Int, name: Str, low: F64, high: F64, unit: Int) -> Int {
+  nearest(@value(index, name, low, high) * F64(unit))
 }
 
-fn Line.angle(self, index: Int, name: Str, low: F64, high: F64) -> Int {
-  nearest(@value(index, name, low, high) * F64(degree))
+fn Line.length(self, index: Int, name: Str, low: Int, high: Int) -> Int {
+  @scaled(index, name, as_written(low, mm), as_written(high, mm), mm)
 }
 
-fn Line.heading(self, index: Int) -> Int { @angle(index, "an angle", -360.0, 360.0) }
+fn Line.angle(self, index: Int, name: Str, low: Int, high: Int) -> Int {
+  @scaled(index, name, as_written(low, degree), as_written(high, degree), degree)
+}
+
+// Returns a limit to three decimal places, since a tenth of a degree isn't stored exactly.
+fn as_written(limit: Int, unit: Int) -> F64 { (F64(limit) * 1000.0 / F64(unit)).round() / 1000.0 }
+
+fn Line.heading(self, index: Int) -> Int { @angle(index, "an angle", -full_turn, full_turn) }
 
 fn Line.point(self) -> Point {
   Point { x: @length(0, "x", -max_side, max_side), y: @length(1, "y", -max_side, max_side) }

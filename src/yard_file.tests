@@ -108,6 +108,22 @@ test "both ends of each range are accepted" {
   expect mistake_in(least + ends) == "none"
 }
 
+test "a number that's just out of range is refused, with the range as it's written" {
+  for (line, message) in [
+    ("servo 9.999999 40", "the lock has to be from 10 to 45"),
+    ("servo 35 1000.000001", "the speed has to be from 5 to 1000"),
+    ("hitch 90.000001 2", "the limit has to be from 20 to 90"),
+    ("hitch 60 0.0999999", "the step has to be from 0.1 to 10"),
+    ("flaws -5.000001 3", "the trim has to be from -5 to 5"),
+    ("flaws 1 20.1", "the slip has to be from 0 to 20"),
+  ] {
+    expect mistake_in(least + line) == "6: {message}"
+  }
+
+  expect mistake_in(least.replace("200 150", "200 39.9999"))
+    == "3: a trailer's length has to be from 40 to 2000"
+}
+
 test "a body line shapes its own unit, wherever it comes" {
   rig = parse("body 2 -150 2 500\n" + least + "body 0 30.5 0 20").rig
   expect rig.shape(0) == Shape { front: 30_500, rear: 0, width: 20 * mm }
