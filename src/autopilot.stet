@@ -3,7 +3,7 @@ import ./array
 import ./estimate { Estimate }
 import ./gains { Errors, Gains }
 import ./hardware { Command, Parts, Readings, Speed }
-import ./rig { Rig, further_swings_more, swing_over }
+import ./rig { Rig, further_swings_more, sharpest, swing_over }
 import ./route { Leg }
 import ./units { Direction, Point, degree, mm, mm_per_second, one, scale }
 
@@ -51,9 +51,7 @@ fn room_to_swing(parts: Parts, readings: Readings) -> Int {
     hitch.abs() + parts.sensor_step + result < parts.hitch_limit
   }
 
-  var sharpest = 0
-  for hitch in readings.hitches { sharpest = max(sharpest, hitch.abs()) }
-  parts.hitch_limit - 1 - parts.sensor_step - sharpest
+  parts.hitch_limit - 1 - parts.sensor_step - sharpest(readings.hitches)
 }
 
 // Decides what to do for the next tick.

@@ -2,7 +2,7 @@
 import ./array
 import ./gains { Errors, Gains }
 import ./hardware { Parts }
-import ./rig { Hitches, Pose, Rig, max_trailers, slope }
+import ./rig { Hitches, Pose, Rig, max_trailers, sharpest, slope }
 import ./route { Gear, Waypoint }
 import ./units { full_turn, nearest, radian }
 
@@ -92,12 +92,6 @@ fn bend_for(rig: Rig, last_curvature: F64) -> Bend {
 
 fn Bend.is_within(self, steering: Int, hitch: Int) -> Bool {
   @steering.abs() <= steering and sharpest(@hitches) <= hitch
-}
-
-fn sharpest(hitches: Hitches) -> Int {
-  var most = 0
-  for hitch in hitches { most = max(most, hitch.abs()) }
-  most
 }
 
 // Returns none if the move would bend a hitch too far. A rig that starts out past that may still

@@ -1,5 +1,6 @@
 // Puts a result into words.
 import ./parking { Result, Verdict }
+import ./rig
 import ./tracks
 import ./trial { Run }
 import ./units { degree, divide_rounded, mm, ticks_per_second }
@@ -83,12 +84,9 @@ fn sharpest_hitch(run: Run) -> Int {
 
   claim result == 0 or reaches(run, result)
 
-  var sharpest = 0
-  for truck in run.ticks {
-    for hitch in truck.pose.hitches { sharpest = max(sharpest, hitch.abs()) }
-  }
-
-  sharpest
+  var most = 0
+  for truck in run.ticks { most = max(most, rig.sharpest(truck.pose.hitches)) }
+  most
 }
 
 spec fn reaches(run: Run, angle: Int) -> Bool {

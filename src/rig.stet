@@ -41,6 +41,16 @@ pub data Rig {
 // hitches[i] is the heading of unit i less that of the trailer behind it. Unused ones are 0.
 pub type Hitches = [Int; max_trailers]
 
+// Returns the largest of the angles, to either side.
+pub inline fn sharpest(hitches: Hitches) -> Int {
+  claim every hitch in hitches { hitch.abs() <= result }
+  claim result == 0 or any hitch in hitches { hitch.abs() == result }
+
+  var most = 0
+  for hitch in hitches { most = max(most, hitch.abs()) }
+  most
+}
+
 // `at` is the middle of the tractor's rear axle.
 pub data Pose { at: Point, heading: Int, hitches: Hitches = [0; max_trailers] }
 
