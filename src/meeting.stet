@@ -2,7 +2,7 @@
 // make up the difference.
 import ./grid { sector }
 import ./rig { Pose, Rig }
-import ./store { Id, Side, Store, no_node }
+import ./store { Id, Side, Store }
 import ./units { Direction, Point, degree }
 
 const max_angle = 6 * degree
@@ -35,7 +35,7 @@ pub fn Meetings.neighborhood(self, side: Side, pose: Pose) -> u64 {
 // since a route needs a last stretch in which to settle.
 pub fn Meetings.partner(self, store: Store, id: Id) -> Id? {
   node = store.node(id)
-  if node.side == :bay and node.parent == no_node { return none }
+  if node.is_bay_root() { return none }
   pose = node.pose.unpacked()
 
   var best: Id? = none, best_gap = Int.max_value()
@@ -43,7 +43,7 @@ pub fn Meetings.partner(self, store: Store, id: Id) -> Id? {
     corner = Point { x: pose.at.x + x * @max_ahead, y: pose.at.y + y * @max_ahead }
     neighborhood = @neighborhood(node.side.other(), Pose { ..pose, at: corner })
     store.each_nearby(neighborhood, (other_id, other) => {
-      is_candidate = other.side != node.side and (other.side == :start or other.parent != no_node)
+      is_candidate = other.side != node.side and not other.is_bay_root()
       if is_candidate and @gap(pose, other.pose.unpacked()) is some(gap) and gap < best_gap {
         (best, best_gap) = (other_id, gap)
       }

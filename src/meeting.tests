@@ -1,5 +1,5 @@
 import ./samples { rig_with }
-import ./store { Node, PackedPose }
+import ./store { Node, PackedPose, no_node }
 import ./units { mm }
 
 fn pose(x: Int, y: Int, heading: Int = 0, last_hitch: Int = 0) -> Pose {

@@ -15,7 +15,7 @@ pub type Turn = i8 where -sharpest_turn <= it <= sharpest_turn
 pub data Move { gear: Gear, turn: Turn }
 
 // Where a move starts, and where it is after each step.
-pub type Track = [Waypoint; steps_per_move + 1]
+pub type Waypoints = [Waypoint; steps_per_move + 1]
 
 // The steering and hitch angles of a rig that's going round a steady circle.
 data Bend { steering: Int, hitches: Hitches }
@@ -99,18 +99,18 @@ fn Bend.is_within(self, steering: Int, hitch: Int) -> Bool {
 //
 // As a bent rig pulls ahead, each bend passes back down the trailers, and can grow before it fades.
 // That takes no correcting, so a rig that's pulling away from its start needs no angle in hand.
-pub fn Moves.track(self, from: Pose, move: Move, is_pulling_away: Bool = false) -> Track? {
+pub fn Moves.waypoints(self, from: Pose, move: Move, is_pulling_away: Bool = false) -> Waypoints? {
   max_hitch = if is_pulling_away { @hitch_limit } else { max(@max_hitch, sharpest(from.hitches)) }
-  var track = [Waypoint { pose: from, steering: 0 }; steps_per_move + 1], pose = copy from
+  var waypoints = [Waypoint { pose: from, steering: 0 }; steps_per_move + 1], pose = copy from
   for step in 0..steps_per_move {
     steering = @steering(pose, move)
-    track[step].steering = steering
+    waypoints[step].steering = steering
     @rig.roll(edit pose, slope(steering), move.gear.sign * @step)
     if sharpest(pose.hitches) > max_hitch { return none }
-    track[step + 1].pose = pose
+    waypoints[step + 1].pose = pose
   }
 
-  track
+  waypoints
 }
 
 // Holding the wheel still in reverse would fold the rig, so a backward move steers toward a bend.

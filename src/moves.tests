@@ -5,7 +5,10 @@ const origin = Pose { at: Point { x: 0, y: 0 }, heading: 0 }
 
 fn after(moves: Moves, start: Pose, move: Move, count: Int) -> Pose? {
   var pose = copy start
-  for _ in 0..count { pose = (try moves.track(pose, move))[steps_per_move].pose }
+  for _ in 0..count {
+    pose = (try moves.waypoints(pose, move))[steps_per_move].pose
+  }
+
   pose
 }
 

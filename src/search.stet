@@ -2,7 +2,7 @@
 // grows from the start and another from the bay, and wherever they nearly meet, there's a route.
 import ./grid { Bits, Layout }
 import ./meeting { Meetings }
-import ./moves { Move, Moves, Track, sharpest_turn, steps_per_move }
+import ./moves { Move, Moves, Waypoints, sharpest_turn, steps_per_move }
 import ./rig { Pose }
 import ./route { Gear, Leg, Route, Waypoint }
 import ./store { Id, Node, PackedPose, Side, Store, bytes_per_node, no_node }
@@ -28,6 +28,12 @@ const gear_change_cost = 48
 // less than a move costs, so that a child is never due before its parent.
 const pull = 6
 
+// The grid has a layer for each tree in each gear. So the trees don't keep each other out of a
+// cell, and a rig can back through one that it has driven forward through.
+const layer_count = Side.all.size * Gear.all.size
+
+fn layer_of(side: Side, gear: Gear) -> Int { Int(side) * Gear.all.size + Int(gear) }
+
 pub type Search {
   yard: read Yard,
   moves: Moves,
@@ -38,7 +44,7 @@ pub type Search {
   visited: Bits,
   store: Store,
   examined: Size = 0,  // how many nodes have been checked for a meeting
-  turn: Side = :bay,
+  side_to_grow: Side = :start,
 }
 
 // Returns none if the budget can't hold the grid and both roots. The nodes get what the grid
@@ -57,7 +63,7 @@ pub fn Search.new(yard: Yard, detail: Detail, budget: Size) -> Search? {
     // move every time, and a rig that turns widely never gets round.
     headings: max(detail.headings, moves.per_circle()),
     hitches: min(detail.hitches, yard.rig.trailer_count()),
-    layers: 4,
+    layers: layer_count,
   }
 
   words = layout.word_count()
@@ -83,11 +89,13 @@ pub fn Search.new(yard: Yard, detail: Detail, budget: Size) -> Search? {
 pub fn Search.bytes(self) -> Int { @visited.bytes() + @store.bytes() }
 pub fn Search.pose_count(self) -> Int { @store.count }
 
-// A root's id is its side's number.
 fn Search.plant(edit self, side: Side, pose: Pose) {
   node = Node { pose: PackedPose.of(pose), side, is_tight: not @yard.is_clear_at(pose, @margin) }
   @store.add(node, @meetings.neighborhood(side, pose), 0)
 }
+
+// The roots are planted first, so each one's id is its side's number.
+fn Search.root(self, side: Side) -> Node { @store.node(Id(Int(side))) }
 
 pub type Outcome = met(start: Id, bay: Id) | no_moves_left | out_of_memory
 
@@ -110,8 +118,10 @@ pub fn Search.advance(edit self) -> Outcome {
 
     if @store.is_full() { return :out_of_memory }
 
-    @turn = @turn.other()
-    next = @store.take_next(@turn) else @take_next_tight(@turn.other())
+    // The trees take turns.
+    side = @side_to_grow
+    @side_to_grow = side.other()
+    next = @store.take_next(side) else @take_next_tight(side.other())
     (id, was_taken) = next else return :no_moves_left
     @expand(id, was_taken)
   }
@@ -123,28 +133,27 @@ pub fn Search.advance(edit self) -> Outcome {
 fn Search.take_next_tight(edit self, side: Side) -> (Id, Bool)? {
   loop {
     (id, was_taken) = try @store.take_next(side)
-    parent = @store.node(id).parent
-    if parent == no_node or @store.node(parent).is_tight { return (id, was_taken) }
+    node = @store.node(id)
+    if node.is_root() or @store.node(node.parent).is_tight { return (id, was_taken) }
   }
 }
 
-// A node's first turn tries its own gear, and its second tries the other. If both were tried at
+// A node is expanded twice: first in its own gear, and later in the other. If both were tried at
 // once, the costly moves would claim cells that cheaper ones were about to reach.
 fn Search.expand(edit self, id: Id, changes_gear: Bool) {
   node = @store.node(id)
   gear = if changes_gear { node.move.gear.opposite() } else { node.move.gear }
 
   // The bay's root only drives out, so that every route ends by backing in.
-  is_in_bay = node.side == :bay and node.parent == no_node
-  if not changes_gear and not is_in_bay { @store.queue(id, gear_change_cost) }
+  if not changes_gear and not node.is_bay_root() { @store.queue(id, gear_change_cost) }
 
   for turn in [0, -1, 1, -sharpest_turn, sharpest_turn] {
     if @store.is_full() { return }
     move = Move { gear, turn: i8(turn) }
-    track = @track(node, move) else continue
-    to = track[steps_per_move].pose
-    bit = @layout.bit_of(to, 2 * Int(node.side) + Int(gear)) else continue
-    if @visited.has(bit) or not @has_room(track, node.is_tight) { continue }
+    waypoints = @waypoints(node, move) else continue
+    to = waypoints[steps_per_move].pose
+    bit = @layout.bit_of(to, layer_of(node.side, gear)) else continue
+    if @visited.has(bit) or not @is_clear_along(waypoints, node.is_tight) { continue }
 
     @visited.set(bit)
     is_tight = node.is_tight and not @yard.is_clear_at(to, @margin)
@@ -153,8 +162,8 @@ fn Search.expand(edit self, id: Id, changes_gear: Bool) {
   }
 }
 
-fn Search.track(self, from: Node, move: Move) -> Track? {
-  @moves.track(from.pose.unpacked(), move, @is_pulling_away(from, move))
+fn Search.waypoints(self, from: Node, move: Move) -> Waypoints? {
+  @moves.waypoints(from.pose.unpacked(), move, @is_pulling_away(from, move))
 }
 
 // Returns true if this move, and every one before it, is straight ahead from the start.
@@ -162,22 +171,22 @@ fn Search.is_pulling_away(self, from: Node, move: Move) -> Bool {
   straight_ahead = Move { gear: :forward, turn: 0 }
   if from.side != :start or move != straight_ahead { return false }
   var node = from
-  while node.parent != no_node and node.move == straight_ahead { node = @store.node(node.parent) }
-  node.parent == no_node
+  while not node.is_root() and node.move == straight_ahead { node = @store.node(node.parent) }
+  node.is_root()
 }
 
 // A rig that starts or ends in a tight spot may go without its margin, until it's in the open.
-fn Search.has_room(self, track: Track, is_tight: Bool) -> Bool {
+fn Search.is_clear_along(self, waypoints: Waypoints, is_tight: Bool) -> Bool {
   margin = if is_tight { 0 } else { @margin }
   for step in reverse 1..=steps_per_move {
-    if not @yard.is_clear_at(track[step].pose, margin) { return false }
+    if not @yard.is_clear_at(waypoints[step].pose, margin) { return false }
   }
 
   true
 }
 
 fn Search.delay(self, parent: Node, child: Node) -> Int {
-  goal = @store.node(Id(Int(parent.side.other()))).pose.unpacked().at
+  goal = @root(parent.side.other()).pose.unpacked().at
   before = parent.pose.unpacked().at.distance_to(goal) * pull / @move_length
   after = child.pose.unpacked().at.distance_to(goal) * pull / @move_length
   steering = Int(child.move.turn - parent.move.turn).abs() * steering_cost
@@ -192,7 +201,7 @@ pub fn Search.route(self, start: Id, bay: Id) -> Route {
 // Drives the moves from a node's root again, since only their ends were kept.
 fn Search.legs_to(self, end: Id) -> List<Leg> {
   var path = List<Node>(), node = @store.node(end)
-  while node.parent != no_node {
+  while not node.is_root() {
     path.push(node)
     node = @store.node(node.parent)
   }
@@ -202,9 +211,10 @@ fn Search.legs_to(self, end: Id) -> List<Leg> {
   for stretch in path.chunks_by(step => step.move.gear) {
     var waypoints = List<Waypoint>()
     for step in stretch {
-      track = @track(@store.node(step.parent), step.move) else panic("a move couldn't be repeated")
+      from = @store.node(step.parent)
+      driven = @waypoints(from, step.move) else panic("a move couldn't be repeated")
       _ = waypoints.pop()  // The last move's end is this one's start.
-      waypoints.extend(track)
+      waypoints.extend(driven)
     }
 
     legs.push(Leg { gear: stretch[0].move.gear, waypoints })

@@ -49,6 +49,11 @@ pub data Node {
   is_tight: Bool = false,                         // It's closer to something than the margin.
 }
 
+pub fn Node.is_root(self) -> Bool { @parent == no_node }
+
+// This is the parked rig, which is where every route ends.
+pub fn Node.is_bay_root(self) -> Bool { @side == :bay and @is_root() }
+
 data Slot { node: Node, was_taken: Bool = false, next_due: Id = no_node, next_nearby: Id = no_node }
 
 data Queue { buckets: [Id; max_delay + 1] = [no_node; max_delay + 1], now: Size = 0 }
