@@ -14,6 +14,8 @@ pub type Turn = i8 where -sharpest_turn <= it <= sharpest_turn
 
 pub data Move { gear: Gear, turn: Turn }
 
+pub const straight_ahead = Move { gear: :forward, turn: 0 }
+
 // Where a move starts, and where it is after each step.
 pub type Waypoints = [Waypoint; steps_per_move + 1]
 
@@ -94,13 +96,20 @@ fn Bend.is_within(self, steering: Int, hitch: Int) -> Bool {
   @steering.abs() <= steering and sharpest(@hitches) <= hitch
 }
 
-// Returns none if the move would bend a hitch too far. A rig that starts out past that may still
-// move, as long as it gets no worse.
-//
-// As a bent rig pulls ahead, each bend passes back down the trailers, and can grow before it fades.
-// That takes no correcting, so a rig that's pulling away from its start needs no angle in hand.
-pub fn Moves.waypoints(self, from: Pose, move: Move, is_pulling_away: Bool = false) -> Waypoints? {
-  max_hitch = if is_pulling_away { @hitch_limit } else { max(@max_hitch, sharpest(from.hitches)) }
+// Returns none if the move would bend a hitch further than plans may. A rig that's already past
+// that may still move, as long as it gets no worse.
+pub fn Moves.waypoints(self, from: Pose, move: Move) -> Waypoints? {
+  @waypoints_within(from, move, max(@max_hitch, sharpest(from.hitches)))
+}
+
+// Goes straight ahead, and only returns none if a hitch would pass its real limit. As a bent rig
+// pulls away, each bend passes back down the trailers, and can grow before it fades. That takes no
+// correcting, so it needs no angle in hand.
+pub fn Moves.pull_away(self, from: Pose) -> Waypoints? {
+  @waypoints_within(from, straight_ahead, @hitch_limit)
+}
+
+fn Moves.waypoints_within(self, from: Pose, move: Move, max_hitch: Int) -> Waypoints? {
   var waypoints = [Waypoint { pose: from, steering: 0 }; steps_per_move + 1], pose = copy from
   for step in 0..steps_per_move {
     steering = @steering(pose, move)

@@ -44,6 +44,14 @@ test "a rig that starts nearly folded can pull straight" {
   expect after(moves, folded, Move { gear: :backward, turn: 0 }, 1) is none
 }
 
+test "a bend may grow while the rig pulls away, but not past the limit" {
+  moves = Moves(rig_with(2), Parts {}, 80 * mm)
+  bent = Pose { ..origin, hitches: [45 * degree, 45 * degree, 0, 0, 0] }
+  expect moves.waypoints(bent, straight_ahead) is none
+  expect moves.pull_away(bent) is not none
+  expect moves.pull_away(Pose { ..origin, hitches: [60 * degree, 60 * degree, 0, 0, 0] }) is none
+}
+
 test "a rig with stiff hitches can still turn" {
   moves = Moves(rig_with(2), Parts { hitch_limit: 20 * degree, sensor_step: 10 * degree }, 80 * mm)
   pose = after(moves, origin, Move { gear: :forward, turn: 1 }, 20) else panic("it was refused")

@@ -2,7 +2,7 @@
 // grows from the start and another from the bay, and wherever they nearly meet, there's a route.
 import ./grid { Bits, Layout }
 import ./meeting { Meetings }
-import ./moves { Move, Moves, Waypoints, sharpest_turn, steps_per_move }
+import ./moves { Move, Moves, Waypoints, sharpest_turn, steps_per_move, straight_ahead }
 import ./rig { Pose }
 import ./route { Gear, Leg, Route, Waypoint }
 import ./store { Id, Node, PackedPose, Side, Store, bytes_per_node, no_node }
@@ -162,15 +162,17 @@ fn Search.expand(edit self, id: Id, changes_gear: Bool) {
   }
 }
 
+// A rig may start bent, so it's pulling away for as long as it goes straight ahead from its start.
 fn Search.waypoints(self, from: Node, move: Move) -> Waypoints? {
-  @moves.waypoints(from.pose.unpacked(), move, @is_pulling_away(from, move))
+  pose = from.pose.unpacked()
+  if move == straight_ahead and @is_straight_from_start(from) { return @moves.pull_away(pose) }
+  @moves.waypoints(pose, move)
 }
 
-// Returns true if this move, and every one before it, is straight ahead from the start.
-fn Search.is_pulling_away(self, from: Node, move: Move) -> Bool {
-  straight_ahead = Move { gear: :forward, turn: 0 }
-  if from.side != :start or move != straight_ahead { return false }
-  var node = from
+// Returns true if the node is the start, or every move from there to it is straight ahead.
+fn Search.is_straight_from_start(self, end: Node) -> Bool {
+  if end.side != :start { return false }
+  var node = end
   while not node.is_root() and node.move == straight_ahead { node = @store.node(node.parent) }
   node.is_root()
 }

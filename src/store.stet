@@ -1,7 +1,7 @@
 // The search's nodes, in one block that's allocated up front. The queues and the hash table are
 // linked through the nodes themselves, so nothing grows.
 import ./array
-import ./moves { Move }
+import ./moves { Move, straight_ahead }
 import ./rig { Pose, max_trailers }
 import ./units { Point, degree, divide_rounded, full_turn }
 
@@ -45,8 +45,8 @@ pub data Node {
   pose: PackedPose,
   parent: Id = no_node,
   side: Side,
-  move: Move = Move { gear: :forward, turn: 0 },  // from the parent
-  is_tight: Bool = false,                         // It's closer to something than the margin.
+  move: Move = straight_ahead,  // from the parent
+  is_tight: Bool = false,       // It's closer to something than the margin.
 }
 
 pub fn Node.is_root(self) -> Bool { @parent == no_node }
