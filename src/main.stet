@@ -5,6 +5,7 @@ import cli
 import io
 import settings { SizeBase }
 import system
+import ./overwrite
 import ./parking { Result }
 import ./report
 import ./sketch
@@ -12,8 +13,6 @@ import ./svg
 import ./trial { Run }
 import ./yard { Yard }
 import ./yard_file
-
-const byte_order_mark = "\u{feff}"
 
 // Backs a model truck and its trailers into a loading bay.
 data Options {
@@ -46,32 +45,13 @@ fn read_budget(text: Str) -> Size {
   fail Failure.bad_input("--memory needs a size, such as 64M")
 }
 
-// Returns true if saving a drawing here would lose nothing, unless it's another drawing.
-fn may_overwrite(output: cli.File) -> Bool {
-  // These are only added to, even when they lead to a file.
-  if output.text() is "/dev/stdout" | "/dev/fd/1" | "/dev/stderr" { return true }
-  if io.stat(output.path())?.kind != :file { return true }
+// Both modes begin with this, so `--check` refuses whatever a normal run would.
+fn read_inputs(options: Options) -> (Yard, Size) {
+  budget = read_budget(options.memory)
 
-  var reader = io.reader(output.path())
-  if reader.fill(byte_order_mark.size) == 0 { return true }
-  if reader.buffered().starts_with(byte_order_mark) { reader.skip(byte_order_mark.size) }
-  while reader.fill(1) > 0 and reader.buffered()[0].is_space() { reader.skip(1) }
-  _ = reader.fill("<?xml".size)
-  reader.buffered().starts_with("<svg") or reader.buffered().starts_with("<?xml")
-}
-
-fn refuse_overwrite(output: cli.File) {
-  claim if succeeds { may_overwrite(output) returned true }
-
-  is_allowed = may_overwrite(output) catch e {
-    fail Failure.bad_input("--svg won't overwrite a file that it can't read: {e}")
-  }
-
-  if not is_allowed {
-    fail Failure.bad_input(
-      "--svg won't overwrite {output.text()}, which is neither empty nor a drawing"
-    )
-  }
+  // This is early so that nobody types a yard, or waits for a search, only to be refused.
+  if options.svg is some(output) { overwrite.ensure_allowed(output) }
+  (read_yard(options.file), budget)
 }
 
 fn run(options: Options) -> u8 {
@@ -91,10 +71,7 @@ fn run(options: Options) -> u8 {
       and size == given_budget
   }
 
-  budget = read_budget(options.memory)
-  if options.svg is some(output) { refuse_overwrite(output) }
-  yard = read_yard(options.file)
-
+  (yard, budget) = read_inputs(options)
   result = parking.park(yard, budget)
   has_color = Terminal.is_terminal(:output) and Env.get("NO_COLOR") is none
   tracks = sketch.draw(yard, result.verdict.run(), has_color)
@@ -106,21 +83,18 @@ fn check(options: Options) -> u8 {
   claim if succeeds { result == 0 }
   claim parking.park never called
 
-  _ = read_budget(options.memory)  // It isn't needed, but a wrong one is refused as usual.
-  if options.svg is some(output) { refuse_overwrite(output) }
-  yard = read_yard(options.file)
-
+  (yard, _) = read_inputs(options)
   write_out(report.measurements(yard), options.svg, yard, none)
   0
 }
 
 // The drawing's file is looked at again, since it may have been saved while we read or searched.
 fn write_out(text: Str, drawing: cli.File?, yard: Yard, driven: Run?) {
-  claim before save_drawing(output, _) { refuse_overwrite(output) returned _ }
+  claim before save_drawing(output, _) { overwrite.ensure_allowed(output) returned _ }
   claim never uses files except [files.read, save_drawing]
 
   output = drawing else return print(text)
-  refuse_overwrite(output)
+  overwrite.ensure_allowed(output)
   print(text)
   save_drawing(output, svg.draw(yard, driven))
 }
@@ -133,6 +107,10 @@ fn save_drawing(output: cli.File, picture: Str) {
   io.save_or_print(output.path(), add => add(picture)) catch e { fail Failure.write_failed("{e}") }
 }
 
+fn complain(exit_code: u8, message: Str) -> u8 {
+  io.report(exit_code, "yard: {system.unquoted_line(message)}")
+}
+
 fn main() -> u8 {
   // So the drawing is all that's ever saved, and never without a look at what it replaces.
   claim never uses files except [files.read, write_out]
@@ -140,8 +118,9 @@ fn main() -> u8 {
   options = cli.read<Options>("yard") catch e { return cli.report(e) }
   (if options.check { check(options) } else { run(options) }) catch failure {
     match failure {
-      :bad_input(message) => io.report(2, "yard: {system.unquoted_line(message)}")
-      :write_failed(message) => io.report(3, "yard: {system.unquoted_line(message)}")
+      Failure(:bad_input(message)) => complain(2, message)
+      overwrite.Refusal(refusal) => complain(2, refusal.message)
+      Failure(:write_failed(message)) => complain(3, message)
     }
   }
 }

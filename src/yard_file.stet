@@ -1,6 +1,7 @@
 // Reads a yard from text. Each line is a keyword and some numbers, in millimeters and degrees.
 // README.md describes them.
 import ./block { Block }
+import ./encoding { byte_order_mark }
 import ./hardware {
   Flaws, Parts, max_hitch_limit, max_lock, max_sensor_step, max_servo_speed, max_slip, max_trim,
   min_hitch_limit, min_lock, min_sensor_step, min_servo_speed, min_top_speed,
@@ -66,7 +67,7 @@ pub fn parse(text: Str) -> Yard {
 
 fn read_lines(text: Str) -> List<Line> {
   var lines = List<Line>()
-  for index, whole in text.trim_prefix("\u{feff}").lines() {
+  for index, whole in text.trim_prefix(byte_order_mark).lines() {
     words = whole.cut('#').0.words().list()
     first = words.first() else continue
     line_number = index + 1
