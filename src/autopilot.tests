@@ -2,9 +2,7 @@ import random
 import ./hardware { Flaws, Truck }
 import ./rig { Pose }
 import ./route { Gear }
-import ./samples { leg_from, rig_with }
-
-const origin = Pose { at: Point { x: 0, y: 0 }, heading: 0 }
+import ./samples { leg_from, origin, rig_with }
 
 fn drive(rig: Rig, parts: Parts, flaws: Flaws, start: Pose, route: [Leg]) -> (Status, Truck) {
   var truck = Truck { pose: start }, autopilot = Autopilot(rig, parts, route, truck.read(parts))

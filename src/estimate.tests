@@ -1,4 +1,5 @@
 import ./hardware { Command, Flaws, Slip, Trim, Truck, default_top_speed }
+import ./samples { origin }
 import ./units { Point, mm_per_second }
 
 const sample = Rig { width: 60 * mm, lengths: [100 * mm, 180 * mm, 150 * mm] }
@@ -30,7 +31,7 @@ test "after a meter's weaving, it knows more than the sensors say" (trim: Trim, 
 test "at any speed, slip doesn't leave it far ahead of the rig" {
   parts = Parts { top_speed: each(20, 100, 250, 500) * mm_per_second }
   command = Command { speed: each(-1, 1) * parts.top_speed, steering: 0 }
-  var truck = Truck { pose: Pose { at: Point { x: 0, y: 0 }, heading: 0 } }
+  var truck = Truck { pose: origin }
   var estimate = Estimate(parts, truck.read(parts))
   while truck.pose.at.x.abs() < 300 * mm {
     truck.tick(sample, parts, Flaws { trim: 0, slip: 20 }, command)

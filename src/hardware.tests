@@ -1,8 +1,10 @@
+import ./samples { origin }
+
 const sample = Rig { width: 60 * mm, lengths: [100 * mm, 200 * mm] }
 const perfect = Flaws { trim: 0, slip: 0 }
 
 fn after(ticks: Int, flaws: Flaws, command: Command) -> Truck {
-  var truck = Truck { pose: Pose { at: Point { x: 0, y: 0 }, heading: 0 } }
+  var truck = Truck { pose: origin }
   for _ in 0..ticks { truck.tick(sample, Parts {}, flaws, command) }
   truck
 }
@@ -27,7 +29,7 @@ test "the motor speeds up gradually, and stops at once" {
 test "the motor takes half a second to reach any top speed, evenly, and never passes it" {
   (top, sign) = (each(20..=500), each(-1, 1))
   parts = Parts { top_speed: top * mm_per_second }
-  var truck = Truck { pose: Pose { at: Point { x: 0, y: 0 }, heading: 0 } }
+  var truck = Truck { pose: origin }
   for tick in 1..=60 {
     truck.tick(sample, parts, perfect, Command { speed: sign * max_speed, steering: 0 })
     expect truck.motor == sign * top * 10 * min(tick, 50) / 50
@@ -38,8 +40,7 @@ test "at any top speed, the slip comes off it, and the servo is no faster" {
   (top, sign) = (each(20, 25, 400, 500), each(-1, 1))
   parts = Parts { top_speed: top * mm_per_second }
   flaws = Flaws { trim: 0, slip: 20 }
-  start = Pose { at: Point { x: 0, y: 0 }, heading: 0 }
-  var truck = Truck { pose: start, motor: sign * parts.top_speed }
+  var truck = Truck { pose: origin, motor: sign * parts.top_speed }
   for _ in 0..100 {
     truck.tick(sample, parts, flaws, Command { speed: truck.motor, steering: 0 })
   }

@@ -1,7 +1,5 @@
-import ./samples { rig_with }
+import ./samples { origin, rig_with }
 import ./units { Point, degree, mm }
-
-const origin = Pose { at: Point { x: 0, y: 0 }, heading: 0 }
 
 fn after(moves: Moves, start: Pose, move: Move, count: Int) -> Pose? {
   var pose = copy start

@@ -1,5 +1,5 @@
-import ./hardware { Truck }
 import ./parking { Effort }
+import ./samples { run_from }
 import ./trial { Rejection }
 import ./units { Point }
 import ./yard_file
@@ -23,22 +23,8 @@ fn words_for(verdict: Verdict, last_rejection: Rejection? = none) -> Text {
   describe(sample(), Result { verdict, effort: Effort { ..effort, last_rejection } }, 1 << 20)
 }
 
-// A run along the x axis. Each stretch is a number of ticks, and a speed in millimeters a tick.
-fn run_of(stretches: [(Int, Int)]) -> Run {
-  var truck = Truck { pose: sample().start }, ticks: List<Truck> = [truck]
-  for (count, speed) in stretches {
-    for _ in 0..count {
-      truck.motor = speed * mm
-      truck.pose.at.x += speed * mm
-      ticks.push(truck)
-    }
-  }
-
-  Run { ticks }
-}
-
 test "a parked rig's report has its miss, its time and each stretch" {
-  run = run_of([(30, 1), (10, 0), (127, -1), (3, 0)])
+  run = run_from(sample().start, [(30, 1), (10, 0), (127, -1), (3, 0)])
   expect words_for(:parked(run), each(none, :collided)) == """
     Parked: 3.0 mm and 2.0° from the mark, after 1.7 s.
       forward     30 mm
@@ -49,7 +35,7 @@ test "a parked rig's report has its miss, its time and each stretch" {
 }
 
 test "the sharpest hitch can be any one, at any tick, and bent to either side" {
-  var run = run_of([(2, -1)])
+  var run = run_from(sample().start, [(2, -1)])
   side = each(-1, 1)
   for edit truck in run.ticks {
     truck.pose.hitches = [-side * degree, -side * degree, 0, 0, 0]
@@ -84,7 +70,7 @@ test "it ends with why the last route was rejected" {
 
 // This still holds the line if the words above are changed, or a verdict or a rejection is added.
 test "nothing that it says calls parking impossible" (verdict: Verdict, rejection: Rejection?) {
-  said = if verdict is :parked(_) { :parked(run_of([(1, -1)])) } else { verdict }
+  said = if verdict is :parked(_) { :parked(run_from(sample().start, [(1, -1)])) } else { verdict }
   words = words_for(said, rejection).lower_ascii()
   for phrase in ["possible", "can't", "cannot", "no way", "never", "unreachable"] {
     expect not words.contains(phrase)

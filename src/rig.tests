@@ -1,8 +1,8 @@
 import random
 import ./model { Scene, Spot, draw, draw_coupling }
+import ./samples { origin }
 
 const sample = Rig { width: 60 * mm, lengths: [100 * mm, 200 * mm, 150 * mm] }
-const origin = Pose { at: Point { x: 0, y: 0 }, heading: 0 }
 
 test "a straight rig's parts are where its lengths put them" {
   expect sample.tail(origin) == Point { x: -365 * mm, y: 0 }

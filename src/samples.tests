@@ -1,16 +1,26 @@
 // Rigs, routes and runs that several modules' tests use.
+import ./hardware { Truck }
 import ./model { Outline, Scene, Spot }
 import ./parking
 import ./rig { Pose, Rig, slope }
 import ./route { Gear, Leg, Waypoint }
 import ./trial { Run }
-import ./units { degree, mm }
+import ./units { Point, degree, mm }
 import ./yard { Yard }
 
-pub fn rig_with(trailer_count: Int) -> Rig {
+pub const origin = Pose { at: Point { x: 0, y: 0 }, heading: 0 }
+
+pub fn point(x: Int, y: Int) -> Point { Point { x: x * mm, y: y * mm } }
+
+// The trailers' lengths are in millimeters.
+pub fn rig_towing(trailers: [Int]) -> Rig {
   var lengths: List<rig.Length> = [100 * mm]
-  for length in [180, 160, 160, 160, 160][..trailer_count] { lengths.push(length * mm) }
+  for length in trailers { lengths.push(length * mm) }
   Rig { width: 60 * mm, lengths }
+}
+
+pub fn rig_with(trailer_count: Int) -> Rig {
+  rig_towing([180, 160, 160, 160, 160][..trailer_count])
 }
 
 // The rig has to pull forward and then back around a corner.
@@ -38,6 +48,20 @@ pub fn shaped_corner_scene() -> Scene {
 pub fn parked_run(yard: Yard) -> Run {
   :parked(run) = parking.park(yard, 1 << 20).verdict else panic("it didn't park")
   run
+}
+
+// A run along the x axis. Each stretch is a number of ticks, and a speed in millimeters a tick.
+pub fn run_from(start: Pose, stretches: [(Int, Int)]) -> Run {
+  var truck = Truck { pose: start }, ticks: List<Truck> = [truck]
+  for (count, speed) in stretches {
+    for _ in 0..count {
+      truck.motor = speed * mm
+      truck.pose.at.x += speed * mm
+      ticks.push(truck)
+    }
+  }
+
+  Run { ticks }
 }
 
 // Each stretch is a steering angle in degrees, and a distance in millimeters.

@@ -1,12 +1,10 @@
 import random
 import ./block { Block }
-import ./samples { rig_with }
+import ./samples { point, rig_with }
 import ./units { Direction, Point, degree, mm }
 import ./yard { Bay }
 
 const plenty = 4 << 20
-
-fn point(x: Int, y: Int) -> Point { Point { x: x * mm, y: y * mm } }
 
 fn corner_yard(obstacles: List<Block> = []) -> Yard {
   Yard {

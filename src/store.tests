@@ -1,8 +1,7 @@
 import bytes
+import ./samples { origin }
 
-fn node_on(side: Side) -> Node {
-  Node { pose: PackedPose.of(Pose { at: Point { x: 0, y: 0 }, heading: 0 }), side }
-}
+fn node_on(side: Side) -> Node { Node { pose: PackedPose.of(origin), side } }
 
 test "a node takes the memory that the budget counts for it" {
   size = bytes.memory_size(Store(100_000)) else panic("it can't be measured")

@@ -4,12 +4,10 @@ import ./hardware { Flaws, Parts }
 import ./model { Outline, Scene, Spot, draw, draw_coupling }
 import ./rig { Pose }
 import ./route { Gear }
-import ./samples { leg_from, rig_with }
+import ./samples { leg_from, point, rig_with }
 import ./units { Direction, Point, degree, mm, mm_per_second }
 import ./yard { Bay }
 import ./yard_file
-
-fn point(x: Int, y: Int) -> Point { Point { x: x * mm, y: y * mm } }
 
 // The tail starts at x = 1145, which is 500 mm from the bay.
 fn open_yard() -> Yard {

@@ -25,10 +25,10 @@ test divide_rounded {
 }
 
 test "a point that's moved is that far beyond where it was" (heading: i32, distance: i16) {
-  origin = Point { x: 5 * mm, y: -7 * mm }
+  start = Point { x: 5 * mm, y: -7 * mm }
   toward = Direction.of(heading)
-  moved = origin.moved(toward, distance)
-  expect (moved.beyond(origin, toward) - distance).abs() <= 3
-  expect moved.beyond(origin, toward.left()).abs() <= 1
-  expect (moved.distance_to(origin) - Int(distance).abs()).abs() <= 3
+  moved = start.moved(toward, distance)
+  expect (moved.beyond(start, toward) - distance).abs() <= 3
+  expect moved.beyond(start, toward.left()).abs() <= 1
+  expect (moved.distance_to(start) - Int(distance).abs()).abs() <= 3
 }

@@ -2,9 +2,9 @@ import random { Rng }
 import ./model {
   Outline, Rectangle, Scene, Spot, draw, draw_box, draw_coupling, in_degrees, in_millimeters,
 }
+import ./samples { point }
 import ./yard_file
 
-fn point(x: Int, y: Int) -> Point { Point { x: x * mm, y: y * mm } }
 fn post(x: Int, y: Int) -> Block { Block(point(x, y), Direction.of(0), mm, mm) }
 
 // The rig covers x from 635 to 1115, and y from 470 to 530.
