@@ -7,6 +7,7 @@ import ./samples
 import ./yard_file
 import ./units
 
+const little = 1 << 20  // This is a 64th of the default budget.
 const plenty = 8 << 20
 const corner = "size 1600 1200\ntractor 100 60\ntrailers 180\nstart 300 700 0\nbay 700 50 90\n"
 
@@ -93,6 +94,57 @@ test "a rig that's lined up backs down a long, tight alley" {
 test "a rig that's boxed in has no route" {
   cage = "box 260 780 460 10\nbox 260 620 460 10\nbox 60 700 10 90\nbox 460 700 10 90"
   expect verdict_for(corner + cage) is :no_route_found
+}
+
+// The first trailer's hitch is as far ahead of its axle as the second trailer is long.
+test "a rig that no steering can hold in reverse is safe, even if it doesn't park" {
+  var scene = samples.corner_scene()
+  scene.lengths = [160.0, 160.0, 40.0]
+  scene.couplings[1] = each(-40.0, -39.999)
+  _ = parks_by_the_rules(scene)
+}
+
+// The rig's heading passes through 0 in the first yard, and through 180 in the second.
+test "a yard is no harder for facing along the x axis" {
+  table = "size 1500 400\ntractor 100 60\ntrailers 180\n"
+  :parked(east) = verdict_for(table + "start 1300 221 -3\nbay 50 162 0") else panic("not parked")
+  :parked(west) = verdict_for(table + "start 200 179 177\nbay 1450 238 180") else {
+    panic("not parked")
+  }
+
+  expect east.ticks.size < west.ticks.size * 12 / 10
+}
+
+// At x = 2847 the post is just ahead of the drawbar, which sweeps over it if the rig pulls away. At
+// 2810 it's just behind.
+test "a drawbar doesn't pass through a thin post" {
+  (top_speed, side) = (each(100.0, 400.0, 500.0), each(0.0, 1.0))
+  x = each(2847.0, 2810.0)
+  post = Rectangle { center: Spot { x, y: 3038.0, heading: 0.0 }, length: side, width: side }
+
+  scene = Scene {
+    size: (7000.0, 5000.0),
+    width: 185.0,
+    lengths: [340.0, 430.0],
+    outlines: Map.of_pairs([
+      (0, Outline { front: 100.0, rear: 60.0, width: 185.0 }),
+      (1, Outline { front: -300.0, rear: 100.0, width: 185.0 }),
+    ]),
+    couplings: Map.of_pairs([(1, 150.0)]),
+    start: Spot { x: 3000.0, y: 3000.0, heading: 0.0 },
+    hitches: [50.0],
+    bay: Spot { x: 5500.0, y: 100.0, heading: 90.0 },
+    boxes: [post],
+    tolerance: (15.0, 3.0),
+    top_speed,
+  }
+
+  match verdict_for(scene.text()) {
+    :parked(run) => for i in 1..run.ticks.size {
+      expect scene.clearance_between(run.ticks[i - 1].pose, run.ticks[i].pose) > 0.0
+    }
+    verdict => expect verdict is :no_route_found and x == 2847.0
+  }
 }
 
 // The rig starts side on to a bay in the corner, so it has to pull out among the pins.
@@ -189,8 +241,57 @@ fn real_scene(edit rng: Rng, trailer_count: Int) -> Scene {
   }
 }
 
+// Returns true if a meter straight ahead touches nothing, and keeps every hitch a tenth short of
+// its limit.
+fn can_pull_ahead(scene: Scene) -> Bool {
+  yard = yard_file.parse(scene.text()) catch _ { return false }
+  samples.leg_from(yard.rig, yard.start, :forward, [(0, 1000)]).waypoints.all(waypoint => {
+    scene.clearance(waypoint.pose) > 20.0
+      and waypoint.pose.hitches.all(hitch => in_degrees(hitch).abs() < scene.hitch_limit * 0.9)
+  })
+}
+
+// Every hitch is well bent, and mostly the same way, which is what makes a bend grow.
+fn bent_scene(edit rng: Rng, trailer_count: Int) -> Scene {
+  loop {
+    (limit, side) = (rng.between(40, 70), [-1.0, 1.0][rng.below(2)])
+    var scene = Scene {
+      size: (3000.0, 2400.0),
+      width: 60.0,
+      lengths: List.filled_by(trailer_count + 1, _ => draw(edit rng, 100, 200)),
+      start: Spot { x: draw(edit rng, 700, 1500), y: 1400.0, heading: draw(edit rng, -30, 30) },
+      bay: Spot { x: 1500.0, y: 100.0, heading: 90.0 },
+      hitch_limit: F64(limit),
+    }
+
+    for unit in 1..=trailer_count {
+      bend = draw(edit rng, limit * 2 / 3, limit * 9 / 10)
+      scene.hitches.push(if rng.chance(0.8) { side * bend } else { -side * bend })
+      if rng.chance(0.3) {
+        scene.couplings[unit] = 45.0
+        scene.outlines[unit] = Outline { front: -70.0, rear: 15.0, width: 60.0 }
+      }
+    }
+
+    if can_pull_ahead(scene) { return scene }
+  }
+}
+
+// The rig starts facing any way, in the middle of an empty table.
+fn open_scene(edit rng: Rng, side: Int, lengths: List<F64>, lock: F64) -> Scene {
+  (x, y) = (draw(edit rng, side / 3, side * 2 / 3), draw(edit rng, side / 3, side * 2 / 3))
+  Scene {
+    size: (F64(side), F64(side)),
+    width: 60.0,
+    lengths,
+    start: Spot { x, y, heading: draw(edit rng, -180, 180) },
+    bay: Spot { x: F64(side / 2), y: 100.0, heading: 90.0 },
+    lock,
+  }
+}
+
 // Returns true if the rig parked. It may give up, but it mustn't be wrong.
-fn parks_by_the_rules(scene: Scene, budget: Size = 1 << 20) -> Bool {
+fn parks_by_the_rules(scene: Scene, budget: Size = little) -> Bool {
   :parked(run) = park(yard_file.parse(scene.text()), budget).verdict else return false
   (first, last) = (run.ticks[0], run.ticks[run.ticks.size - 1])
   start = scene.axles(first.pose)
@@ -247,208 +348,93 @@ fn check_tick(scene: Scene, before: Truck, after: Truck) {
 }
 
 // Any one yard may have no plan, but one of the first few has to.
-test "among scattered pins or boxes, a rig parks, and by the rules" (seed: u32) {
-  set_time_limit(120s)
-  var rng = random.new(seed)
-  (has_pins, trailer_count) = (rng.chance(0.5), rng.between(1, 5))
+fn expect_one_to_park(next_scene: fn() -> Scene) {
   for _ in 0..40 {
-    scene = if has_pins { pinned_scene(edit rng) } else { scattered_scene(edit rng, trailer_count) }
+    scene = next_scene()
     if scene.clearance(scene.start.straight_pose()) > 0.1 and parks_by_the_rules(scene) { return }
   }
 
   panic("nothing parked")
 }
 
-// Today 12, 12, 12, 10 and 9 of the 12 park, in a budget that's a 64th of the default.
-test "among scattered boxes, most rigs park" {
-  set_time_limit(120s)
-  var rng = random.new(1), parked = 0
-  (trailer_count, fewest) = each((1, 11), (2, 11), (3, 11), (4, 8), (5, 6))
-  for _ in 0..12 {
-    parked += Int(parks_by_the_rules(scattered_scene(edit rng, trailer_count)))
-  }
+fn count_parked(count: Int, budget: Size, next_scene: fn() -> Scene) -> Int {
+  var parked = 0
+  for _ in 0..count { parked += Int(parks_by_the_rules(next_scene(), budget)) }
+  parked
+}
 
-  expect parked >= fewest
+test "among scattered pins or boxes, a rig parks, and by the rules" (seed: u32) {
+  set_time_limit(120s)
+  var rng = random.new(seed)
+  (has_pins, trailer_count) = (rng.chance(0.5), rng.between(1, 5))
+  expect_one_to_park(() => {
+    if has_pins { pinned_scene(edit rng) } else { scattered_scene(edit rng, trailer_count) }
+  })
 }
 
 test "a rig with true bodies and couplings parks, and by the rules" (seed: u32) {
   set_time_limit(120s)
   var rng = random.new(seed)
   trailer_count = rng.between(1, 3)
-  for _ in 0..40 {
-    if parks_by_the_rules(real_scene(edit rng, trailer_count)) { return }
-  }
-
-  panic("nothing parked")
-}
-
-// Today 11, 12, 12, 11 and 10 of the 12 park.
-test "among scattered boxes, rigs with true bodies and couplings park as often as plain ones" {
-  set_time_limit(120s)
-  var rng = random.new(1), parked = 0
-  (trailer_count, fewest) = each((1, 11), (2, 11), (3, 11), (4, 8), (5, 6))
-  for _ in 0..12 {
-    parked += Int(parks_by_the_rules(real_scene(edit rng, trailer_count)))
-  }
-
-  expect parked >= fewest
+  expect_one_to_park(() => real_scene(edit rng, trailer_count))
 }
 
 test "a rig with any top speed parks, and by the rules" (seed: u32) {
   set_time_limit(120s)
   var rng = random.new(seed)
   (trailer_count, top_speed) = (rng.between(1, 3), draw(edit rng, 20, 500))
-  for _ in 0..40 {
-    if parks_by_the_rules(Scene { ..real_scene(edit rng, trailer_count), top_speed }) { return }
-  }
-
-  panic("nothing parked")
+  expect_one_to_park(() => Scene { ..real_scene(edit rng, trailer_count), top_speed })
 }
 
-test "among scattered boxes, the slowest and fastest rigs park as often as the others" {
+// Today 12, 12, 12, 10 and 9 of the 12 park.
+test "among scattered boxes, most rigs park" {
   set_time_limit(120s)
-  var rng = random.new(1), parked = 0
+  var rng = random.new(1)
+  (trailer_count, fewest) = each((1, 11), (2, 11), (3, 11), (4, 8), (5, 6))
+  expect count_parked(12, little, () => scattered_scene(edit rng, trailer_count)) >= fewest
+}
+
+// Today 11, 12, 12, 11 and 10 of the 12 park.
+test "among scattered boxes, most rigs with true bodies and couplings park" {
+  set_time_limit(120s)
+  var rng = random.new(1)
+  (trailer_count, fewest) = each((1, 11), (2, 11), (3, 11), (4, 8), (5, 6))
+  expect count_parked(12, little, () => real_scene(edit rng, trailer_count)) >= fewest
+}
+
+test "among scattered boxes, nearly every rig parks at the lowest and highest speeds" {
+  set_time_limit(120s)
+  var rng = random.new(1)
   (top_speed, trailer_count) = (each(20.0, 500.0), each(1..=3))
-  for _ in 0..12 {
-    scene = Scene { ..scattered_scene(edit rng, trailer_count), top_speed }
-    parked += Int(parks_by_the_rules(scene))
-  }
-
+  parked =
+    count_parked(12, little, () => Scene { ..scattered_scene(edit rng, trailer_count), top_speed })
   expect parked >= 11
-}
-
-// Returns true if a meter straight ahead touches nothing, and keeps every hitch a tenth short of
-// its limit.
-fn can_pull_ahead(scene: Scene) -> Bool {
-  yard = yard_file.parse(scene.text()) catch _ { return false }
-  samples.leg_from(yard.rig, yard.start, :forward, [(0, 1000)]).waypoints.all(waypoint => {
-    scene.clearance(waypoint.pose) > 20.0
-      and waypoint.pose.hitches.all(hitch => in_degrees(hitch).abs() < scene.hitch_limit * 0.9)
-  })
-}
-
-// Every hitch is well bent, and mostly the same way, which is what makes a bend grow.
-fn bent_scene(edit rng: Rng, trailer_count: Int) -> Scene {
-  loop {
-    (limit, side) = (rng.between(40, 70), [-1.0, 1.0][rng.below(2)])
-    var scene = Scene {
-      size: (3000.0, 2400.0),
-      width: 60.0,
-      lengths: List.filled_by(trailer_count + 1, _ => draw(edit rng, 100, 200)),
-      start: Spot { x: draw(edit rng, 700, 1500), y: 1400.0, heading: draw(edit rng, -30, 30) },
-      bay: Spot { x: 1500.0, y: 100.0, heading: 90.0 },
-      hitch_limit: F64(limit),
-    }
-
-    for unit in 1..=trailer_count {
-      bend = draw(edit rng, limit * 2 / 3, limit * 9 / 10)
-      scene.hitches.push(if rng.chance(0.8) { side * bend } else { -side * bend })
-      if rng.chance(0.3) {
-        scene.couplings[unit] = 45.0
-        scene.outlines[unit] = Outline { front: -70.0, rear: 15.0, width: 60.0 }
-      }
-    }
-
-    if can_pull_ahead(scene) { return scene }
-  }
 }
 
 test "nearly every rig that starts bent parks, if it can pull ahead" {
   set_time_limit(120s)
-  var rng = random.new(1), parked = 0
+  var rng = random.new(1)
   (trailer_count, count) = each((1, 10), (2, 30), (3, 20))
-  for _ in 0..count {
-    parked += Int(parks_by_the_rules(bent_scene(edit rng, trailer_count), plenty))
-  }
-
-  expect parked >= count - 1
-}
-
-// The rig starts facing any way, in the middle of an empty table.
-fn open_scene(edit rng: Rng, side: Int, lengths: List<F64>, lock: F64) -> Scene {
-  (x, y) = (draw(edit rng, side / 3, side * 2 / 3), draw(edit rng, side / 3, side * 2 / 3))
-  Scene {
-    size: (F64(side), F64(side)),
-    width: 60.0,
-    lengths,
-    start: Spot { x, y, heading: draw(edit rng, -180, 180) },
-    bay: Spot { x: F64(side / 2), y: 100.0, heading: 90.0 },
-    lock,
-  }
+  expect count_parked(count, plenty, () => bent_scene(edit rng, trailer_count)) >= count - 1
 }
 
 test "with little lock, a short rig parks from nearly anywhere on an empty table" {
   set_time_limit(120s)
-  var rng = random.new(1), parked = 0
+  var rng = random.new(1)
   lock = each(10.0, 15.0)
-  for _ in 0..20 {
-    parked += Int(parks_by_the_rules(open_scene(edit rng, 4000, [100.0, 100.0], lock), plenty))
-  }
-
-  expect parked >= 19
+  expect count_parked(20, plenty, () => open_scene(edit rng, 4000, [100.0, 100.0], lock)) >= 19
 }
 
 // The table is sized to the rig's turning circle.
 test "nearly every rig parks on an empty table, however widely it turns" {
   set_time_limit(120s)
-  var rng = random.new(1), parked = 0
-  for _ in 0..30 {
+  var rng = random.new(1)
+  parked = count_parked(30, plenty, () => {
     lengths: List<F64> = [draw(edit rng, 60, 300), draw(edit rng, 60, 150)]
     lock = draw(edit rng, 10, 30)
     side = units.nearest(8.0 * lengths[0] / lock.to_radians().tan()) + 1000
-    parked += Int(parks_by_the_rules(open_scene(edit rng, side, lengths, lock), plenty))
-  }
+    open_scene(edit rng, side, lengths, lock)
+  })
 
   expect parked >= 29
-}
-
-// The first trailer's hitch is as far ahead of its axle as the second trailer is long.
-test "a rig that no steering can hold in reverse is safe, even if it doesn't park" {
-  var scene = samples.corner_scene()
-  scene.lengths = [160.0, 160.0, 40.0]
-  scene.couplings[1] = each(-40.0, -39.999)
-  _ = parks_by_the_rules(scene)
-}
-
-// The rig's heading passes through 0 in the first yard, and through 180 in the second.
-test "a yard is no harder for facing along the x axis" {
-  table = "size 1500 400\ntractor 100 60\ntrailers 180\n"
-  :parked(east) = verdict_for(table + "start 1300 221 -3\nbay 50 162 0") else panic("not parked")
-  :parked(west) = verdict_for(table + "start 200 179 177\nbay 1450 238 180") else {
-    panic("not parked")
-  }
-
-  expect east.ticks.size < west.ticks.size * 12 / 10
-}
-
-// At x = 2847 the post is just ahead of the drawbar, which sweeps over it if the rig pulls away. At
-// 2810 it's just behind.
-test "a drawbar doesn't pass through a thin post" {
-  (top_speed, side) = (each(100.0, 400.0, 500.0), each(0.0, 1.0))
-  x = each(2847.0, 2810.0)
-  post = Rectangle { center: Spot { x, y: 3038.0, heading: 0.0 }, length: side, width: side }
-
-  scene = Scene {
-    size: (7000.0, 5000.0),
-    width: 185.0,
-    lengths: [340.0, 430.0],
-    outlines: Map.of_pairs([
-      (0, Outline { front: 100.0, rear: 60.0, width: 185.0 }),
-      (1, Outline { front: -300.0, rear: 100.0, width: 185.0 }),
-    ]),
-    couplings: Map.of_pairs([(1, 150.0)]),
-    start: Spot { x: 3000.0, y: 3000.0, heading: 0.0 },
-    hitches: [50.0],
-    bay: Spot { x: 5500.0, y: 100.0, heading: 90.0 },
-    boxes: [post],
-    tolerance: (15.0, 3.0),
-    top_speed,
-  }
-
-  match verdict_for(scene.text()) {
-    :parked(run) => for i in 1..run.ticks.size {
-      expect scene.clearance_between(run.ticks[i - 1].pose, run.ticks[i].pose) > 0.0
-    }
-    verdict => expect verdict is :no_route_found and x == 2847.0
-  }
 }
