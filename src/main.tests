@@ -16,6 +16,47 @@ const lined_up = """
 
 const straight = "size 1600 600\ntractor 100 60\ntrailers 180\nstart 1000 300 0\nbay 50 300 0\n"
 
+const semi = """
+  size 6000 4000
+  tractor 270 185
+  trailers 560
+  body 0 100 70 185
+  body 1 110 250 190
+  coupling 1 -35
+  start 1200 2500 0
+  bay 3000 0 90
+  box 2730 460 920 190 90
+  box 3270 460 920 190 90
+  tolerance 15 3
+  """
+
+const drawbar = """
+  size 7000 5000
+  tractor 340 185
+  trailers 210 370
+  body 0 100 130 185
+  body 1 -160 50 175
+  body 2 90 100 185
+  coupling 1 150
+  start 1500 3000 0 20 -30
+  bay 3500 100 90
+  box 3200 400 800 185 90
+  box 3800 400 800 185 90
+  tolerance 15 3
+  """
+
+const center_axle = """
+  size 8000 6000
+  tractor 340 185
+  trailers 430
+  body 0 100 170 185
+  body 1 -90 260 185
+  coupling 1 120
+  start 1500 3500 0 28
+  bay 4000 100 90
+  tolerance 15 3
+  """
+
 fn with_tool(scene: fn()) {
   scenarios.run(main, autostart: false, files: [("in", lined_up)], scene)
 }
@@ -28,12 +69,83 @@ fn kept(name: Str) -> CommandResult {
   refusal("--svg won't overwrite {name}, which is neither empty nor a drawing")
 }
 
+fn checked(length: Int, tail: Str, room: Str) -> CommandResult {
+  CommandResult {
+    exit_code: 0,
+    stdout: "Length: {length} mm\nTail: {tail}\nRoom in the bay: {room}\n",
+  }
+}
+
+// Returns the yard's lines before the first that begins with this text.
+fn up_to(yard: Str, line: Str) -> Text { "{yard.cut_text("\n{line}").0}\n" }
+
 test "it parks a rig from a file, or from standard input" with scenarios {
   with_tool(() => {
     result = run_command("in -m 1M")
     expect result.exit_code == 0 and result.stdout.contains("Parked: ")
     expect result.stdout.contains("\n  backward   65") and not result.stdout.contains("forward")
     expect run_command("--memory 1M", input: lined_up) == result
+  })
+}
+
+test "`speed 100` is the same as no speed line" with scenarios {
+  with_tool(() => {
+    result = run_command("", input: straight + "speed 100\n")
+    expect result == run_command("", input: straight) and result.exit_code == 0
+    expect result.stdout == """
+      ┌──────────────────────────────────────────────────────────────────────────────┐
+      │                                                                              │
+      │                                                                              │
+      │                                                                              │
+      │                                                                              │
+      │                                                                              │
+      │                                                                              │
+      │  ⡤⠤⠤⠤⠤⠤⠤⠤⠤⡤⢤⠤⠤⠤⠤⢤⠤⠤⠤⠤⠤⠤⠤⠤⠤⠤⠤⠤⠤⠤⠤⠤⠤⠤⠤⠤⠤⡤⠤⠤⠤⠤⠤⠤⠤⠤⡤⡤⠤⠤⠤⠤⡄                       │
+      │  ⡇⣀⣀⣀⣀⣀⣀⣀⣀⣇⣸⣀⣀⣀⣀⣸⣀⣀⣀⣀⣀⣀⣀⣀⣀⣀⣀⣀⣀⣀⣀⣀⣀⣀⣀⣀⣀⣇⣀⣀⣀⣀⣀⣀⣀⣀⣇⣇⣀⣀⣀⣀⡇                       │
+      │  ⠉⠉⠉⠉⠉⠉⠉⠉⠉⠉⠉⠉⠉⠉⠉⠉                     ⠉⠉⠉⠉⠉⠉⠉⠉⠉⠉⠉⠉⠉⠉⠉⠁                       │
+      │                                                                              │
+      │                                                                              │
+      │                                                                              │
+      │                                                                              │
+      │                                                                              │
+      │                                                                              │
+      └──────────────────────────────────────────────────────────────────────────────┘
+      Parked: 0.2 mm and 0.1° from the mark, after 10.2 s.
+        backward   755 mm
+      Sharpest hitch: 0.3°, of 60.0° allowed.
+      Poses searched: 189, in 1,435 of 65,536 KiB. Routes tried: 1.
+
+      """
+  })
+}
+
+test "a rig that starts parked takes no time, however slow it is" with scenarios {
+  with_tool(() => {
+    result = run_command("", input: "speed 20\n" + straight.replace("1000 300", "250 300"))
+    expect result.exit_code == 0
+    expect result.stdout == """
+      ┌──────────────────────────────────────────────────────────────────────────────┐
+      │                                                                              │
+      │                                                                              │
+      │                                                                              │
+      │                                                                              │
+      │                                                                              │
+      │                                                                              │
+      │  ⢠⠤⠤⠤⠤⠤⠤⠤⠤⡤⢤⠤⠤⠤⠤⢤                                                            │
+      │  ⢸        ⡇⢸    ⢸                                                            │
+      │  ⠈⠉⠉⠉⠉⠉⠉⠉⠉⠉⠉⠉⠉⠉⠉⠉                                                            │
+      │                                                                              │
+      │                                                                              │
+      │                                                                              │
+      │                                                                              │
+      │                                                                              │
+      │                                                                              │
+      └──────────────────────────────────────────────────────────────────────────────┘
+      Parked: 5.0 mm and 0.0° from the mark, after 0.0 s.
+      Sharpest hitch: 0.0°, of 60.0° allowed.
+      Poses searched: 0, in 0 of 65,536 KiB. Routes tried: 1.
+
+      """
   })
 }
 
@@ -74,39 +186,42 @@ test "without a plan, the drawing has the yard and no tracks" with scenarios {
   })
 }
 
-test "the drawing never replaces the yard, and one that can't be saved exits with 3"
-    with scenarios {
+test "a drawing that can't be saved exits with 3, after the rest is printed" with scenarios {
+  flags = each("-m 0", "--check")
   with_tool(() => {
-    expect run_command("in --svg ./in") == kept("./in")
-    expect read_file("in") == lined_up
-    expect run_command("in -m 0 --svg missing/out.svg").exit_code == 3
+    result = run_command("{flags} --svg missing/out.svg", input: straight)
+    expect result.exit_code == 3 and result.stderr.contains("missing")
+    expect result.stdout == run_command(flags, input: straight).stdout
   })
 }
 
-test "the drawing doesn't replace a yard that came through a pipe" with scenarios {
-  with_tool(() => {
-    expect run_command("-m 0 --svg in", input: lined_up).exit_code == 2
-    expect read_file("in") == lined_up
-  })
+// Returns the operand and the standard input for each way of giving a yard, when `--svg` names the
+// file "mine". The yard may be that very file, or have been piped from it.
+fn ways_to_give_a_yard(mine: Str) -> List<(Text, Text)> {
+  [("mine", ""), ("in", ""), ("", mine), ("", lined_up)]
 }
 
-test "the drawing doesn't replace a yard that the tool can't read" with scenarios {
+test "--svg leaves a yard or other text alone, wherever the yard comes from" with scenarios {
   utf16 = concat([[u8(0xff), 0xfe], lined_up.bytes.flat_map(byte => [byte, 0].map(half => half))])
   precious = each(
+    concat([lined_up]),
     concat([lined_up.replace("size", "Size")]),
     concat(["My loading dock\n", lined_up]),
+    concat(["coupling 1 5\n", lined_up]),
+    concat(["speed 200\n", straight]),
     concat(["Start the drawing with <svg>.\n"]),
+    concat(["\u{feff}"]),
     concat(["\u{feff} \n"]),
     utf16,
   )
 
-  flag = each("", "--check")
+  (flag, output) = (each("", "--check"), each("mine", "./mine"))
   with_tool(() => {
-    write_file("old.yard", precious)
-    result = run_command("{flag} --svg old.yard", input: lined_up)
-    expect result.exit_code == 2 and result.stdout == ""
-    expect result.stderr.contains("old.yard") and result.stderr.contains("overwrite")
-    expect read_file_bytes("old.yard") == precious
+    write_file("mine", precious)
+    for (file, input) in ways_to_give_a_yard(precious.utf8_lossy()) {
+      expect run_command("{file} {flag} --svg {output}", input: input) == kept(output)
+      expect read_file_bytes("mine") == precious
+    }
   })
 }
 
@@ -126,6 +241,7 @@ test "--svg replaces a drawing or an empty file, and no other" (seed: u32, rest:
     "x\n<svg",
     "\u{0}<svg",
     "size",
+    lined_up,
   ]
   (contents, may_replace) = match rng.below(8) {
     0 => (List<u8>(), true)
@@ -139,17 +255,18 @@ test "--svg replaces a drawing or an empty file, and no other" (seed: u32, rest:
   with_tool(() => {
     fresh = run_command("in {flags} --svg new")
     write_file("mine", contents)
-    result = run_command("in {flags} --svg mine")
     if may_replace {
-      expect result == fresh and read_file("mine") == read_file("new")
+      expect run_command("in {flags} --svg mine") == fresh and read_file("mine") == read_file("new")
     } else {
-      expect result.exit_code == 2 and result.stdout == "" and read_file_bytes("mine") == contents
-      expect result.stderr.contains("mine") and result.stderr.contains("overwrite")
+      for (file, input) in ways_to_give_a_yard(contents.utf8_lossy()) {
+        expect run_command("{file} {flags} --svg mine", input: input) == kept("mine")
+        expect read_file_bytes("mine") == contents
+      }
     }
   })
 }
 
-test "--check draws over an empty file, its own drawing and an edited one" with scenarios {
+test "--svg replaces an empty file, its own drawing and an edited one" with scenarios {
   with_tool(() => {
     write_file("out.svg", each("", "\u{feff}\n <?xml version=\"1.0\"?>\n<svg/>\n"))
     expect run_command("--check --svg out.svg", input: semi) == checked(1145, "425 2500", "yes")
@@ -167,20 +284,6 @@ test "--svg doesn't replace a file that was saved after the tool started" with s
     tool.type_text(lined_up)
     tool.close_input()
     expect tool.wait_for_exit(1s) == 2 and tool.stdout() == "" and read_file("mine") == lined_up
-  })
-}
-
-// The yard's lines come in any order, among comments and blank lines.
-test "no yard is lost to --svg, whatever is being parked" (seed: u32) with scenarios {
-  var rng = random.new(seed), lines = lined_up.lines()
-  for _ in 0..rng.below(4) { lines.push(["", " \t", "# <svg>"][rng.below(3)]) }
-  rng.shuffle(edit lines)
-  precious = ["", "\u{feff}", "  "][rng.below(3)] + lines.join(["\n", "\r\n"][rng.below(2)])
-  (file, input) = [("mine", ""), ("in", ""), ("", precious[..]), ("", lined_up)][rng.below(4)]
-  with_tool(() => {
-    write_file("mine", precious)
-    expect run_command("{file} -m 0 --svg mine", input: input).exit_code == 2
-    expect read_file("mine") == precious
   })
 }
 
@@ -295,69 +398,43 @@ test "bad input exits with 2" with scenarios {
   })
 }
 
-// Changes one byte of a valid yard, or cuts it off there.
-test "a damaged yard doesn't hang or crash the reader" (position: u16, new_byte: u8?) {
-  var input = copy lined_up.bytes
-  index = Int(position) % input.size
-  if new_byte is some(byte) { input[index] = byte } else { input.truncate(index) }
-  _ = tasks.isolated(limits: tasks.Limits { cpu: :total(1s), memory: 1 << 28 }, () => {
-    yard_file.parse(input.utf8_lossy()).obstacles.size catch _ { 0 }
+test "a real rig's bad input is refused, with or without --check" with scenarios {
+  flag = each("", "--check")
+  touches = "the rig starts against a box, the table's edge or itself"
+  with_tool(() => {
+    expect run_command(flag, input: center_axle.replace("0 28", "0 32"))
+      == refusal("line 7: {touches}")
+
+    on_the_bar =
+      up_to(drawbar, "start") + "start 1500 3000 0\nbay 3500 100 90\nbox 1305 3000 10 10\n"
+    expect run_command(flag, input: on_the_bar) == refusal("line 8: {touches}")
+
+    too_far = up_to(semi, "body") + "start 1200 2500 0\nbay 3000 50 90\ncoupling 1 136\n"
+    expect run_command(flag, input: too_far)
+      == refusal("line 6: the offset has to be from -67.5 to 135")
+
+    expect run_command("in {flag} -m lots") == refusal("--memory needs a size, such as 64M")
   })
 }
 
-const semi = """
-  size 6000 4000
-  tractor 270 185
-  trailers 560
-  body 0 100 70 185
-  body 1 110 250 190
-  coupling 1 -35
-  start 1200 2500 0
-  bay 3000 0 90
-  box 2730 460 920 190 90
-  box 3270 460 920 190 90
-  tolerance 15 3
-  """
-
-const drawbar = """
-  size 7000 5000
-  tractor 340 185
-  trailers 210 370
-  body 0 100 130 185
-  body 1 -160 50 175
-  body 2 90 100 185
-  coupling 1 150
-  start 1500 3000 0 20 -30
-  bay 3500 100 90
-  box 3200 400 800 185 90
-  box 3800 400 800 185 90
-  tolerance 15 3
-  """
-
-const center_axle = """
-  size 8000 6000
-  tractor 340 185
-  trailers 430
-  body 0 100 170 185
-  body 1 -90 260 185
-  coupling 1 120
-  start 1500 3500 0 28
-  bay 4000 100 90
-  tolerance 15 3
-  """
-
-fn checked(length: Int, tail: Str, room: Str) -> CommandResult {
-  CommandResult {
-    exit_code: 0,
-    stdout: "Length: {length} mm\nTail: {tail}\nRoom in the bay: {room}\n",
-  }
+test "a bad speed line is refused, with or without --check" with scenarios {
+  flag = each("", "--check")
+  with_tool(() => {
+    for (input, message) in [
+      (straight + "speed 19\n", "line 6: the top speed has to be from 20 to 500"),
+      ("speed 501\n" + straight, "line 1: the top speed has to be from 20 to 500"),
+      (straight + "speed 150.5\n", "line 6: the top speed has to be a whole number"),
+      (straight + "speed 200 100\n", "line 6: expected speed TOP"),
+      ("speed 200\n" + straight + "speed 200\n", "line 7: there's already a speed line"),
+    ] {
+      expect run_command(flag, input: input) == refusal(message)
+    }
+  })
 }
-
-// Returns the yard's lines before the first that begins with this text.
-fn up_to(yard: Str, line: Str) -> Text { "{yard.cut_text("\n{line}").0}\n" }
 
 test "--check prints the length, the tail and whether there's room" with scenarios {
   with_tool(() => {
+    expect run_command("--check", input: straight) == checked(310, "805 300", "yes")
     expect run_command("--check", input: semi) == checked(1145, "425 2500", "yes")
     expect run_command("--check", input: drawbar) == checked(1270, "690 2990", "yes")
     expect run_command("--check", input: center_axle) == checked(1250, "771 3824", "yes")
@@ -367,6 +444,12 @@ test "--check prints the length, the tail and whether there's room" with scenari
 
     plain = "size 3000 2000\ntractor 100 60\ntrailers 180 160\nstart 600 1000 0\nbay 1500 200 90\n"
     expect run_command("--check", input: plain) == checked(470, "245 1000", "yes")
+  })
+}
+
+test "--check prints the same at any speed" with scenarios {
+  with_tool(() => {
+    expect run_command("--check", input: semi + "\nspeed 500\n") == checked(1145, "425 2500", "yes")
   })
 }
 
@@ -411,126 +494,11 @@ test "a yard may have a byte order mark, CR LF and comments, and lines in any or
   })
 }
 
-test "--check still prints if its drawing can't be saved" with scenarios {
-  with_tool(() => {
-    result = run_command("--check --svg missing/out.svg", input: straight)
-    expect result.exit_code == 3 and result.stderr.contains("missing")
-    expect result.stdout == checked(310, "805 300", "yes").stdout
-  })
-}
-
 test "--check draws the yard as a run without a plan does" with scenarios {
   with_tool(() => {
     expect run_command("--check --svg checked.svg", input: drawbar)
       == checked(1270, "690 2990", "yes")
     expect run_command("-m 0 --svg run.svg", input: drawbar).exit_code == 4
     expect read_file("checked.svg") is some(picture) and read_file("run.svg") == picture
-    expect run_command("in --check --svg missing/out.svg").exit_code == 3
-  })
-}
-
-test "a real rig's bad input is refused, with or without --check" with scenarios {
-  flag = each("", "--check")
-  touches = "the rig starts against a box, the table's edge or itself"
-  with_tool(() => {
-    expect run_command(flag, input: center_axle.replace("0 28", "0 32"))
-      == refusal("line 7: {touches}")
-
-    on_the_bar =
-      up_to(drawbar, "start") + "start 1500 3000 0\nbay 3500 100 90\nbox 1305 3000 10 10\n"
-    expect run_command(flag, input: on_the_bar) == refusal("line 8: {touches}")
-
-    too_far = up_to(semi, "body") + "start 1200 2500 0\nbay 3000 50 90\ncoupling 1 136\n"
-    expect run_command(flag, input: too_far)
-      == refusal("line 6: the offset has to be from -67.5 to 135")
-
-    expect run_command("in {flag} -m lots") == refusal("--memory needs a size, such as 64M")
-    write_file("mine", "coupling 1 5\n" + lined_up)
-    expect run_command("in {flag} --svg mine") == kept("mine")
-  })
-}
-
-test "`speed 100` is the same as no speed line" with scenarios {
-  with_tool(() => {
-    result = run_command("", input: straight + "speed 100\n")
-    expect result == run_command("", input: straight) and result.exit_code == 0
-    expect result.stdout == """
-      ┌──────────────────────────────────────────────────────────────────────────────┐
-      │                                                                              │
-      │                                                                              │
-      │                                                                              │
-      │                                                                              │
-      │                                                                              │
-      │                                                                              │
-      │  ⡤⠤⠤⠤⠤⠤⠤⠤⠤⡤⢤⠤⠤⠤⠤⢤⠤⠤⠤⠤⠤⠤⠤⠤⠤⠤⠤⠤⠤⠤⠤⠤⠤⠤⠤⠤⠤⡤⠤⠤⠤⠤⠤⠤⠤⠤⡤⡤⠤⠤⠤⠤⡄                       │
-      │  ⡇⣀⣀⣀⣀⣀⣀⣀⣀⣇⣸⣀⣀⣀⣀⣸⣀⣀⣀⣀⣀⣀⣀⣀⣀⣀⣀⣀⣀⣀⣀⣀⣀⣀⣀⣀⣀⣇⣀⣀⣀⣀⣀⣀⣀⣀⣇⣇⣀⣀⣀⣀⡇                       │
-      │  ⠉⠉⠉⠉⠉⠉⠉⠉⠉⠉⠉⠉⠉⠉⠉⠉                     ⠉⠉⠉⠉⠉⠉⠉⠉⠉⠉⠉⠉⠉⠉⠉⠁                       │
-      │                                                                              │
-      │                                                                              │
-      │                                                                              │
-      │                                                                              │
-      │                                                                              │
-      │                                                                              │
-      └──────────────────────────────────────────────────────────────────────────────┘
-      Parked: 0.2 mm and 0.1° from the mark, after 10.2 s.
-        backward   755 mm
-      Sharpest hitch: 0.3°, of 60.0° allowed.
-      Poses searched: 189, in 1,435 of 65,536 KiB. Routes tried: 1.
-
-      """
-  })
-}
-
-test "a rig that starts parked takes no time, however slow it is" with scenarios {
-  with_tool(() => {
-    result = run_command("", input: "speed 20\n" + straight.replace("1000 300", "250 300"))
-    expect result.exit_code == 0
-    expect result.stdout == """
-      ┌──────────────────────────────────────────────────────────────────────────────┐
-      │                                                                              │
-      │                                                                              │
-      │                                                                              │
-      │                                                                              │
-      │                                                                              │
-      │                                                                              │
-      │  ⢠⠤⠤⠤⠤⠤⠤⠤⠤⡤⢤⠤⠤⠤⠤⢤                                                            │
-      │  ⢸        ⡇⢸    ⢸                                                            │
-      │  ⠈⠉⠉⠉⠉⠉⠉⠉⠉⠉⠉⠉⠉⠉⠉⠉                                                            │
-      │                                                                              │
-      │                                                                              │
-      │                                                                              │
-      │                                                                              │
-      │                                                                              │
-      │                                                                              │
-      └──────────────────────────────────────────────────────────────────────────────┘
-      Parked: 5.0 mm and 0.0° from the mark, after 0.0 s.
-      Sharpest hitch: 0.0°, of 60.0° allowed.
-      Poses searched: 0, in 0 of 65,536 KiB. Routes tried: 1.
-
-      """
-  })
-}
-
-test "--check prints the same at any speed" with scenarios {
-  with_tool(() => {
-    expect run_command("--check", input: semi + "\nspeed 500\n") == checked(1145, "425 2500", "yes")
-  })
-}
-
-test "a bad speed line is refused, with or without --check" with scenarios {
-  flag = each("", "--check")
-  with_tool(() => {
-    for (input, message) in [
-      (straight + "speed 19\n", "line 6: the top speed has to be from 20 to 500"),
-      ("speed 501\n" + straight, "line 1: the top speed has to be from 20 to 500"),
-      (straight + "speed 150.5\n", "line 6: the top speed has to be a whole number"),
-      (straight + "speed 200 100\n", "line 6: expected speed TOP"),
-      ("speed 200\n" + straight + "speed 200\n", "line 7: there's already a speed line"),
-    ] {
-      expect run_command(flag, input: input) == refusal(message)
-    }
-
-    write_file("mine", "speed 200\n" + straight)
-    expect run_command("in {flag} --svg mine") == kept("mine")
   })
 }

@@ -1,3 +1,4 @@
+import tasks
 import ./array
 
 const least = "size 2000 1000\ntractor 100 60\ntrailers 200 150\nstart 1000 500 0\nbay 100 500 0\n"
@@ -199,4 +200,23 @@ test "a top speed that can't be is refused, with its line" {
   }
 
   expect mistake_in("speed 200\n" + least + "speed 200") == "7: there's already a speed line"
+}
+
+// Changes one byte of a valid yard, or cuts it off there.
+test "a damaged yard doesn't hang or crash the reader" (position: u16, new_byte: u8?) {
+  valid = """
+    size 600 1200
+    tractor 100 60
+    trailers 180
+    start 300 900 90
+    bay 300 50 90
+    box 200 150 300 40 90
+    """
+
+  var input = copy valid.bytes
+  index = Int(position) % input.size
+  if new_byte is some(byte) { input[index] = byte } else { input.truncate(index) }
+  _ = tasks.isolated(limits: tasks.Limits { cpu: :total(1s), memory: 1 << 28 }, () => {
+    parse(input.utf8_lossy()).obstacles.size catch _ { 0 }
+  })
 }
