@@ -22,14 +22,14 @@ seconds_taken() {
   sed -n 's/^Parked: .* after \([0-9]*\)\.[0-9] s\.$/\1/p' out
 }
 
+# Every sample parks, and the 1:14 rigs do so within ten seconds.
 yards=$(dirname "$0")/../yards
 for yard in "$yards"/*.yard; do
-  expect_exit 0 "$PROGRAM" "$yard"
+  case $(basename "$yard" .yard) in
+    semi | drawbar | center-axle) expect_exit 0 timeout 10 "$PROGRAM" "$yard" ;;
+    *) expect_exit 0 "$PROGRAM" "$yard" ;;
+  esac
   expect_text out 'Parked: '
-done
-
-for rig in semi drawbar center-axle; do
-  expect_exit 0 timeout 10 "$PROGRAM" "$yards/$rig.yard"
 done
 
 # Parks a yard within ten seconds. A semicolon separates its lines.
