@@ -21,7 +21,6 @@ proof fn tractor_is_gentle(rig: Rig, steering_slope: Ratio, distance: Int) {
   claim motion.turn.abs() * mm <= 3 * degree / 2 * distance.abs()
 
   tractor_is_slow(distance, steering_slope, max(distance.abs(), mm))
-  turn_is_small(motion.left, rig.lengths[0], min_length, distance.abs())
 }
 
 // A gentle unit's trailer is gentle too, so the hitch between them swings little.
