@@ -1,11 +1,35 @@
 # Toy Truck Reversing Yard
 
-Backs a simulated model truck with up to five trailers into a loading bay. It searches for a route,
-has an autopilot drive it with a slow steering servo and coarse hitch sensors, and draws every
+This tool backs a simulated model truck with up to five trailers into a loading bay. It's for a tabletop
+yard where model rigs park themselves. You describe the table, the rig and the bay. The tool searches for
+a route, has an autopilot drive it with a slow steering servo and coarse hitch sensors, and draws every
 wheel's track.
+
+## Parking a rig
+A yard is a text file, with lengths in millimeters and angles in degrees. This is the whole of
+yards/dock.yard:
+
+```
+# Two trailers, and a slot between two parked vans at a warehouse's dock.
+size 3000 2000
+tractor 100 60
+trailers 180 160
+start 600 1000 0
+bay 1500 200 90
+
+box 1500 100 1800 200     # the warehouse
+box 1390 350 300 70 90    # the vans
+box 1610 350 300 70 90
+box 2300 1500 300 200 20  # a stack of pallets
+box 800 1500 40 40        # a lamp post
+```
+
+From the top of the project, build the tool and run it on that yard:
 
     stet build
     tmp/main yards/dock.yard --svg tmp/dock.svg
+
+It saves a drawing in tmp/dock.svg, and prints a sketch and a report:
 
 ```
 ┌──────────────────────────────────────────────────────────────────────────────┐
@@ -43,9 +67,15 @@ Sharpest hitch: 43.2°, of 60.0° allowed.
 Poses searched: 18,098, in 7,866 of 65,536 KiB. Routes tried: 3.
 ```
 
-Each unit's tracks have their own color, and in the SVG those made going forward are faint. There
-are more samples in yards/. With no file, the yard is read from standard input.
+The report says how near the rig stopped to the bay's mark, how far it drove in each gear, and how far a
+hitch bent. Its last line is about the search. The KiB there are what the search set aside, and not what
+it filled.
 
+The tractor and each trailer are called units. Each unit's tracks have their own color, and in the SVG
+those made going forward are faint. There are more samples in yards/. If you name no file, the yard is
+read from standard input.
+
+### Options
 `--check` searches nothing. It prints the straight rig's length from nose to tail, where the tail
 starts, and whether the rig fits in the bay, so that you can compare them with your table. It exits
 with 0 either way, and `--svg` then draws the yard without tracks.
@@ -55,14 +85,16 @@ with 0 either way, and `--svg` then draws the yard without tracks.
     Tail: 425 2500
     Room in the bay: yes
 
-`--svg` only replaces a file that's empty, or that begins with `<svg` or `<?xml`, blank space and a UTF-8
-byte order mark aside. Any other is left alone, and the tool prints an error and exits with 2.
+`--svg FILE` saves the drawing. It only replaces a file that's empty, or that begins with `<svg` or
+`<?xml`, blank space and a UTF-8 byte order mark aside. Any other is left alone, and the tool prints an
+error and exits with 2.
 
 `--memory 256M` sets the search's budget, which is 64M by default. It covers the bit grid and the
 search's nodes, but not the yard itself or the record of a run, which takes about 8 KB for each second
 of driving. A search on a large table takes its whole budget at the outset, so don't give it more than
 the machine has.
 
+### How long it takes, and how it ends
 Up to three trailers usually take under a second, and four a few seconds. Five can take a minute, and
 each thousand boxes adds to that: about a second for dock.yard. With the default hitch sensors, four
 or more trailers weave by some centimeters as they back, so more of their routes are rejected, and
@@ -76,7 +108,9 @@ five may not manage a long reverse at all. Finer sensors, such as `hitch 60 0.5`
 | 3 | The output couldn't be written. |
 | 4 | The search ran out of memory. |
 
-Neither 1 nor 4 means that parking is impossible. The tool never says that.
+Neither 1 nor 4 means that parking is impossible. The tool never says that, even of a bay that's walled
+off. Such a bay can end as out of memory, though no larger `--memory` will find a way in. So before you
+give the search more, look at the sketch to see that there's a way through.
 
 ## Describing a yard
 Lengths are in millimeters, from the table's lower left corner. Angles are in degrees,
@@ -157,68 +191,75 @@ run touches anything, folds or misses the bay, the search goes on, and in time s
 finer grid.
 
 ## What's proved
-These hold for the yard as the tool has read it. Reading it, and printing the report, are only tested.
-The proofs are about calls that return. Overflow and indexes are checked at run time.
+These are the main promises. They hold for the yard as the tool has read it, and for calls that return.
+Overflow and indexes are checked at run time.
 
-- **A rig that's reported as parked drove there.** Its run begins at rest at the start, and ends
-  stopped within the bay's tolerance. No tick is left out: each is the one before, rolled by the
-  motor's travel less the yard's slip. That it rolls as a real rig would, and measuring its distance
-  from the bay, are only tested.
-- **The motor never runs faster than the yard's top speed,** forward or backward, at any tick of any
-  route. The middle of the tractor's rear axle moves no further than that allows along x or y, though
-  the rig's corners can go faster in a turn. Reaching the top speed in half a second, and cruising at
-  it, are only tested.
-- **A rig is only reported as parked if every tick of its run passed the clearance check,** with each
-  hitch short of its limit. The check is that each body and bar is on the table and apart from every
-  obstacle, and that no two bodies touch, unless one rides over the other. Two rectangles that it calls
-  apart share no point, and each axle is placed behind its coupling. That those rectangles cover the
-  real bodies and bars, rounding included, is only tested.
-- **No body or bar gets to the other side of a box between two ticks,** however thin the box and at any
-  speed, in a run that's reported as parked. Every point of the one is on the same side of every point of
-  the other at both ticks, along a line that's fixed to the table or to that unit.
-- **A corner or an edge can still graze a box between two ticks.** The check takes each point to move in a
-  straight line for that hundredth of a second, and in a turn it really follows an arc. For the sample
-  rigs that's under 0.1 mm, even at `speed 500`. For a 2 m overhang on a 40 mm unit, it can be several
-  millimeters. Those figures are estimates. The table's edge, and the gaps between units, are only
-  checked at each tick.
-- **Reversing never takes a hitch to its limit,** either as it's measured or as it really is, on
-  any route, accepted or not, and with any coupling and speed that's allowed. The autopilot never
-  reverses while a hitch reads within a sensor step and 3 degrees of the limit, or 3.25 if a coupling
-  is off its axle. That it then gives up the route is only tested. Once it has given up, it stays
-  stopped.
-- **The steering never turns faster than the servo can, or past its lock,** at any tick. It turns
-  toward the autopilot's angle plus the yard's trim.
-- Every route is driven on the yard's own hardware, so those limits and sensors are the ones given.
-- **Running out of search memory is always reported as just that.** The verdict is out of memory
-  exactly when the search says that its memory is full, or that its grid doesn't fit. A search whose
-  memory is full never says that it has run out of moves. The report for that verdict begins "Out of
-  search memory: there may still be a way to park". Unless the input or the output fails, a run without
-  `--check` exits with 4 for that verdict alone, and with 0 only for a parked rig. The other messages'
-  wording is only tested.
-- **The search's grid and nodes fit in the budget,** and growing the trees allocates nothing. The size
-  that's counted for a node, and that each search is freed before the next, are only tested.
-- A rig that passes the clearance check standing straight on the bay's mark is never told that it
-  doesn't fit. Finding room short of the mark is only tested.
-- `--check` says that there's no room in the bay exactly when a normal run would say that the rig
-  doesn't fit, and it doesn't try to park. Its two measurements, and reading the option, are only tested.
-- The only file that the tool writes is the drawing, and only after that file has passed the check for
-  overwriting. Which files pass is only tested. A file that's saved in the moment between the last check
-  and the write isn't noticed.
-- The first route that's accepted is used. A search tries at most 200 routes, and there are four
-  searches before the tool gives up for want of a route.
+- **A rig that's reported as parked drove there.** Its run begins at rest at the start, and ends stopped
+  within the bay's tolerance. No tick is left out: each is the one before, rolled by the motor's travel
+  less the yard's slip.
+- **It passed the clearance check at every tick,** with each hitch short of its limit. The check is that
+  each body and bar is on the table and apart from every obstacle, and that no two bodies touch, unless
+  one rides over the other. Two rectangles that it calls apart share no point, and each axle is placed
+  behind its coupling.
+- **None of its bodies or bars got to the other side of a box between two ticks,** however thin the box
+  and at any speed. Every point of the one is on the same side of every point of the other at both ticks,
+  along a line that's fixed to the table or to that unit.
+- **Reversing never takes a hitch to its limit,** either as it's measured or as it really is. That holds
+  on any route, accepted or not, with any coupling and speed that's allowed. The autopilot never reverses
+  while a hitch reads within a sensor step and 3 degrees of the limit, or 3.25 if a coupling is off its
+  axle. Once it has given up on a route, it stays stopped.
+- **Every route is driven on the yard's own hardware, and within its limits.** At no tick does the motor
+  run faster than the top speed, forward or backward. The middle of the tractor's rear axle moves no
+  further than that allows along x or y, though the rig's corners can go faster in a turn. The steering
+  turns toward the autopilot's angle plus the yard's trim, and never faster than the servo can, or past
+  its lock.
+- **Running out of search memory is always reported as just that.** The verdict is out of memory exactly
+  when the search says that its memory is full, or that its grid doesn't fit. A search whose memory is
+  full never says that it has run out of moves. The report for that verdict begins "Out of search memory:
+  there may still be a way to park". Unless the input or the output fails, a run without `--check` exits
+  with 4 for that verdict alone, and with 0 only for a parked rig.
+- **The search's grid and nodes fit in the budget,** and growing the trees allocates nothing.
+- **The only file that the tool writes is the drawing,** and only after that file has passed the check for
+  overwriting.
+
+Some smaller things are proved too.
+
+- A rig that passes the clearance check standing straight on the bay's mark is never told that it doesn't
+  fit. `--check` says that there's no room exactly when a normal run would, and it doesn't try to park.
+- The first route that's accepted is used. A search tries at most 200 routes, and there are four searches
+  before the tool gives up for want of a route.
 - The angle that's worked out for "Sharpest hitch" is the largest of the run, to either side.
 - Setting a bit of the search's grid changes no other.
 
-## What's only tested
-That plans are found at all, that they end by backing in, that the autopilot follows them, the
-reading of yards and options, the report's other numbers, the drawings, and which files `--svg` will
-replace. A tool that never parked would meet every claim above, so the tests fail unless
-the sample yards and most of 120 random ones park, half of them with true bodies and couplings, and
-most of 72 more at the lowest and highest speeds. So must nearly all of 60 that start bent, and of 70 on
-empty tables with rigs that turn widely. The samples also have to give the same bytes as before `speed`
-was added, without that line and with `speed 100`.
+## What isn't promised
+- **A corner or an edge can still graze a box between two ticks.** The check takes each point to move in a
+  straight line for that hundredth of a second, and in a turn it really follows an arc. For the sample
+  rigs that's under 0.1 mm, even at `speed 500`. For a 2 m overhang on a 40 mm unit, it can be several
+  millimeters. Those figures are estimates.
+- The table's edge, and the gaps between units, are only checked at each tick.
+- If the drawing's file is saved by something else in the moment between the last check and the write,
+  the tool doesn't notice.
 
-src/model.tests is a separate model of a yard, in floats. The clearance check is compared with it
-for rigs of any size. So is every tick of the runs in random yards, which have up to five trailers,
-bodies, couplings, slanted boxes and varied hardware and speeds, and so are the tracks in both drawings.
-Near a box, so is the way from each tick to the next.
+## What's only tested
+- **That a plan is found,** that it ends by backing in, and that room is found short of the mark are only
+  tested. So is that the autopilot follows the plan, and gives it up near a hitch's limit.
+- **That the rig rolls as a real one would** is only tested. So is measuring its distance from the bay, and
+  that the rectangles in the clearance check cover the real bodies and bars, rounding included. So are
+  reaching the top speed in half a second, and cruising at it.
+- **Input and output** are only tested. That means reading yards and options, printing the report, the
+  other messages' wording, the report's other numbers, the two measurements from `--check`, both drawings,
+  and which files `--svg` will replace.
+- **The size that's counted for a node** is only tested, and so is that each search is freed before the next.
+
+A tool that never parked would meet every claim above. So the tests fail unless the sample yards and most
+of 120 random ones park, half of them with true bodies and couplings, and most of 72 more at the lowest
+and highest speeds. So must nearly all of 60 that start bent, and of 70 on empty tables with rigs that
+turn widely. Each sample's report and drawings also have to match a saved checksum, both with `speed 100`
+and with no `speed` line.
+
+src/model.tests is a separate model of a yard, in floats. The clearance check is compared with it for rigs
+of any size. So is every tick of the runs in random yards, which have up to five trailers, bodies,
+couplings, slanted boxes and varied hardware and speeds, and so are the tracks in both drawings. Near a
+box, so is the way from each tick to the next.
+
+To check it all, run `stet prove --thorough`, and then `stet test --thorough --scripts`.
