@@ -22,7 +22,7 @@ spec fn y_of(block: Block, spot: Spot, parts: Int) -> Int {
 spec fn along(x: Int, y: Int, line: Direction) -> Int { x * line.x + y * line.y }
 
 // A spot on each of two blocks.
-data Sighting { a: Block, b: Block, on_a: Spot, on_b: Spot, parts: Int }
+spec data Sighting { a: Block, b: Block, on_a: Spot, on_b: Spot, parts: Int }
 
 spec fn is_real(seen: Sighting) -> Bool {
   seen.parts > 0 and is_on(seen.a, seen.on_a, seen.parts) and is_on(seen.b, seen.on_b, seen.parts)
